@@ -1,0 +1,143 @@
+// How parts combine into products, and the catalog of all that a set of molds can make.
+import json { Json }
+import ./shapes { Role, Shape }
+
+// Every form has a body and a foot. A pair of handles is two castings of the same shape.
+pub table Form | plural: Str | top: Role? | has_spout: Bool | handles: Int {
+  teapot       | "Teapots"   | :lid       | true            | 1
+  jug          | "Jugs"      | none       | true            | 1
+  vase         | "Vases"     | :neck      | false           | 0
+  jar          | "Jars"      | :lid       | false           | 0
+  urn          | "Urns"      | :lid       | false           | 2
+  ewer         | "Ewers"     | :neck      | true            | 1
+  amphora      | "Amphoras"  | :neck      | false           | 2
+}
+
+pub data Product {
+  form: Form,
+  body: Shape,
+  foot: Shape,
+  top: Shape? = none,
+  spout: Shape? = none,
+  handle: Shape? = none,
+}
+
+pub Product is Json
+
+// The castings that one piece takes.
+pub fn Product.parts(self) -> List<Shape> {
+  var parts: List<Shape> = [@body, @foot]
+  if @top is some(top) { parts.push(top) }
+  if @spout is some(spout) { parts.push(spout) }
+  if @handle is some(handle) {
+    parts.push(handle)
+    if @form.handles == 2 { parts.push(handle) }
+  }
+
+  parts
+}
+
+// How many castings of this shape one piece takes.
+pub fn Product.uses(self, shape: Shape) -> Int {
+  claim result == @parts().count(part => part == shape)
+
+  handles = if @form.handles == 2 { 2 } else { 1 }
+  Int(@body == shape)
+    + Int(@foot == shape)
+    + Int(@top == shape)
+    + Int(@spout == shape)
+    + if @handle == shape { handles } else { 0 }
+}
+
+pub fn Product.list_price(self) -> Int { @parts().sum(part => part.worth) }
+
+pub fn Product.title(self) -> Text { "{@body.word} {@form.name}" }
+
+fn Form.spout(self) -> Role? {
+  if @has_spout { :spout } else { none }
+}
+
+fn Form.handle(self) -> Role? {
+  if @handles > 0 { :handle } else { none }
+}
+
+// Whether the product has just the parts that its form calls for, with joints that match.
+pub fn Product.fits_together(self) -> Bool {
+  fills(@foot, :foot, @body)
+    and fills(@top, @form.top, @body)
+    and fills(@spout, @form.spout(), @body)
+    and fills(@handle, @form.handle(), @body)
+}
+
+fn fills(part: Shape?, place: Role?, body: Shape) -> Bool {
+  shape = part else return place is none
+  place == shape.role and shape.fits(body)
+}
+
+pub fn Product.can_be_made(self, owned: [Shape]) -> Bool {
+  @fits_together()
+    and owned.has(@body)
+    and owned.has(@foot)
+    and is_owned(@top, owned)
+    and is_owned(@spout, owned)
+    and is_owned(@handle, owned)
+}
+
+fn is_owned(part: Shape?, owned: [Shape]) -> Bool { owned.has(part else return true) }
+
+// Nothing that can be made needs a mold that you lack, or has a joint that its body lacks.
+pub proof fn nothing_is_missing(product: Product, owned: [Shape]) {
+  require product.can_be_made(owned)
+  claim every part in product.parts() { owned.has(part) }
+  claim every part in product.parts() {
+    every joint in part.joints { product.body.joints.has(joint) }
+  }
+}
+
+// Every product that molds of these shapes can make.
+pub fn catalog(owned: [Shape]) -> List<Product> {
+  claim every product in result { product.can_be_made(owned) }
+
+  var products = List<Product>()
+  for form in Form.all {
+    for body in owned {
+      for foot in owned {
+        if fills(foot, :foot, body) { products.append(variations(form, body, foot, owned)) }
+      }
+    }
+  }
+
+  products
+}
+
+fn variations(form: Form, body: Shape, foot: Shape, owned: [Shape]) -> List<Product> {
+  proved require owned.has(body) and owned.has(foot) and fills(foot, :foot, body)
+  claim every product in result { product.can_be_made(owned) }
+
+  var products = List<Product>()
+  for top in choices(form.top, body, owned) {
+    for spout in choices(form.spout(), body, owned) {
+      for handle in choices(form.handle(), body, owned) {
+        products.push(Product { form, body, foot, top, spout, handle })
+      }
+    }
+  }
+
+  products
+}
+
+// The ways to fill one place on a body. A place that the form doesn't have is filled by nothing.
+fn choices(place: Role?, body: Shape, owned: [Shape]) -> List<Shape?> {
+  claim every part: Shape? {
+    result.has(part) == (fills(part, place, body) and is_owned(part, owned))
+  }
+
+  if place is none { return [none] }
+  owned.filter(shape => fills(shape, place, body)).map(shape => some(shape))
+}
+
+// The products that a first mold of this shape would add to the catalog.
+pub fn added_by(shape: Shape, owned: [Shape]) -> List<Product> {
+  if owned.has(shape) { return [] }
+  catalog(owned + [shape]).filter(product => product.uses(shape) > 0)
+}
