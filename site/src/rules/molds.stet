@@ -1,0 +1,108 @@
+// A plaster mold, which every casting dampens and wears.
+import json { Json }
+import ./shapes { Shape }
+
+// Water is counted in drops.
+pub const damp_at = 3
+pub const wet_at = 6
+pub const drops_dried_on_bench = 2
+
+pub const soft_at = 30
+pub const blurred_at = 60
+
+// How much of a mold's detail is left, from best to worst.
+pub type Grade = crisp | soft | blurred
+
+pub Grade is Json
+
+pub fn Grade.or_worse(self, other: Grade) -> Grade {
+  if Int(other) > Int(self) { other } else { self }
+}
+
+pub type Dampness = dry | damp | wet
+
+pub type Mold {
+  pub readonly shape: Shape,
+  pub readonly water: Size = 0,
+  pub readonly wear: Size = 0,
+}
+
+pub Mold is Json
+
+pub fn Mold.new(shape: Shape) -> Mold { Mold { shape } }
+
+// A body holds more clay than any other part, so its mold soaks up more water.
+pub fn drops_per_casting(shape: Shape) -> Int {
+  if shape.role == :body { 2 } else { 1 }
+}
+
+pub fn Mold.is_wet(self) -> Bool { @water >= wet_at }
+
+pub fn Mold.dampness(self) -> Dampness {
+  if @is_wet() { :wet } else if @water >= damp_at { :damp } else { :dry }
+}
+
+pub fn Mold.grade(self) -> Grade {
+  if @wear >= blurred_at { :blurred } else if @wear >= soft_at { :soft } else { :crisp }
+}
+
+// Returns the grade of the part that was cast. Damp plaster is soft, and wears twice as fast.
+pub fn Mold.pour(edit self) -> Grade {
+  proved require not @is_wet()
+  claim @water > old @water and @wear > old @wear
+  claim result == old @grade() and @shape == old @shape
+
+  grade = @grade()
+  @wear += if @water >= damp_at { 2 } else { 1 }
+  @water += drops_per_casting(@shape)
+  grade
+}
+
+pub fn Mold.dry_overnight(edit self, is_racked: Bool) {
+  claim if old @water > 0 { @water < old @water }
+  claim @wear == old @wear and @shape == old @shape
+
+  @water = if is_racked { 0 } else { max(0, @water - drops_dried_on_bench) }
+}
+
+// Fresh plaster has all of its detail, but it comes back from the mold maker wet.
+pub fn Mold.remake(edit self) {
+  @wear = 0
+  @water = wet_at
+}
+
+// The mold to pour this shape into next. Taking the driest spreads the wear over the copies.
+pub fn next_to_pour(molds: [Mold], shape: Shape) -> Int? {
+  claim if result is some(at) {
+    0 <= at < molds.size and molds[at].shape == shape and not molds[at].is_wet()
+  }
+
+  claim if result is none {
+    every mold in molds { mold.shape != shape or mold.is_wet() }
+  }
+
+  var best: Int? = none
+  for at, mold in molds {
+    if mold.shape != shape or mold.is_wet() { continue }
+    if best is some(other) and not mold.is_readier_than(molds[other]) { continue }
+    best = at
+  }
+
+  best
+}
+
+fn Mold.is_readier_than(self, other: Mold) -> Bool { (@water, @wear) < (other.water, other.wear) }
+
+// The grade of the most worn mold of this shape.
+pub fn worst_grade(molds: [Mold], shape: Shape) -> Grade {
+  var worst = Grade.crisp
+  for mold in molds {
+    if mold.shape == shape { worst = worst.or_worse(mold.grade()) }
+  }
+
+  worst
+}
+
+pub fn shapes_of(molds: [Mold]) -> List<Shape> {
+  Shape.all.filter(shape => molds.any(mold => mold.shape == shape))
+}

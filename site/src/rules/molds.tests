@@ -1,0 +1,49 @@
+test "a body's mold is wet after three castings, and the last wears it double" {
+  var mold = Mold(:melon)
+  var seen = List<(Dampness, Int)>()
+  while not mold.is_wet() {
+    _ = mold.pour()
+    seen.push((mold.dampness(), mold.wear))
+  }
+
+  expect seen == [(:dry, 1), (:damp, 2), (:wet, 4)]
+}
+
+test "a smaller mold is wet after six castings" {
+  var mold = Mold(:swan)
+  var wear = List<Int>()
+  while not mold.is_wet() {
+    _ = mold.pour()
+    wear.push(mold.wear)
+  }
+
+  expect wear == [1, 2, 3, 5, 7, 9]
+}
+
+test "a night takes two drops on the bench, and all of them in a rack" {
+  var mold = Mold { shape: :ring, water: 6 }
+  mold.dry_overnight(false)
+  expect mold.water == 4
+  mold.dry_overnight(true)
+  expect mold.water == 0
+}
+
+test "detail goes soft at 30 wear and blurs at 60" {
+  wear: List<Size> = [0, 29, 30, 59, 60, 900]
+  expect wear.map(it => Mold { shape: :ring, wear: it }.grade())
+    == [:crisp, :crisp, :soft, :soft, :blurred, :blurred]
+}
+
+test "the driest copy is poured, and of those the least worn" {
+  molds = [
+    Mold { shape: :ear },
+    Mold { shape: :ring, water: 3 },
+    Mold { shape: :ring, water: 1, wear: 70 },
+    Mold { shape: :ring, water: 1, wear: 8 },
+    Mold { shape: :melon, water: 6 },
+  ]
+  expect next_to_pour(molds, :ring) == 3
+  expect next_to_pour(molds, :melon) is none
+  expect worst_grade(molds, :ring) == :blurred and worst_grade(molds, :ear) == :crisp
+  expect shapes_of(molds) == [:melon, :ring, :ear]
+}
