@@ -1,0 +1,107 @@
+// The parts that have been cast, and the pieces that have been joined from them.
+import json { Json }
+import ./molds { Grade, Mold }
+import ./products { Product }
+import ./shapes { Shape }
+
+// The serial number tells a casting from every other, including those that have been shipped.
+pub data Casting { serial: Int, shape: Shape, grade: Grade }
+
+pub data Piece { order_id: Int, parts: List<Casting> }
+
+// A piece is only as good as its worst part.
+pub fn Piece.grade(self) -> Grade {
+  claim every part in @parts { Int(part.grade) <= Int(result) }
+  claim result == :crisp or any part in @parts { part.grade == result }
+
+  var worst = Grade.crisp
+  for part in @parts { worst = worst.or_worse(part.grade) }
+  worst
+}
+
+pub type Stock {
+  pub readonly cast_count: Int = 0,
+  pub readonly loose: List<Casting> = [],
+  pub readonly pieces: List<Piece> = [],
+}
+  // No casting is in two pieces, or twice in one.
+  // allow(slow-guard): only the pieces of open orders are kept.
+  claim every i, piece in @pieces {
+    every j, other in @pieces { i == j or share_none(piece.parts, other.parts) }
+  }
+  claim every piece in @pieces { are_distinct(piece.parts) }
+  // A casting that's in a piece can't be picked up again.
+  // allow(slow-guard): parts are cast only for open orders.
+  claim every piece in @pieces { share_none(piece.parts, @loose) }
+  claim are_distinct(@loose)
+  claim every casting in @loose { casting.serial < @cast_count }
+  claim every piece in @pieces {
+    every part in piece.parts { part.serial < @cast_count }
+  }
+
+pub Stock is Json
+
+fn share_none(some_parts: [Casting], others: [Casting]) -> Bool {
+  some_parts.all(part => others.all(other => part.serial != other.serial))
+}
+
+fn are_distinct(parts: [Casting]) -> Bool {
+  every i, part in parts {
+    every j, other in parts { i == j or part.serial != other.serial }
+  }
+}
+
+pub fn Stock.new() -> Stock { Stock {} }
+
+pub fn Stock.count(self, shape: Shape) -> Int { @loose.count(casting => casting.shape == shape) }
+
+pub fn Stock.pieces_for(self, order_id: Int) -> List<Piece> {
+  @pieces.filter(piece => piece.order_id == order_id)
+}
+
+pub fn Stock.cast(edit self, edit mold: Mold) {
+  proved require not mold.is_wet()
+  claim @loose
+    == old @loose
+      + [Casting { serial: old @cast_count, shape: mold.shape, grade: old mold.grade() }]
+
+  grade = mold.pour()
+  @loose.push(Casting { serial: @cast_count, shape: mold.shape, grade })
+  @cast_count += 1
+}
+
+// Joins one piece from the oldest castings of its shapes.
+pub fn Stock.join(edit self, shapes: [Shape], order_id: Int) {
+  claim every shape: Shape {
+    @count(shape) == old @count(shape) - shapes.count(it => it == shape)
+  }
+
+  claim @pieces.size == old @pieces.size + 1
+  claim every part in @pieces[old @pieces.size].parts { (old @loose).has(part) }
+
+  var parts = List<Casting>()
+  for done, wanted in shapes {
+    invariant every shape: Shape {
+      @loose.count(casting => casting.shape == shape)
+        == old @count(shape) - shapes[..done].count(it => it == shape)
+    }
+
+    invariant are_distinct(parts) and are_distinct(@loose) and share_none(parts, @loose)
+    invariant every part in parts { (old @loose).has(part) }
+    invariant every casting in @loose { (old @loose).has(casting) }
+
+    at = @loose.find_where(casting => casting.shape == wanted) else panic("a part hasn't been cast")
+    parts.push(@loose.remove(at))
+  }
+
+  @pieces.push(Piece { order_id, parts })
+}
+
+// Hands over an order's pieces. Their castings leave with them, and never come back.
+pub fn Stock.ship(edit self, order_id: Int) -> List<Piece> {
+  claim @loose == old @loose
+
+  shipped = @pieces_for(order_id)
+  @pieces.retain(piece => piece.order_id != order_id)
+  shipped
+}
