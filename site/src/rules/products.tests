@@ -1,4 +1,4 @@
-const tea_set: List<Shape> = [:melon, :ring, :swan, :button, :ear]
+import ./samples { tea_set }
 
 test "five molds make four products" {
   expect catalog(tea_set).map(product => (product.title(), product.list_price()))

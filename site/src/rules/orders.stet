@@ -1,0 +1,71 @@
+// Wholesale orders, the buyers who place them, and what they pay.
+import json { Json }
+import ./molds { Grade }
+import ./products { Form, Product }
+import ./shapes { Shape }
+
+// `percent` is what such a buyer offers, compared with the list price.
+pub table Standard | percent: Int {
+  easygoing        | 85
+  fair             | 100
+  fussy            | 130
+}
+
+pub table percent_paid(standard: Standard, grade: Grade) -> Int {
+  _          | :crisp   => 100
+  :easygoing | :soft    => 100
+  :easygoing | :blurred => 80
+  :fair      | :soft    => 80
+  :fair      | :blurred => 50
+  :fussy     | :soft    => 60
+  :fussy     | :blurred => 25
+}
+
+pub table Buyer | title: Str             | standard: Standard | likes: [Form] {
+  tea_room      | "Willow Tea Rooms"     | :fair              | [:teapot, :jug]
+  canteen       | "Railway Canteen"      | :easygoing         | [:teapot, :jug]
+  grocer        | "Pruitt's Grocery"     | :easygoing         | [:jar, :urn]
+  florist       | "Fern & Foxglove"      | :fair              | [:vase, :amphora]
+  apothecary    | "Okafor's Apothecary"  | :fair              | [:jar, :urn, :ewer]
+  fairground    | "Pier Fairground"      | :easygoing         | [:vase, :ewer, :amphora]
+  hotel         | "The Grand Hotel"      | :fussy             | [:teapot, :ewer]
+  emporium      | "Lindqvist's Emporium" | :fussy             | [:teapot, :urn, :amphora]
+}
+
+// `price` is for one crisp piece, and `due` is the last day on which the order is worked on.
+pub data Order {
+  key id: Int,
+  buyer: Buyer,
+  product: Product,
+  quantity: Size,
+  price: Size,
+  due: Int,
+  made: Int = 0,
+} where 0 <= made <= quantity
+
+pub Order is Json
+
+pub fn Order.full_pay(self) -> Int { @quantity * @price }
+
+// How many more castings of this shape the order will take.
+pub fn Order.needs(self, shape: Shape) -> Int { (@quantity - @made) * @product.uses(shape) }
+
+pub fn demand(orders: [Order], shape: Shape) -> Int { orders.sum(order => order.needs(shape)) }
+
+// An order that has been closed, with the grade of each piece that went out.
+pub data Shipment { order: Order, day: Int, grades: List<Grade> }
+
+pub Shipment is Json
+
+pub fn Shipment.missing(self) -> Int { @order.quantity - @grades.size }
+
+pub fn Shipment.is_full(self) -> Bool { @missing() == 0 }
+
+// A buyer who is sent too few pieces takes them at half price.
+pub fn Shipment.pay(self) -> Int {
+  claim 0 <= result <= @order.price * @grades.size
+
+  percents = @grades.sum(grade => percent_paid(@order.buyer.standard, grade))
+  worth = @order.price * percents / 100
+  if @is_full() { worth } else { worth / 2 }
+}
