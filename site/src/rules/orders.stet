@@ -50,7 +50,11 @@ pub fn Order.full_pay(self) -> Int { @quantity * @price }
 // How many more castings of this shape the order will take.
 pub fn Order.needs(self, shape: Shape) -> Int { (@quantity - @made) * @product.uses(shape) }
 
-pub fn demand(orders: [Order], shape: Shape) -> Int { orders.sum(order => order.needs(shape)) }
+pub fn demand(orders: [Order], shape: Shape) -> Int {
+  claim every order in orders { order.needs(shape) <= result }
+
+  orders.sum(order => order.needs(shape))
+}
 
 // An order that has been closed, with the grade of each piece that went out.
 pub data Shipment { order: Order, day: Int, grades: List<Grade> }

@@ -1,0 +1,92 @@
+// A day's work at the benches: pouring the parts that orders need, and joining them into pieces.
+import ./molds { Mold, next_to_pour }
+import ./orders { Order, demand }
+import ./shapes { Shape }
+import ./stock { Stock }
+
+// Casts this shape until there are as many as are wanted, or all of its molds are wet.
+pub fn pour(edit molds: List<Mold>, edit stock: Stock, shape: Shape, wanted: Int) {
+  claim molds.size == old molds.size and stock.pieces == old stock.pieces
+  claim every at, before in old molds { molds[at].shape == before.shape }
+
+  // A wet mold is left just as it was.
+  claim every at, before in old molds {
+    if before.is_wet() { molds[at] == before }
+  }
+
+  // No mold stands idle while its part is wanted.
+  claim stock.count(shape) >= wanted or every mold in molds { mold.shape != shape or mold.is_wet() }
+
+  while stock.count(shape) < wanted {
+    at = next_to_pour(molds, shape) else break
+    stock.cast(edit molds[at])
+  }
+}
+
+// Whether one more piece can be joined from the parts that no earlier order needs.
+fn can_join(order: Order, earlier: [Order], stock: Stock) -> Bool {
+  order.made < order.quantity
+    and Shape.all.all(
+      shape => order.product.uses(shape) == 0
+        or stock.count(shape) >= demand(earlier, shape) + order.product.uses(shape)
+    )
+}
+
+// Whether the order is finished, or lacks a part once the earlier orders have had theirs.
+pub spec fn is_held_up(order: Order, earlier: [Order], stock: Stock) -> Bool {
+  order.made == order.quantity or any shape: Shape {
+    order.product.uses(shape) > 0
+      and stock.count(shape) - demand(earlier, shape) < order.product.uses(shape)
+  }
+}
+
+// Whether the stock holds all that the waiting order needs of each part that the other uses.
+pub spec fn has_shared_parts(waiting: Order, other: Order, stock: Stock) -> Bool {
+  every shape: Shape {
+    other.product.uses(shape) == 0 or stock.count(shape) >= waiting.needs(shape)
+  }
+}
+
+// Joins as many of the order's pieces as it can have without holding up an earlier one.
+fn fill(edit order: Order, earlier: [Order], edit stock: Stock) {
+  claim order == Order { ..old order, made: order.made } and order.made >= old order.made
+  claim is_held_up(order, earlier, stock)
+  claim every waiting in earlier {
+    order.made == old order.made or has_shared_parts(waiting, order, stock)
+  }
+
+  claim every shape: Shape { stock.count(shape) <= old stock.count(shape) }
+  claim every waiting in earlier {
+    every shape: Shape {
+      stock.count(shape) >= min(old stock.count(shape), waiting.needs(shape))
+    }
+  }
+
+  while can_join(order, earlier, stock) {
+    stock.join(order.product.parts(), order.id)
+    order.made += 1
+  }
+}
+
+// Fills the orders from first to last.
+pub fn fill_all(orders: [Order], edit stock: Stock) -> List<Order> {
+  claim result.size == orders.size
+  claim every at, order in result { order == Order { ..orders[at], made: order.made } }
+  claim every at, order in result { is_held_up(order, result[..at], stock) }
+  claim every at, order in result {
+    every earlier in 0..at {
+      order.made == orders[at].made or has_shared_parts(result[earlier], order, stock)
+    }
+  }
+
+  var filled = List<Order>()
+  for waiting in orders {
+    invariant every at, done in filled { is_held_up(done, filled[..at], stock) }
+
+    var order = waiting
+    fill(edit order, filled, edit stock)
+    filled.push(order)
+  }
+
+  filled
+}

@@ -1,0 +1,109 @@
+// The workshop: its molds, racks, stock and order book, and what it does in a day.
+import json { Json }
+import ./casting
+import ./drying { places_per_rack, queue_for_racks }
+import ./molds { Mold, shapes_of }
+import ./orders { Order, Shipment, demand }
+import ./products { Product }
+import ./shapes { Shape }
+import ./stock { Stock }
+
+pub type Workshop {
+  pub readonly molds: List<Mold>,
+  pub readonly racks: Size = 0,
+  pub readonly stock: Stock = Stock(),
+  pub readonly orders: List<Order> = [],
+}
+  // The order book is kept by deadline.
+  // allow(slow-guard): only a few orders are open at once.
+  claim every later, order in @orders {
+    every earlier in 0..later { @orders[earlier].due <= order.due }
+  }
+
+pub Workshop is Json
+
+pub fn Workshop.new(shapes: [Shape]) -> Workshop {
+  Workshop { molds: shapes.map(shape => Mold(shape)) }
+}
+
+pub fn Workshop.shapes(self) -> List<Shape> { shapes_of(@molds) }
+
+pub fn Workshop.copies(self, shape: Shape) -> Int { @molds.count(mold => mold.shape == shape) }
+
+pub fn Workshop.add_mold(edit self, shape: Shape) { @molds.push(Mold(shape)) }
+
+pub fn Workshop.remake_mold(edit self, at: Int) { @molds[at].remake() }
+
+pub fn Workshop.add_rack(edit self) { @racks += 1 }
+
+// Of two orders that are due on the same day, the one that was taken first goes first.
+pub fn Workshop.take_on(edit self, order: Order) {
+  at = @orders.find_where(other => other.due > order.due) else @orders.size
+  @orders.insert(at, order)
+}
+
+// How many more of this shape have to be cast to fill every order.
+pub fn Workshop.to_cast(self, shape: Shape) -> Int {
+  max(0, demand(@orders, shape) - @stock.count(shape))
+}
+
+// The positions of the molds that spend tonight in the racks.
+pub fn Workshop.racked(self) -> List<Int> {
+  var queue = queue_for_racks(@molds, @orders, @stock)
+  queue.truncate(min(queue.size, @racks * places_per_rack))
+  queue
+}
+
+// Passes a night and the day after it, and returns what was shipped that evening.
+pub fn Workshop.work(edit self, day: Int) -> List<Shipment> {
+  @dry_molds()
+  @pour_parts()
+  @join_pieces()
+  @ship_orders(day)
+}
+
+fn Workshop.dry_molds(edit self) {
+  racked = @racked()
+  for at in 0..@molds.size { @molds[at].dry_overnight(racked.has(at)) }
+}
+
+fn Workshop.pour_parts(edit self) {
+  claim @molds.size == old @molds.size
+  claim every at, before in old @molds {
+    if before.is_wet() { @molds[at] == before }
+  }
+
+  for shape in @shapes() {
+    casting.pour(edit @molds, edit @stock, shape, demand(@orders, shape))
+  }
+}
+
+fn Workshop.join_pieces(edit self) {
+  claim @orders.size == old @orders.size
+
+  // No piece is left unmade if there are parts to spare for it.
+  claim every at, order in @orders { casting.is_held_up(order, @orders[..at], @stock) }
+
+  // No order is left short of a part that went to one with a later deadline.
+  claim every at, served in @orders {
+    every waiting in @orders {
+      if waiting.due < served.due and served.made != (old @orders)[at].made {
+        casting.has_shared_parts(waiting, served, @stock)
+      }
+    }
+  }
+
+  @orders = casting.fill_all(@orders, edit @stock)
+}
+
+fn Workshop.ship_orders(edit self, day: Int) -> List<Shipment> {
+  leaving = @orders.filter(order => order.made == order.quantity or order.due <= day)
+  leaving.filter_map(order => @close(order.id, day))
+}
+
+// Sends off whatever has been made for an order. Its loose parts stay for the others.
+pub fn Workshop.close(edit self, order_id: Int, day: Int) -> Shipment? {
+  at = try @orders.find_where(order => order.id == order_id)
+  grades = @stock.ship(order_id).map(piece => piece.grade())
+  Shipment { order: @orders.remove(at), day, grades }
+}
