@@ -19,6 +19,8 @@ pub fn shipments(workshop: Workshop, today: Int) -> List<Shipment> {
 pub data Prospect { shipment: Shipment, crowded_out: List<Order> }
 
 pub fn prospect(workshop: Workshop, offer: Order, today: Int) -> Prospect {
+  proved require offer.product.can_be_made(workshop.shapes)
+
   var busier = copy workshop
   busier.take_on(offer)
   after = shipments(busier, today)

@@ -104,5 +104,7 @@ pub fn worst_grade(molds: [Mold], shape: Shape) -> Grade {
 }
 
 pub fn shapes_of(molds: [Mold]) -> List<Shape> {
+  claim every shape: Shape { result.has(shape) == molds.any(mold => mold.shape == shape) }
+
   Shape.all.filter(shape => molds.any(mold => mold.shape == shape))
 }

@@ -73,3 +73,9 @@ pub fn Shipment.pay(self) -> Int {
   worth = @order.price * percents / 100
   if @is_full() { worth } else { worth / 2 }
 }
+
+// A full order earns a point for each piece that isn't blurred. A short one earns none, and loses
+// a point for each piece that's missing.
+pub fn Shipment.renown(self) -> Int {
+  if @is_full() { @grades.count(grade => grade != :blurred) } else { -@missing() }
+}

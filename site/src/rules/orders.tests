@@ -20,3 +20,9 @@ test "demand counts pairs of handles, and leaves out the pieces that are made" {
   orders = [Order { ..order(1, urn, 5), made: 2 }, order(2, jar, 4)]
   expect demand(orders, :ear) == 6 and demand(orders, :melon) == 7 and demand(orders, :swan) == 0
 }
+
+test "blurred pieces earn no renown, and missing ones cost it" {
+  full = Shipment { order: order(1, jar, 3), day: 2, grades: [:crisp, :soft, :blurred] }
+  expect full.renown() == 2
+  expect Shipment { ..full, grades: [:crisp] }.renown() == -2
+}

@@ -10,10 +10,15 @@ import ./stock { Stock }
 
 pub type Workshop {
   pub readonly molds: List<Mold>,
+  pub readonly shapes: List<Shape>,
   pub readonly racks: Size = 0,
   pub readonly stock: Stock = Stock(),
   pub readonly orders: List<Order> = [],
 }
+  // Whatever is on order has matching joints, and a mold for each of its parts.
+  claim every order in @orders { order.product.can_be_made(@shapes) }
+  // allow(slow-guard): there are only 28 shapes.
+  claim every shape in @shapes { @molds.any(mold => mold.shape == shape) }
   // The order book is kept by deadline.
   // allow(slow-guard): only a few orders are open at once.
   claim every later, order in @orders {
@@ -23,14 +28,19 @@ pub type Workshop {
 pub Workshop is Json
 
 pub fn Workshop.new(shapes: [Shape]) -> Workshop {
-  Workshop { molds: shapes.map(shape => Mold(shape)) }
+  first_molds = shapes.map(shape => Mold(shape))
+  Workshop { molds: first_molds, shapes: shapes_of(first_molds) }
 }
-
-pub fn Workshop.shapes(self) -> List<Shape> { shapes_of(@molds) }
 
 pub fn Workshop.copies(self, shape: Shape) -> Int { @molds.count(mold => mold.shape == shape) }
 
-pub fn Workshop.add_mold(edit self, shape: Shape) { @molds.push(Mold(shape)) }
+pub fn Workshop.add_mold(edit self, shape: Shape) {
+  claim every owned in old @shapes { @shapes.has(owned) }
+  claim @shapes.has(shape)
+
+  @molds.push(Mold(shape))
+  @shapes = shapes_of(@molds)
+}
 
 pub fn Workshop.remake_mold(edit self, at: Int) { @molds[at].remake() }
 
@@ -38,6 +48,8 @@ pub fn Workshop.add_rack(edit self) { @racks += 1 }
 
 // Of two orders that are due on the same day, the one that was taken first goes first.
 pub fn Workshop.take_on(edit self, order: Order) {
+  proved require order.product.can_be_made(@shapes)
+
   at = @orders.find_where(other => other.due > order.due) else @orders.size
   @orders.insert(at, order)
 }
@@ -73,7 +85,7 @@ fn Workshop.pour_parts(edit self) {
     if before.is_wet() { @molds[at] == before }
   }
 
-  for shape in @shapes() {
+  for shape in @shapes {
     casting.pour(edit @molds, edit @stock, shape, demand(@orders, shape))
   }
 }

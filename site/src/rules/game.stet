@@ -1,0 +1,114 @@
+// A whole game: the workshop, its money and its name, and the moves that a player can make.
+import json { Json }
+import ./market
+import ./orders { Order, Shipment }
+import ./products { Product }
+import ./ranks { Rank }
+import ./shapes { Shape }
+import ./workshop { Workshop }
+
+const first_molds: List<Shape> = [:melon, :ring, :swan, :button, :ear]
+const first_money = 130
+pub const most_racks = 8
+pub const ledger_length = 100
+
+pub type Purchase = mold(Shape) | remake(at: Int) | rack
+pub type Move = accept(order_id: Int) | give_up(order_id: Int) | buy(Purchase) | next_day
+
+// The player acts in the evening, so `day` is the day whose work has just been done.
+pub type Game {
+  pub readonly seed: Int,
+  pub readonly day: Int = 1,
+  pub readonly money: Int = first_money,
+  pub readonly renown: Int = 0,
+  pub readonly rank: Rank = :shed,
+  pub readonly workshop: Workshop,
+  pub readonly offers: List<Order> = [],
+  pub readonly ledger: List<Shipment> = [],
+}
+  // Whatever is offered has matching joints, and a mold for each of its parts.
+  claim every offer in @offers { offer.product.can_be_made(@workshop.shapes) }
+  claim @money >= 0 and @renown >= 0 and @day >= 1
+
+pub Game is Json
+
+pub fn Game.new(seed: Int) -> Game {
+  var game = Game { seed, workshop: Workshop(first_molds) }
+  game.receive_buyers()
+  game
+}
+
+pub fn Game.catalog(self) -> List<Product> { products.catalog(@workshop.shapes) }
+
+pub fn Game.fashion(self, weeks_ahead: Int = 0) -> Shape {
+  market.fashion(@seed, market.week_of(@day) + weeks_ahead)
+}
+
+// A move that isn't possible does nothing, since it may come from a second click or an old tab.
+pub fn Game.play(edit self, move: Move) {
+  match move {
+    :accept(order_id) => @accept(order_id)
+    :give_up(order_id) => @give_up(order_id)
+    :buy(purchase) => @buy(purchase)
+    :next_day => @next_day()
+  }
+}
+
+fn Game.accept(edit self, order_id: Int) {
+  at = @offers.find_where(offer => offer.id == order_id) else return
+  @workshop.take_on(@offers.remove(at))
+}
+
+fn Game.give_up(edit self, order_id: Int) {
+  if @workshop.close(order_id, @day) is some(shipment) { @settle(shipment) }
+}
+
+// This is none if the thing isn't for sale. The first mold of a shape pays for its model, so
+// copies and remakes cost less.
+pub fn Game.cost(self, purchase: Purchase) -> Int? {
+  match purchase {
+    :mold(shape) => if @workshop.copies(shape) == 0 { shape.price } else { shape.price / 2 }
+    :remake(at) => {
+      mold = try @workshop.molds.get(at)
+      if mold.wear > 0 { mold.shape.price / 4 } else { none }
+    }
+    :rack => if @workshop.racks < most_racks { 70 * (@workshop.racks + 1) } else { none }
+  }
+}
+
+pub fn Game.can_buy(self, purchase: Purchase) -> Bool {
+  @cost(purchase) is some(cost) and cost <= @money
+}
+
+fn Game.buy(edit self, purchase: Purchase) {
+  claim if old @can_buy(purchase) {
+    old @cost(purchase) == old @money - @money
+  } else {
+    identical(self, old self)
+  }
+
+  cost = @cost(purchase) else return
+  if cost > @money { return }
+  @money -= cost
+  match purchase {
+    :mold(shape) => @workshop.add_mold(shape)
+    :remake(at) => @workshop.remake_mold(at)
+    :rack => @workshop.add_rack()
+  }
+}
+
+fn Game.next_day(edit self) {
+  @day += 1
+  for shipment in @workshop.work(@day) { @settle(shipment) }
+  @rank = @rank.promoted(@renown, @catalog().size)
+  @receive_buyers()
+}
+
+fn Game.settle(edit self, shipment: Shipment) {
+  @money += shipment.pay()
+  @renown = max(0, @renown + shipment.renown())
+  @ledger.insert(0, shipment)
+  if @ledger.size > ledger_length { @ledger.truncate(ledger_length) }
+}
+
+fn Game.receive_buyers(edit self) { @offers = market.offers(@catalog(), @rank, @seed, @day) }

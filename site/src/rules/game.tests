@@ -1,0 +1,46 @@
+import ./forecast
+
+test "a first mold costs its price, a copy half, and what can't be afforded isn't bought" {
+  var game = Game(1)
+  game.play(:buy(:mold(:trumpet)))
+  expect game.money == 70 and game.catalog().size == 7
+  game.play(:buy(:mold(:trumpet)))
+  expect game.money == 40 and game.catalog().size == 7 and game.workshop.copies(:trumpet) == 2
+
+  before = copy game
+  game.play(
+    :buy(each(Purchase.rack, Purchase.mold(:onion), Purchase.remake(0), Purchase.remake(99)))
+  )
+  expect game == before
+}
+
+test "an offer can be accepted only once, and only on its own evening" {
+  var game = Game(1)
+  (first, second) = (game.offers[0].id, game.offers[1].id)
+  game.play(:accept(first))
+  game.play(:accept(first))
+  expect game.workshop.orders.map(it => it.id) == [first]
+  game.play(:next_day)
+  game.play(:accept(second))
+  expect not game.workshop.orders.any(it => it.id == second)
+}
+
+test "a remade mold costs a quarter, and comes back crisp but wet" {
+  var game = Game(1)
+  game.play(:accept(game.offers[0].id))
+  game.play(:next_day)
+  money = game.money
+  game.play(:buy(:remake(1)))
+  expect game.money == money - 10
+  expect game.workshop.molds[1].wear == 0 and game.workshop.molds[1].is_wet()
+}
+
+test "every order ends as it was forecast" (seed: u16) {
+  var game = Game(seed)
+  game.play(:buy(:rack))
+  for offer in copy game.offers { game.play(:accept(offer.id)) }
+  expected = forecast.shipments(game.workshop, game.day)
+  for _ in 0..6 { game.play(:next_day) }
+  expect game.ledger.reversed() == expected
+  expect game.money == 60 + expected.sum(it => it.pay())
+}
