@@ -7,8 +7,8 @@ pub const damp_at = 3
 pub const wet_at = 6
 pub const drops_dried_on_bench = 2
 
-pub const soft_at = 30
-pub const blurred_at = 60
+pub const soft_at = 40
+pub const blurred_at = 80
 
 // How much of a mold's detail is left, from best to worst.
 pub type Grade = crisp | soft | blurred

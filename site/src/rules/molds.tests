@@ -28,8 +28,8 @@ test "a night takes two drops on the bench, and all of them in a rack" {
   expect mold.water == 0
 }
 
-test "detail goes soft at 30 wear and blurs at 60" {
-  wear: List<Size> = [0, 29, 30, 59, 60, 900]
+test "detail goes soft at 40 wear and blurs at 80" {
+  wear: List<Size> = [0, 39, 40, 79, 80, 900]
   expect wear.map(it => Mold { shape: :ring, wear: it }.grade())
     == [:crisp, :crisp, :soft, :soft, :blurred, :blurred]
 }
@@ -38,7 +38,7 @@ test "the driest copy is poured, and of those the least worn" {
   molds = [
     Mold { shape: :ear },
     Mold { shape: :ring, water: 3 },
-    Mold { shape: :ring, water: 1, wear: 70 },
+    Mold { shape: :ring, water: 1, wear: 90 },
     Mold { shape: :ring, water: 1, wear: 8 },
     Mold { shape: :melon, water: 6 },
   ]

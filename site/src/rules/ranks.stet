@@ -3,10 +3,10 @@
 pub table Rank | title: Str | renown: Int | products: Int | smallest_order: Size
     | largest_order: Size {
   shed        | "Garden shed"              | 0   | 0   | 3  | 6
-  shop        | "Back-street shop"         | 15  | 12  | 4  | 9
-  pottery     | "Town pottery"             | 70  | 36  | 6  | 14
-  works       | "Canal-side works"         | 200 | 96  | 10 | 20
-  manufactory | "World-famous manufactory" | 450 | 200 | 14 | 24
+  shop        | "Back-street shop"         | 20  | 12  | 4  | 9
+  pottery     | "Town pottery"             | 70  | 48  | 6  | 14
+  works       | "Canal-side works"         | 160 | 120 | 10 | 20
+  manufactory | "World-famous manufactory" | 400 | 240 | 14 | 24
 }
 
 pub fn Rank.next(self) -> Rank? { Rank.all.get(Int(self) + 1) }
@@ -21,6 +21,6 @@ pub fn Rank.promoted(self, renown: Int, products: Int) -> Rank {
   ) else self
 }
 
-expect Rank.shed.promoted(14, 500) == :shed and Rank.shed.promoted(500, 11) == :shed
-expect Rank.shed.promoted(15, 12) == :shop and Rank.shed.promoted(200, 95) == :pottery
-expect Rank.works.promoted(0, 96) == :works
+expect Rank.shed.promoted(19, 500) == :shed and Rank.shed.promoted(500, 11) == :shed
+expect Rank.shed.promoted(20, 12) == :shop and Rank.shed.promoted(160, 119) == :pottery
+expect Rank.works.promoted(0, 120) == :works

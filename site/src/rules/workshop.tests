@@ -57,12 +57,12 @@ test "an order goes out short on the evening that it's due" {
 test "a worn foot spoils the pieces that stand on it" {
   var workshop = Workshop([:melon, :melon, :ring, :button, :button])
   for _ in 0..3 { workshop.add_rack() }
-  workshop.take_on(order(1, jar, 24))
-  for day in 2..=4 { _ = workshop.work(day) }
+  workshop.take_on(order(1, jar, 30))
+  for day in 2..=5 { _ = workshop.work(day) }
 
-  // Three days wear the foot by 27, so its next three castings are its last crisp ones.
-  grades = workshop.work(5)[0].grades
-  expect grades.count(grade => grade == :crisp) == 21 and grades[21..] == [:soft, :soft, :soft]
+  // Four days wear the foot by 36, so its next four castings are its last crisp ones.
+  grades = workshop.work(6)[0].grades
+  expect grades.count(grade => grade == :crisp) == 28 and grades[28..] == [:soft, :soft]
 }
 
 type Choice = Int where 0 <= it <= 3

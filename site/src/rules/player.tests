@@ -1,0 +1,53 @@
+// A simple player, which shows that the game can be won, and about how long that takes.
+import ./forecast
+import ./game { Game, Move, Purchase }
+import ./molds { soft_at }
+import ./products { added_by }
+import ./shapes { Shape }
+
+pub fn next_move(game: Game) -> Move {
+  for offer in game.offers.sorted_by(it => -it.full_pay()) {
+    if not offer.product.can_be_made(game.workshop.shapes) { panic("this can't be made") }
+    found = forecast.prospect(game.workshop, offer, game.day)
+    if found.shipment.is_full() and found.crowded_out.is_empty() { return :accept(offer.id) }
+  }
+
+  purchase = wanted(game)
+  if game.can_buy(purchase) { :buy(purchase) } else { :next_day }
+}
+
+fn wanted(game: Game) -> Purchase {
+  workshop = game.workshop
+  for at, mold in workshop.molds {
+    if mold.wear >= soft_at and can_spare(game, at) { return :remake(at) }
+  }
+
+  if workshop.racks * 4 + 6 <= workshop.molds.size and game.cost(:rack) is not none { return :rack }
+  for shape in workshop.shapes {
+    if workshop.to_cast(shape) > 16 * workshop.copies(shape) { return :mold(shape) }
+  }
+
+  new_shapes = Shape.all.filter(shape => not workshop.shapes.has(shape))
+  best =
+    new_shapes.max_by(shape => (added_by(shape, workshop.shapes).size + 1) * 1000 / shape.price)
+  :mold(best else return :rack)
+}
+
+fn can_spare(game: Game, at: Int) -> Bool {
+  var workshop = copy game.workshop
+  workshop.remake_mold(at)
+  forecast.shipments(workshop, game.day).all(shipment => shipment.is_full())
+}
+
+pub fn played(seed: Int, last_day: Int) -> Game {
+  var game = Game(seed)
+  while game.day < last_day and game.rank != :manufactory { game.play(next_move(game)) }
+  game
+}
+
+test "a player who trusts the forecasts is never late, and wins in six to ten weeks" {
+  set_time_limit(120s)
+  game = played(each(1, 2, 3), 70)
+  expect game.rank == :manufactory and game.day > 42
+  expect game.ledger.all(shipment => shipment.is_full())
+}
