@@ -25,7 +25,8 @@ pub fn detail(shape: Shape) -> Text {
 pub data Placed { shape: Shape, x: F64 = 0.0, y: F64, slope: F64 = 0.0, side: F64 = 1.0 }
 
 pub fn Placed.transform(self) -> Text {
-  "matrix({@side} 0 {(-@slope * @side).to_fixed(2)} 1 {(@x * @side).to_fixed(1)} {(-@y).to_fixed(1)})"
+  matrix = [@side, @slope * 0.7, -@slope * @side, 1.0, @x * @side, -@y]
+  "matrix({matrix.map(it => it.to_fixed(2)).join(" ")})"
 }
 
 // The parts from back to front, each `gap` away from the body. Spouts and handles come first, so

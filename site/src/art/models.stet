@@ -49,7 +49,7 @@ pub fn outline(shape: Shape) -> Sweep {
     :bow =>
       bent([(-6, -4, 3), (9, 6, 3), (24, 25, 4), (29, 44, 5), (20, 56, 5), (6, 53, 4), (-6, 45, 4)])
     :scroll => bent([
-      (12, -4, 2), (9, -9, 2), (2, -5, 3), (5, 9, 3), (22, 27, 4), (31, 48, 5), (24, 64, 5),
+      (11, -3, 2), (8, -7, 2), (1, -2, 3), (6, 11, 3), (22, 27, 4), (31, 48, 5), (24, 64, 5),
       (9, 64, 4), (1, 51, 4), (8, 44, 3), (14, 50, 2),
     ])
     :trumpet => turned([(0, 15), (7, 11), (18, 10), (29, 15), (36, 23), (39, 23)])

@@ -1,0 +1,84 @@
+// Pictures of parts and of whole pots.
+import ../art/drawings { Placed }
+import ../rules/molds { Grade, Mold, worst_grade }
+import ../rules/products { Product }
+import ../rules/shapes { Shape }
+
+// Each shape is defined once here, and every picture on the page refers to it.
+pub view Definitions() {
+  <svg class="definitions" aria-hidden="true">
+    <defs>
+      <filter id="soft" x="-30%" y="-60%" width="160%" height="220%">
+        <feGaussianBlur stdDeviation="0.9"/>
+      </filter>
+      <filter id="blurred" x="-30%" y="-60%" width="160%" height="220%">
+        <feGaussianBlur stdDeviation="2"/>
+      </filter>
+      for shape in Shape.all {
+        <path id="outline-{shape.name}" d={drawings.strip(shape, -1.0, 1.0)}/>
+        <path
+          id="lines-{shape.name}"
+          d={drawings.detail(shape)}
+          fill="none"
+          stroke-linecap="round"
+          stroke-linejoin="round"
+        />
+        <g id="shading-{shape.name}">
+          <use
+            href="#outline-{shape.name}"
+            fill="none"
+            stroke="#1d1410"
+            stroke-opacity="0.5"
+            stroke-linejoin="round"
+          />
+          <path d={drawings.strip(shape, 0.2, 1.0)} fill="#140a28" fill-opacity="0.1"/>
+          <path d={drawings.strip(shape, 0.66, 1.0)} fill="#140a28" fill-opacity="0.14"/>
+          <path d={drawings.strip(shape, -0.76, -0.4)} fill="#fff" fill-opacity="0.17"/>
+        </g>
+      }
+    </defs>
+  </svg>
+}
+
+pub view Part(shape: Shape, grade: Grade) {
+  <g class="part {shape.name}-part {grade.name}">
+    <use href="#outline-{shape.name}" fill="currentColor"/>
+    <use class="detail" href="#lines-{shape.name}"/>
+    <use class="shading" href="#shading-{shape.name}"/>
+  </g>
+}
+
+// The grade to draw each part at. A part that isn't listed is crisp.
+pub type Wear = List<(Shape, Grade)>
+
+pub fn wear_of(product: Product, molds: [Mold]) -> Wear {
+  product.parts().map(shape => (shape, worst_grade(molds, shape)))
+}
+
+fn grade_in(wear: Wear, shape: Shape) -> Grade {
+  var worst = Grade.crisp
+  for (part, grade) in wear {
+    if part == shape { worst = worst.or_worse(grade) }
+  }
+
+  worst
+}
+
+// A square frame, with the pot standing on its bottom edge. Small pots are left smaller.
+fn frame(parts: [Placed]) -> Text {
+  extent = drawings.extent(parts)
+  side = max(max(extent.width(), extent.height()), 118.0) + 6.0
+  [extent.center().x - side / 2.0, 1.0 - side, side, side].map(it => it.to_fixed(1)).join(" ")
+}
+
+pub view Pot(product: Product, wear: Wear = [], gap: F64 = 0.0) {
+  live parts = drawings.arrange(product, gap)
+
+  <svg class="pot glaze-{product.body.name}" viewBox={frame(@parts)} aria-hidden="true">
+    for at, part in @parts key at {
+      <g transform={part.transform()}>
+        <Part shape={part.shape} grade={grade_in(wear, part.shape)}/>
+      </g>
+    }
+  </svg>
+}
