@@ -44,3 +44,9 @@ test "every order ends as it was forecast" (seed: u16) {
   expect game.ledger.reversed() == expected
   expect game.money == 60 + expected.sum(it => it.pay())
 }
+
+test "either of the first evening's offers can be filled without buying anything" (seed: u16) {
+  var game = Game(seed)
+  game.play(:accept(game.offers[each(0, 1)].id))
+  expect forecast.shipments(game.workshop, game.day)[0].is_full()
+}

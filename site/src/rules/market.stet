@@ -39,18 +39,24 @@ pub fn offers(catalog: [Product], rank: Rank, seed: Int, day: Int) -> List<Order
     choices = prefer(catalog, it => turn > 0 or it.uses(in_fashion) > 0)
     liked = prefer(choices, it => buyer.likes.has(it.form))
     product = liked[rng.below(liked.size)]
-    days = rng.between(2, 6)
+    quantity = rng.between(rank.smallest_order, rank.largest_order)
+    days = rng.between(fewest_days(rank, quantity), 6)
     offered.push(Order {
       id: day * most_callers + turn,
       buyer,
       product,
-      quantity: rng.between(rank.smallest_order, rank.largest_order),
+      quantity,
       price: price(product, buyer, days, in_fashion),
       due: day + days,
     })
   }
 
   offered
+}
+
+// A beginner is given long enough to fill any one order with a single set of molds.
+fn fewest_days(rank: Rank, quantity: Int) -> Int {
+  if rank == :shed { max(2, quantity - 2) } else { 2 }
 }
 
 // Those that are wanted, or all of them if none is.
