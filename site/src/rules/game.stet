@@ -4,6 +4,7 @@ import ./market
 import ./orders { Order, Shipment }
 import ./products { Product }
 import ./ranks { Rank }
+import ./sales { Sale }
 import ./shapes { Shape }
 import ./workshop { Workshop }
 
@@ -24,7 +25,8 @@ pub type Game {
   pub readonly rank: Rank = :shed,
   pub readonly workshop: Workshop,
   pub readonly offers: List<Order> = [],
-  pub readonly ledger: List<Shipment> = [],
+  pub readonly shipped_today: List<Shipment> = [],
+  pub readonly ledger: List<Sale> = [],
 }
   // Whatever is offered has matching joints, and a mold for each of its parts.
   claim every offer in @offers { offer.product.can_be_made(@workshop.shapes) }
@@ -99,6 +101,7 @@ fn Game.buy(edit self, purchase: Purchase) {
 
 fn Game.next_day(edit self) {
   @day += 1
+  @shipped_today.clear()
   for shipment in @workshop.work(@day) { @settle(shipment) }
   @rank = @rank.promoted(@renown, @catalog().size)
   @receive_buyers()
@@ -107,7 +110,8 @@ fn Game.next_day(edit self) {
 fn Game.settle(edit self, shipment: Shipment) {
   @money += shipment.pay()
   @renown = max(0, @renown + shipment.renown())
-  @ledger.insert(0, shipment)
+  @shipped_today.push(shipment)
+  @ledger.insert(0, Sale(shipment))
   if @ledger.size > ledger_length { @ledger.truncate(ledger_length) }
 }
 

@@ -40,8 +40,13 @@ test "every order ends as it was forecast" (seed: u16) {
   game.play(:buy(:rack))
   for offer in copy game.offers { game.play(:accept(offer.id)) }
   expected = forecast.shipments(game.workshop, game.day)
-  for _ in 0..6 { game.play(:next_day) }
-  expect game.ledger.reversed() == expected
+  var shipped = List<Shipment>()
+  for _ in 0..6 {
+    game.play(:next_day)
+    shipped.extend(game.shipped_today)
+  }
+
+  expect shipped == expected and game.ledger.reversed() == expected.map(it => Sale(it))
   expect game.money == 60 + expected.sum(it => it.pay())
 }
 

@@ -3,6 +3,7 @@ import json { Json }
 import ./molds { Grade }
 import ./products { Form, Product }
 import ./shapes { Shape }
+import ./stock { Piece }
 
 // `percent` is what such a buyer offers, compared with the list price.
 pub table Standard | percent: Int {
@@ -56,20 +57,22 @@ pub fn demand(orders: [Order], shape: Shape) -> Int {
   orders.sum(order => order.needs(shape))
 }
 
-// An order that has been closed, with the grade of each piece that went out.
-pub data Shipment { order: Order, day: Int, grades: List<Grade> }
+// An order that has been closed. If it's short, `scarcest` is the part that it most lacked.
+pub data Shipment { order: Order, day: Int, pieces: List<Piece>, scarcest: Shape }
 
 pub Shipment is Json
 
-pub fn Shipment.missing(self) -> Int { @order.quantity - @grades.size }
+pub fn Shipment.grades(self) -> List<Grade> { @pieces.map(piece => piece.grade()) }
+
+pub fn Shipment.missing(self) -> Int { @order.quantity - @pieces.size }
 
 pub fn Shipment.is_full(self) -> Bool { @missing() == 0 }
 
 // A buyer who is sent too few pieces takes them at half price.
 pub fn Shipment.pay(self) -> Int {
-  claim 0 <= result <= @order.price * @grades.size
+  claim 0 <= result <= @order.price * @pieces.size
 
-  percents = @grades.sum(grade => percent_paid(@order.buyer.standard, grade))
+  percents = @grades().sum(grade => percent_paid(@order.buyer.standard, grade))
   worth = @order.price * percents / 100
   if @is_full() { worth } else { worth / 2 }
 }
@@ -77,5 +80,5 @@ pub fn Shipment.pay(self) -> Int {
 // A full order earns a point for each piece that isn't blurred. A short one earns none, and loses
 // a point for each piece that's missing.
 pub fn Shipment.renown(self) -> Int {
-  if @is_full() { @grades.count(grade => grade != :blurred) } else { -@missing() }
+  if @is_full() { @grades().count(grade => grade != :blurred) } else { -@missing() }
 }

@@ -1,8 +1,14 @@
 import ./samples { jar, order, urn }
+import ./stock { Casting }
 
-fn pay(buyer: Buyer, grades: [Grade]) -> Int {
-  Shipment { order: order(1, jar, 3, buyer: buyer), day: 2, grades }.pay()
+// What's sent for an order of three jars at $10, whose bodies have these grades.
+fn shipment(grades: [Grade], buyer: Buyer = :tea_room) -> Shipment {
+  pieces =
+    grades.map(grade => Piece { order_id: 1, parts: [Casting { serial: 0, shape: :melon, grade }] })
+  Shipment { order: order(1, jar, 3, buyer: buyer), day: 2, pieces, scarcest: :melon }
 }
+
+fn pay(buyer: Buyer, grades: [Grade]) -> Int { shipment(grades, buyer).pay() }
 
 test "fussier buyers pay less for worn detail" {
   expect pay(:hotel, [:crisp, :crisp, :crisp]) == 30
@@ -22,7 +28,6 @@ test "demand counts pairs of handles, and leaves out the pieces that are made" {
 }
 
 test "blurred pieces earn no renown, and missing ones cost it" {
-  full = Shipment { order: order(1, jar, 3), day: 2, grades: [:crisp, :soft, :blurred] }
-  expect full.renown() == 2
-  expect Shipment { ..full, grades: [:crisp] }.renown() == -2
+  expect shipment([:crisp, :soft, :blurred]).renown() == 2
+  expect shipment([:crisp]).renown() == -2
 }

@@ -49,5 +49,5 @@ test "a player who trusts the forecasts is never late, and wins in six to ten we
   set_time_limit(120s)
   game = played(each(1, 2, 3), 70)
   expect game.rank == :manufactory and game.day > 42
-  expect game.ledger.all(shipment => shipment.is_full())
+  expect game.ledger.all(sale => sale.sent == sale.ordered)
 }

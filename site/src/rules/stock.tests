@@ -1,3 +1,5 @@
+import ./samples
+
 fn stock_of(shapes: [Shape]) -> Stock {
   var stock = Stock()
   for shape in shapes {
@@ -34,4 +36,8 @@ test "a save that has one casting in two pieces isn't read" {
   saved = json.encode(stock)
   expect json.try_decode<Stock>(saved) == stock
   expect json.try_decode<Stock>(saved.replace(`"serial":1`, `"serial":0`)) is none
+}
+
+test "one handle is too few for an urn" {
+  expect stock_of([:melon, :ring, :button, :ear]).scarcest(samples.urn) == :ear
 }

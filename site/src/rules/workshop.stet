@@ -116,6 +116,6 @@ fn Workshop.ship_orders(edit self, day: Int) -> List<Shipment> {
 // Sends off whatever has been made for an order. Its loose parts stay for the others.
 pub fn Workshop.close(edit self, order_id: Int, day: Int) -> Shipment? {
   at = try @orders.find_where(order => order.id == order_id)
-  grades = @stock.ship(order_id).map(piece => piece.grade())
-  Shipment { order: @orders.remove(at), day, grades }
+  order = @orders.remove(at)
+  Shipment { scarcest: @stock.scarcest(order.product), order, day, pieces: @stock.ship(order_id) }
 }

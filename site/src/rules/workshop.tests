@@ -61,7 +61,7 @@ test "a worn foot spoils the pieces that stand on it" {
   for day in 2..=5 { _ = workshop.work(day) }
 
   // Four days wear the foot by 36, so its next four castings are its last crisp ones.
-  grades = workshop.work(6)[0].grades
+  grades = workshop.work(6)[0].grades()
   expect grades.count(grade => grade == :crisp) == 28 and grades[28..] == [:soft, :soft]
 }
 
@@ -84,9 +84,9 @@ fn shipments(wishes: [Wish], racks: Int, last_due: Int) -> List<Shipment> {
   for day in 2..=8 { shipped.append(workshop.work(day)) }
 
   // Every casting has either gone out in one piece, or is still loose.
-  used = shipped.sum(it => it.grades.size * it.order.product.parts().size)
+  used = shipped.sum(it => it.pieces.size * it.order.product.parts().size)
   expect workshop.stock.cast_count == used + workshop.stock.loose.size
-  expect shipped.all(it => it.grades.size == it.order.made and it.day <= it.order.due)
+  expect shipped.all(it => it.pieces.size == it.order.made and it.day <= it.order.due)
   expect workshop.orders.is_empty() and workshop.stock.pieces.is_empty()
   shipped
 }
