@@ -34,7 +34,26 @@ small { color: var(--faint-ink) }
 .heading { display: flex; flex-wrap: wrap; align-items: center; gap: 0.4rem 0.75rem; min-height: 2.25rem; margin-bottom: 0.5rem }
 .heading > :first-child { margin-inline-end: auto }
 
-/* Each body has a glaze of its own. */
+.page-width { max-width: 84rem; margin-inline: auto; padding-inline: clamp(0.75rem, 2vw, 1.5rem) }
+
+.bar { position: sticky; top: 0; z-index: 2; background: var(--sheet); border-bottom: 1px solid var(--rule); box-shadow: 0 2px 6px #5a3c1a14 }
+.bar > div { display: flex; flex-wrap: wrap; align-items: center; justify-content: space-between; gap: 0 1rem; min-height: 3.4rem }
+.bar [role=tablist] { flex: 1; align-self: stretch; margin: 0; border: 0; box-shadow: none }
+.bar [role=tab] { height: auto; min-height: 2.5rem; font: 1rem var(--font-heading) }
+[role=tabpanel] { display: grid; grid-template-columns: minmax(0, 1fr); gap: 1.25rem; margin: 0; padding: 0 }
+html { scroll-padding-top: 7rem }
+
+main { display: grid; grid-template-columns: minmax(0, 1fr) 23rem; align-items: start; gap: 1.75rem; padding-block: 1rem 3rem }
+
+@media (width < 60rem) {
+  main { grid-template-columns: minmax(0, 1fr) }
+  .bar > div { padding-top: 0.4rem }
+  .bar [role=tablist] { order: 1; flex-basis: 100% }
+  .bar [role=tab] { font-size: 0.875rem }
+}
+
+/* Each body has a glaze of its own, and any other part is bare clay until it's joined to one. */
+.unglazed { color: #b9693f }
 .glaze-melon { color: #4f9481 }
 .glaze-onion { color: #4a6fb5 }
 .glaze-basket { color: #c4882d }

@@ -1,11 +1,44 @@
-import ./rules/game { Game }
+import widgets/tabs
+import widgets/tooltips
+import ./session
+import ./views/bar
+import ./views/buyers { Buyers }
 import ./views/catalog { Catalog }
 import ./views/pot { Definitions }
 
+table Room | title: Str {
+  catalog  | "Catalog"
+}
+
+var room = Room.catalog
+
 view Page() {
-  <main class="light">
+  <div class="light">
     <Definitions/>
-    <h1>"Spouts, Lids and Handles"</h1>
-    <Catalog game={Game(1)}/>
-  </main>
+    <header class="page-width"><h1>"Spouts, Lids and Handles"</h1></header>
+    <div class="bar">
+      <div class="page-width">
+        <tabs.Tabs
+          id="rooms"
+          aria-label="Rooms"
+          items={Room.all}
+          selected={@room}
+          on.select={@room = value}
+        >
+          view label(choice) { {choice.title} }
+        </tabs.Tabs>
+        <bar.Figures game={session.game}/>
+        <bar.Buttons/>
+      </div>
+    </div>
+    <main class="page-width">
+      <tabs.Panel id="rooms">
+        match @room {
+          :catalog => <Catalog game={session.game}/>
+        }
+      </tabs.Panel>
+      <Buyers game={session.game}/>
+    </main>
+    <tooltips.Tooltips/>
+  </div>
 }

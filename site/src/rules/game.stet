@@ -1,5 +1,6 @@
 // A whole game: the workshop, its money and its name, and the moves that a player can make.
 import json { Json }
+import ./forecast { Prospect }
 import ./market
 import ./orders { Order, Shipment }
 import ./products { Product }
@@ -44,6 +45,11 @@ pub fn Game.catalog(self) -> List<Product> { products.catalog(@workshop.shapes) 
 
 pub fn Game.fashion(self, weeks_ahead: Int = 0) -> Shape {
   market.fashion(@seed, market.week_of(@day) + weeks_ahead)
+}
+
+pub fn Game.prospect(self, order_id: Int) -> Prospect? {
+  offer = try @offers.first_where(it => it.id == order_id)
+  forecast.prospect(@workshop, offer, @day)
 }
 
 // A move that isn't possible does nothing, since it may come from a second click or an old tab.

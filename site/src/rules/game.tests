@@ -1,5 +1,3 @@
-import ./forecast
-
 test "a first mold costs its price, a copy half, and what can't be afforded isn't bought" {
   var game = Game(1)
   game.play(:buy(:mold(:trumpet)))

@@ -7,8 +7,7 @@ import ./shapes { Shape }
 
 pub fn next_move(game: Game) -> Move {
   for offer in game.offers.sorted_by(it => -it.full_pay()) {
-    if not offer.product.can_be_made(game.workshop.shapes) { panic("this can't be made") }
-    found = forecast.prospect(game.workshop, offer, game.day)
+    found = game.prospect(offer.id) else panic("this is on offer")
     if found.shipment.is_full() and found.crowded_out.is_empty() { return :accept(offer.id) }
   }
 

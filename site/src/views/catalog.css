@@ -1,9 +1,10 @@
-.plate { margin-top: 1rem; padding: 1rem 1.25rem 1.25rem; background: var(--sheet); border: 4px double var(--rule) }
+.plate { padding: 1rem 1.25rem 1.25rem; background: var(--sheet); border: 4px double var(--rule) }
 h3 { text-align: center; text-transform: uppercase; letter-spacing: 0.2em }
 ul { display: grid; grid-template-columns: repeat(auto-fill, minmax(8rem, 1fr)); gap: 0.5rem; margin-top: 0.5rem }
 
 /* There may be 512 pictures, so the browser is told to skip those that are out of sight. */
-li { content-visibility: auto; contain-intrinsic-height: auto 12rem; margin: 0; padding: 4px }
+li:nth-child(n + 13) { content-visibility: auto; contain-intrinsic-height: auto 12rem }
+li { margin: 0; padding: 4px }
 
 .product { display: grid; justify-items: center; gap: 0.1rem; width: 100%; padding: 0.35rem; border-radius: var(--radius); text-align: center }
 .name { margin-top: 0.3rem; font-family: var(--font-heading) }

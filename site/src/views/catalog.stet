@@ -2,14 +2,13 @@
 import ../rules/game { Game }
 import ../rules/molds { Mold }
 import ../rules/products { Form, Product }
+import ../session
 import ./pot { Pot, wear_of }
 import ./words
 
 pub view Catalog(game: Game) {
-  live products = game.catalog()
-
   for form in Form.all {
-    of_form = @products.filter(product => product.form == form)
+    of_form = session.catalog.filter(product => product.form == form)
     if of_form.is_empty() { continue }
     <section class="plate">
       <h3>"{form.plural} " <small>"{of_form.size}"</small></h3>

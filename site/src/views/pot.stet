@@ -82,3 +82,16 @@ pub view Pot(product: Product, wear: Wear = [], gap: F64 = 0.0) {
     }
   </svg>
 }
+
+// Moves a part to the middle of a picture, and scales it to fit in `size`.
+pub fn centered(shape: Shape, size: F64) -> Text {
+  bounds = drawings.bounds(shape)
+  scale = size / max(max(bounds.width(), bounds.height()), 52.0)
+  "scale({scale.to_fixed(2)}) translate({(-bounds.center().x).to_fixed(1)} {bounds.center().y.to_fixed(1)})"
+}
+
+pub view PartPicture(shape: Shape, grade: Grade = :crisp) {
+  <svg class="pot unglazed glaze-{shape.name}" viewBox="-50 -50 100 100" aria-hidden="true">
+    <g transform={centered(shape, 94.0)}><Part shape={shape} grade={grade}/></g>
+  </svg>
+}

@@ -1,5 +1,8 @@
 // The phrases that several views share.
+import ../rules/molds { Grade }
+import ../rules/orders { Order, Shipment }
 import ../rules/products { Product }
+import ../rules/shapes { Shape }
 
 pub fn dollars(amount: Int) -> Text { "${amount.with_commas()}" }
 
@@ -7,4 +10,40 @@ pub fn dollars(amount: Int) -> Text { "${amount.with_commas()}" }
 pub fn fittings(product: Product) -> Text {
   parts = [product.top, product.spout, product.handle, some(product.foot)]
   parts.filter_map(part => part?.word).join(" · ")
+}
+
+pub fn goods(order: Order) -> Text {
+  "{order.quantity} {order.product.body.word} {order.product.form.plural.lower_ascii()}"
+}
+
+pub fn plural(shape: Shape) -> Text { "{shape.word} {shape.role.plural.lower_ascii()}" }
+
+pub fn when(day: Int, today: Int) -> Text {
+  if day == today + 1 { "tomorrow" } else { "in {day - today} days" }
+}
+
+// Counts the worn pieces, as in " (2 soft, 1 blurred)". It's empty if there are none.
+pub fn flaws(shipment: Shipment) -> Text {
+  counts = [Grade.soft, Grade.blurred].filter_map(grade => {
+    count = shipment.grades().count(it => it == grade)
+    if count > 0 { some("{count} {grade.name}") } else { none }
+  })
+
+  if counts.is_empty() { "" } else { " ({counts.join(", ")})" }
+}
+
+// Says how an order is forecast to end.
+pub fn outlook(shipment: Shipment, today: Int) -> Text {
+  pay = dollars(shipment.pay())
+  if shipment.is_full() {
+    return "Ready {when(shipment.day, today)}, for {pay}{flaws(shipment)}"
+  }
+
+  "{shipment.missing()} short, for {pay}: too few {plural(shipment.scarcest)}"
+}
+
+// The class that colors a remark about this shipment.
+pub fn tone(shipment: Shipment) -> Literal {
+  if not shipment.is_full() { return "bad" }
+  if shipment.pay() < shipment.order.full_pay() { "caution" } else { "good" }
 }

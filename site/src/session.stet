@@ -1,0 +1,26 @@
+// The game that's being played. It's saved after every move, and is the same in every tab.
+import storage
+import extra/undo
+import ./rules/game { Game, Move }
+
+var first_seed = new_seed()
+var history = undo.History<Game>.new(max_steps: 50)
+
+live saved = storage.slot("game", Game(@first_seed), on.outside_change: @history.clear())
+
+pub live game = @saved.value
+pub live catalog = @game.catalog()
+pub live can_undo = @history.can_undo()
+
+fn new_seed() -> Int { Random.below(1_000_000) }
+
+pub fn play(move: Move) {
+  before = copy @game
+  @saved.change(it => it.play(move))
+  if @game != before { @history.record(before) }
+}
+
+pub fn take_back() {
+  var earlier = copy @game
+  if @history.undo(edit earlier) { @saved.set(earlier) }
+}

@@ -1,0 +1,29 @@
+// The figures and the buttons that stay at the top of the window.
+import icons { Icon }
+import ../rules/game { Game }
+import ../session
+import ./words
+
+pub view Figures(game: Game) {
+  <dl class="figures">
+    <div><dt>"Day"</dt><dd id="day">"{game.day}"</dd></div>
+    <div><dt>"Cash"</dt><dd id="cash" key={game.money}>{words.dollars(game.money)}</dd></div>
+  </dl>
+}
+
+pub view Buttons() {
+  <div class="buttons">
+    <button
+      class="ghost icon"
+      aria-label="Undo"
+      data-tip="Undo"
+      disabled={not session.can_undo}
+      on.click={session.take_back()}
+    >
+      <Icon name={icons.undo_2}/>
+    </button>
+    <button class="primary" on.click={session.play(:next_day)}>
+      <Icon name={icons.sunrise}/>"Next day"
+    </button>
+  </div>
+}

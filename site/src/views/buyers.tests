@@ -1,0 +1,25 @@
+import test_tabs { css }
+import ../helpers { open, take_jars, take_teapots }
+
+with test_tabs
+
+test "each offer gives its terms and its forecast" {
+  tab = open()
+  expect tab.texts(css(".offer h3")) == ["4 Melon jars $36", "4 Melon teapots $72"]
+  expect tab.texts(css(".offer small"))
+    == ["Pier Fairground · due in 4 days", "Willow Tea Rooms · due in 4 days"]
+  expect tab.texts(css(".offer .badge")) == ["easygoing", "in fashion", "fair", "in fashion"]
+  expect tab.texts(css(".outlook .good"))
+    == ["Ready in 2 days, for $36", "Ready in 2 days, for $72"]
+  expect tab.texts(css(".fashion p")) == ["This week Melon body", "From day 8 Basket body"]
+}
+
+test "taking one offer changes the forecast for the other" {
+  tab = open()
+  tab.click(take_jars)
+
+  // The body's mold casts 3 + 1 + 1 + 1 by day 5, and the jars take four of those.
+  expect tab.texts(css(".outlook .bad")) == ["2 short, for $18: too few Melon bodies"]
+  tab.click(take_teapots)
+  expect tab.is_visible("No one else is waiting. More buyers call tomorrow.")
+}
