@@ -1,16 +1,19 @@
+import widgets/dialog
 import widgets/tabs
 import widgets/tooltips
 import ./session
 import ./views/bar
 import ./views/buyers { Buyers }
 import ./views/catalog { Catalog }
+import ./views/order_book { OrderBook }
 import ./views/pot { Definitions }
 
 table Room | title: Str {
+  workshop | "Workshop"
   catalog  | "Catalog"
 }
 
-var room = Room.catalog
+var room = Room.workshop
 
 view Page() {
   <div class="light">
@@ -34,11 +37,13 @@ view Page() {
     <main class="page-width">
       <tabs.Panel id="rooms">
         match @room {
+          :workshop => <OrderBook game={session.game}/>
           :catalog => <Catalog game={session.game}/>
         }
       </tabs.Panel>
       <Buyers game={session.game}/>
     </main>
+    <dialog.ConfirmDialog/>
     <tooltips.Tooltips/>
   </div>
 }

@@ -83,6 +83,16 @@ pub view Pot(product: Product, wear: Wear = [], gap: F64 = 0.0) {
   </svg>
 }
 
+pub view Silhouette(product: Product) {
+  live parts = drawings.arrange(product, 0.0)
+
+  <svg class="pot" viewBox={frame(@parts)} fill="currentColor" aria-hidden="true">
+    for at, part in @parts key at {
+      <use href="#outline-{part.shape.name}" transform={part.transform()}/>
+    }
+  </svg>
+}
+
 // Moves a part to the middle of a picture, and scales it to fit in `size`.
 pub fn centered(shape: Shape, size: F64) -> Text {
   bounds = drawings.bounds(shape)

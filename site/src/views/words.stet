@@ -6,6 +6,10 @@ import ../rules/shapes { Shape }
 
 pub fn dollars(amount: Int) -> Text { "${amount.with_commas()}" }
 
+pub fn signed(number: Int) -> Text {
+  if number < 0 { "−{-number}" } else { "+{number}" }
+}
+
 // Names every part but the body, which is already in the product's title.
 pub fn fittings(product: Product) -> Text {
   parts = [product.top, product.spout, product.handle, some(product.foot)]

@@ -1,0 +1,40 @@
+import test_tabs { css, role }
+import ../helpers { day_and_cash, game_after, open, take_jars, take_teapots }
+
+with test_tabs
+
+test "a board fills day by day, and stays for the evening that it's shipped" {
+  tab = open()
+  tab.click(take_teapots)
+  expect tab.count(css(".piece")) == 0 and tab.count(css(".gap")) == 4
+  tab.click("Next day")
+  expect tab.count(css(".piece .swan-part")) == 3 and tab.count(css(".gap")) == 1
+  expect tab.texts(css(".open :is(small, .badge, p)"))
+    == ["Willow Tea Rooms · 3 made", "Due in 3 days", "Ready tomorrow, for $72"]
+  tab.click("Next day")
+  expect tab.count(css(".shipped .piece")) == 4
+  expect tab.texts(css(".order p")) == ["Paid $72 · +4 renown"]
+  tab.click("Next day")
+  expect tab.is_visible("The boards are bare. Take an order from a buyer at the door.")
+}
+
+test "an order that's overbooked goes out short, as its board warned" {
+  tab = open()
+  tab.click(take_jars)
+  tab.click(take_teapots)
+  expect tab.texts(css(".order p"))
+    == ["Ready in 2 days, for $36", "2 short, for $18: too few Melon bodies"]
+  for _ in 0..4 { tab.click("Next day") }
+  expect tab.texts(css(".stamp, .order p")) == ["2 short", "Paid $18 · −2 renown"]
+  expect day_and_cash(tab) == "5 $184"
+}
+
+test "giving up asks first, and then sells what's made at half price" {
+  tab = open(game_after([:accept(5), :next_day]))
+  tab.click("Give up 4 Melon teapots")
+  tab.click("Keep the order")
+  expect tab.count(css(".open")) == 1
+  tab.click("Give up 4 Melon teapots")
+  tab.click(role(:button, "Give up"))
+  expect tab.count(css(".open")) == 0 and day_and_cash(tab) == "2 $157"
+}
