@@ -18,7 +18,7 @@
   --bad: #ad3524;
 }
 
-body { background: var(--paper); color: var(--ink) }
+body, .page { min-height: 100dvh; background: var(--paper); color: var(--ink) }
 h1, h2, h3 { font-family: var(--font-heading); margin: 0 }
 h2 { font-size: 1.2rem }
 h3 { font-size: 1rem }

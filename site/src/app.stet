@@ -3,6 +3,7 @@ import widgets/tabs
 import widgets/tooltips
 import ./session
 import ./views/bar
+import ./views/bench { Bench }
 import ./views/buyers { Buyers }
 import ./views/catalog { Catalog }
 import ./views/order_book { OrderBook }
@@ -16,7 +17,7 @@ table Room | title: Str {
 var room = Room.workshop
 
 view Page() {
-  <div class="light">
+  <div class="page light">
     <Definitions/>
     <header class="page-width"><h1>"Spouts, Lids and Handles"</h1></header>
     <div class="bar">
@@ -37,7 +38,10 @@ view Page() {
     <main class="page-width">
       <tabs.Panel id="rooms">
         match @room {
-          :workshop => <OrderBook game={session.game}/>
+          :workshop => {
+            <OrderBook game={session.game}/>
+            <Bench game={session.game}/>
+          }
           :catalog => <Catalog game={session.game}/>
         }
       </tabs.Panel>

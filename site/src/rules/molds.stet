@@ -25,6 +25,7 @@ pub type Mold {
   pub readonly shape: Shape,
   pub readonly water: Size = 0,
   pub readonly wear: Size = 0,
+  pub readonly cast_today: Size = 0,
 }
 
 pub Mold is Json
@@ -55,6 +56,7 @@ pub fn Mold.pour(edit self) -> Grade {
   grade = @grade()
   @wear += if @water >= damp_at { 2 } else { 1 }
   @water += drops_per_casting(@shape)
+  @cast_today += 1
   grade
 }
 
@@ -63,6 +65,7 @@ pub fn Mold.dry_overnight(edit self, is_racked: Bool) {
   claim @wear == old @wear and @shape == old @shape
 
   @water = if is_racked { 0 } else { max(0, @water - drops_dried_on_bench) }
+  @cast_today = 0
 }
 
 // Fresh plaster has all of its detail, but it comes back from the mold maker wet.

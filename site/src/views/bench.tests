@@ -1,0 +1,29 @@
+import test_tabs { BrowserTab, css }
+import ../helpers { day_and_cash, game_after, open }
+
+with test_tabs
+
+// The molds stand in this order: body, foot, spout, lid and handle.
+fn drops(tab: BrowserTab) -> List<Int> {
+  List.filled_by(5, at => tab.count(css(".shelves li:nth-child({at + 1}) .drop.full")))
+}
+
+test "a day's casting shows on each mold" {
+  tab = open(game_after([:accept(4)]))
+  expect drops(tab) == [0, 0, 0, 0, 0]
+  tab.click("Next day")
+  expect drops(tab) == [6, 4, 0, 4, 0]
+  expect tab.texts(css(".gauges > span:first-of-type")) == ["wet", "damp", "dry", "damp", "dry"]
+  expect tab.texts(css(".to-cast")).filter(text => text != "") == ["1 to cast"]
+  expect tab.attribute(css(".shelves li:nth-child(2) .detail-left"), "width") == "75"
+}
+
+test "a rack takes two molds, and rescues an order" {
+  tab = open(game_after([:accept(4), :accept(5), :next_day]))
+  expect tab.count(css(".order .bad")) == 1
+  tab.click("Buy a drying rack $70")
+  expect day_and_cash(tab) == "2 $60" and tab.is_disabled("Buy a drying rack $140")
+  expect tab.count(css(".rack")) == 2 and tab.count(css(".shelves li:first-child .rack")) == 1
+  expect tab.has_text(css(".racks"), "1 rack, with 2 of 2 places")
+  expect tab.texts(css(".order p")) == ["Ready tomorrow, for $36", "Ready in 2 days, for $72"]
+}
