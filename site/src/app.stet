@@ -1,6 +1,7 @@
 import widgets/dialog
 import widgets/tabs
 import widgets/tooltips
+import ./rules/shapes { Shape }
 import ./session
 import ./views/bar
 import ./views/bench { Bench }
@@ -8,6 +9,7 @@ import ./views/buyers { Buyers }
 import ./views/catalog { Catalog }
 import ./views/order_book { OrderBook }
 import ./views/pot { Definitions }
+import ./views/shape_dialog { ShapeDialog }
 
 table Room | title: Str {
   workshop | "Workshop"
@@ -15,6 +17,7 @@ table Room | title: Str {
 }
 
 var room = Room.workshop
+var inspected: Shape? = none
 
 view Page() {
   <div class="page light">
@@ -40,13 +43,16 @@ view Page() {
         match @room {
           :workshop => {
             <OrderBook game={session.game}/>
-            <Bench game={session.game}/>
+            <Bench game={session.game} on.inspect={@inspected = value}/>
           }
           :catalog => <Catalog game={session.game}/>
         }
       </tabs.Panel>
       <Buyers game={session.game}/>
     </main>
+    if @inspected is some(shape) {
+      <ShapeDialog shape={shape} game={session.game} on.close={@inspected = none}/>
+    }
     <dialog.ConfirmDialog/>
     <tooltips.Tooltips/>
   </div>

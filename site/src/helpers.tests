@@ -1,6 +1,7 @@
 import json
 import test_tabs { BrowserTab, css, open_tab }
 import ./rules/game { Game, Move }
+import ./rules/shapes { Shape }
 
 // On this game's first evening, the fairground wants 4 jars at $9 and the tea rooms want 4 teapots
 // at $18, both by day 5.
@@ -20,3 +21,14 @@ pub fn open(game: Game = game_after([])) -> BrowserTab {
 }
 
 pub fn day_and_cash(tab: BrowserTab) -> Text { tab.texts(css("#day, #cash")).join(" ") }
+
+// The first evening, as if these molds had come second-hand.
+pub fn game_with_wear(wear: [(Shape, Int)]) -> Game {
+  var saved = json.encode(game_after([]))
+  for (shape, amount) in wear {
+    mold = `"shape":"` + shape.name + `","water":0,"wear":`
+    saved = saved.replace("{mold}0", "{mold}{amount}")
+  }
+
+  json.try_decode<Game>(saved) else panic("wear breaks no rule")
+}

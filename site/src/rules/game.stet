@@ -2,6 +2,7 @@
 import json { Json }
 import ./forecast { Prospect }
 import ./market
+import ./molds { Mold }
 import ./orders { Order, Shipment }
 import ./products { Product }
 import ./ranks { Rank }
@@ -14,7 +15,7 @@ const first_money = 130
 pub const most_racks = 8
 pub const ledger_length = 100
 
-pub type Purchase = mold(Shape) | remake(at: Int) | rack
+pub type Purchase = mold(Shape) | remake(at: Int) | remake_worn | rack
 pub type Move = accept(order_id: Int) | give_up(order_id: Int) | buy(Purchase) | next_day
 
 // The player acts in the evening, so `day` is the day whose work has just been done.
@@ -78,11 +79,17 @@ pub fn Game.cost(self, purchase: Purchase) -> Int? {
     :mold(shape) => if @workshop.copies(shape) == 0 { shape.price } else { shape.price / 2 }
     :remake(at) => {
       mold = try @workshop.molds.get(at)
-      if mold.wear > 0 { mold.shape.price / 4 } else { none }
+      if mold.wear > 0 { remake_price(mold) } else { none }
+    }
+    :remake_worn => {
+      worn = @workshop.molds.filter(mold => mold.is_worn())
+      if worn.is_empty() { none } else { worn.sum(remake_price) }
     }
     :rack => if @workshop.racks < most_racks { 70 * (@workshop.racks + 1) } else { none }
   }
 }
+
+fn remake_price(mold: Mold) -> Int { mold.shape.price / 4 }
 
 pub fn Game.can_buy(self, purchase: Purchase) -> Bool {
   @cost(purchase) is some(cost) and cost <= @money
@@ -101,6 +108,7 @@ fn Game.buy(edit self, purchase: Purchase) {
   match purchase {
     :mold(shape) => @workshop.add_mold(shape)
     :remake(at) => @workshop.remake_mold(at)
+    :remake_worn => @workshop.remake_worn_molds()
     :rack => @workshop.add_rack()
   }
 }

@@ -47,6 +47,8 @@ pub fn Mold.grade(self) -> Grade {
   if @wear >= blurred_at { :blurred } else if @wear >= soft_at { :soft } else { :crisp }
 }
 
+pub fn Mold.is_worn(self) -> Bool { @grade() != :crisp }
+
 // Returns the grade of the part that was cast. Damp plaster is soft, and wears twice as fast.
 pub fn Mold.pour(edit self) -> Grade {
   proved require not @is_wet()

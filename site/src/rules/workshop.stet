@@ -44,6 +44,12 @@ pub fn Workshop.add_mold(edit self, shape: Shape) {
 
 pub fn Workshop.remake_mold(edit self, at: Int) { @molds[at].remake() }
 
+pub fn Workshop.remake_worn_molds(edit self) {
+  for at in 0..@molds.size {
+    if @molds[at].is_worn() { @remake_mold(at) }
+  }
+}
+
 pub fn Workshop.add_rack(edit self) { @racks += 1 }
 
 // Of two orders that are due on the same day, the one that was taken first goes first.

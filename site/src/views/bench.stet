@@ -3,15 +3,20 @@ import icons { Icon }
 import ../rules/drying { places_per_rack }
 import ../rules/game { Game }
 import ../rules/molds { Mold, drops_dried_on_bench }
+import ../rules/shapes { Shape }
 import ./buy_button { BuyButton }
 import ./mold { Gauges, MoldPicture }
 
-pub view Bench(game: Game) {
+pub view Bench(game: Game, on.inspect: Shape) {
+  live worn = game.workshop.molds.count(mold => mold.is_worn())
   live racked = game.workshop.racked()
 
   <section aria-label="Molds" tabindex="-1">
     <div class="heading">
       <h2>"Molds"</h2>
+      <BuyButton purchase={:remake_worn} game={game}>
+        "Remake {@worn.with_noun("worn mold", "worn molds")}"
+      </BuyButton>
       <BuyButton purchase={:rack} game={game}>
         <Icon name={icons.heater}/>"Buy a drying rack"
       </BuyButton>
@@ -21,7 +26,9 @@ pub view Bench(game: Game) {
       for shape in game.workshop.shapes {
         for at, mold in game.workshop.molds key at {
           if mold.shape != shape { continue }
-          <li><Tile mold={mold} game={game} is_racked={@racked.has(at)}/></li>
+          <li>
+            <Tile mold={mold} game={game} is_racked={@racked.has(at)} on.click={on.inspect(shape)}/>
+          </li>
         }
       }
     </ul>
@@ -36,10 +43,10 @@ fn rack_report(racks: Int, in_use: Int) -> Text {
   "{racks.with_noun("rack", "racks")}, with {in_use} of {racks * places_per_rack} places in use tonight. A mold in a rack is dry by morning."
 }
 
-view Tile(mold: Mold, game: Game, is_racked: Bool) {
+view Tile(mold: Mold, game: Game, is_racked: Bool, on.click) {
   live to_cast = game.workshop.to_cast(mold.shape)
 
-  <div class="mold">
+  <button class="plain mold" data-tip="Copy or remake" on.click={on.click()}>
     <MoldPicture mold={mold} is_racked={is_racked} day={game.day}/>
     <span class="label">
       <b>{mold.shape.title()}</b>
@@ -49,5 +56,5 @@ view Tile(mold: Mold, game: Game, is_racked: Bool) {
       </small>
       if is_racked { <span class="sr-only">"in a rack"</span> }
     </span>
-  </div>
+  </button>
 }

@@ -5,3 +5,5 @@
 .soft .detail { filter: url(#soft); stroke-opacity: 0.7 }
 .blurred .detail { filter: url(#blurred); stroke-opacity: 0.6 }
 .blurred .shading { filter: url(#soft) }
+
+.pot-row { display: grid; gap: 0.15rem }

@@ -83,6 +83,18 @@ pub view Pot(product: Product, wear: Wear = [], gap: F64 = 0.0) {
   </svg>
 }
 
+// A few of these products, picked evenly so that they show the range of forms.
+pub view PotRow(products: [Product], molds: [Mold], most: Int) {
+  count = min(most, products.size)
+
+  <div class="pot-row" style.grid-template-columns="repeat({most}, 1fr)">
+    for at in 0..count {
+      product = products[at * products.size / count]
+      <Pot product={product} wear={wear_of(product, molds)}/>
+    }
+  </div>
+}
+
 pub view Silhouette(product: Product) {
   live parts = drawings.arrange(product, 0.0)
 

@@ -1,0 +1,47 @@
+// A close look at the molds of one shape, where they can be remade or copied.
+import ../rules/game { Game }
+import ../rules/molds { Mold, blurred_at, drops_per_casting, soft_at }
+import ../rules/shapes { Shape }
+import ../session
+import ./buy_button { BuyButton }
+import ./mold { Gauges, MoldPicture }
+import ./pot { PotRow }
+import ./sheet { Sheet }
+
+pub view ShapeDialog(shape: Shape, game: Game, on.close) {
+  live workshop = game.workshop
+  live products = session.catalog.filter(product => product.uses(shape) > 0)
+
+  <Sheet title={shape.title()} on.close={on.close()}>
+    <p class="summary">
+      "Each casting adds {drops_per_casting(shape).with_noun("drop", "drops")} of water. "
+      "You have {@workshop.stock.count(shape)} cast and waiting, and your orders need {@workshop.to_cast(shape)} more."
+    </p>
+    <ul class="bare" tabindex="-1">
+      for at, mold in @workshop.molds key at {
+        if mold.shape != shape { continue }
+        <li class="copy">
+          <MoldPicture mold={mold}/>
+          <div class="state"><Gauges mold={mold}/><small>{wear_report(mold)}</small></div>
+          <BuyButton purchase={:remake(at)} game={game}>"Remake"</BuyButton>
+        </li>
+      }
+    </ul>
+    <div class="duplicate">
+      <small>
+        "A remade mold is crisp again, but comes back wet. A copy arrives dry, and shares the work and the wear."
+      </small>
+      <BuyButton purchase={:mold(shape)} game={game}>"Buy a copy"</BuyButton>
+    </div>
+    <h3>"Used in {@products.size} of your {session.catalog.size} products"</h3>
+    <PotRow products={@products} molds={@workshop.molds} most={6}/>
+  </Sheet>
+}
+
+fn wear_report(mold: Mold) -> Text {
+  match mold.grade() {
+    :crisp => "Wear {mold.wear}, soft at {soft_at}"
+    :soft => "Wear {mold.wear}, blurred at {blurred_at}"
+    :blurred => "Wear {mold.wear}, with no detail left"
+  }
+}

@@ -1,0 +1,44 @@
+import test_tabs { css }
+import ../helpers { day_and_cash, game_after, game_with_wear, open }
+
+with test_tabs
+
+test "a copy of the scarce mold rescues an order" {
+  tab = open(game_after([:accept(4), :accept(5), :next_day]))
+  tab.click(css(".shelves li:first-child button"))
+  expect tab.has_text(css(".summary"), "0 cast and waiting, and your orders need 5 more")
+  tab.click("Buy a copy $40")
+  expect tab.texts(css(".copy small")) == ["Wear 4, soft at 40", "Wear 0, soft at 40"]
+  tab.press("escape")
+  expect day_and_cash(tab) == "2 $90" and tab.count(css(".mold")) == 6
+  expect tab.texts(css(".order p")) == ["Ready tomorrow, for $36", "Ready in 2 days, for $72"]
+}
+
+test "a worn mold blurs everything that uses it, until it's remade" {
+  tab = open(game_with_wear([(:swan, 85)]))
+  expect tab.texts(css(".outlook"))
+    == ["Ready in 2 days, for $36", "Ready in 2 days, for $36 (4 blurred)"]
+  tab.click("Catalog")
+  expect tab.count(css(".product .blurred")) == 2
+    and tab.count(css(".product .swan-part.blurred")) == 2
+  tab.click("Workshop")
+  tab.click(css(".shelves li:nth-child(3) button"))
+  expect tab.is_visible("Used in 2 of your 4 products")
+  tab.click("Remake $15")
+  expect tab.texts(css(".copy .gauges > span")) == ["wet", "crisp"]
+    and not tab.is_visible("Remake $15")
+  tab.click("Close")
+  tab.click("Catalog")
+  expect tab.count(css(".blurred")) == 0 and day_and_cash(tab) == "1 $115"
+}
+
+test "remaking the worn molds doesn't mend the pieces that they've cast" {
+  tab = open(game_with_wear([(:melon, 45), (:ear, 90)]))
+  tab.click(helpers.take_teapots)
+  tab.click("Next day")
+  tab.click("Remake 2 worn molds $30")
+  expect day_and_cash(tab) == "2 $100" and tab.count(css(".mold .part.crisp")) == 5
+  expect tab.count(css(".piece .melon-part.soft")) == 3
+    and tab.count(css(".piece .ear-part.blurred")) == 3
+  expect tab.count(css(".piece .crisp")) == 9
+}
