@@ -1,5 +1,6 @@
 import widgets/dialog
 import widgets/tabs
+import widgets/toasts
 import widgets/tooltips
 import ./rules/shapes { Shape }
 import ./session
@@ -7,13 +8,15 @@ import ./views/bar
 import ./views/bench { Bench }
 import ./views/buyers { Buyers }
 import ./views/catalog { Catalog }
+import ./views/mold_maker { MoldMaker }
 import ./views/order_book { OrderBook }
 import ./views/pot { Definitions }
 import ./views/shape_dialog { ShapeDialog }
 
-table Room | title: Str {
-  workshop | "Workshop"
-  catalog  | "Catalog"
+table Room   | title: Str {
+  workshop   | "Workshop"
+  mold_maker | "Mold maker"
+  catalog    | "Catalog"
 }
 
 var room = Room.workshop
@@ -45,6 +48,7 @@ view Page() {
             <OrderBook game={session.game}/>
             <Bench game={session.game} on.inspect={@inspected = value}/>
           }
+          :mold_maker => <MoldMaker game={session.game} on.inspect={@inspected = value}/>
           :catalog => <Catalog game={session.game}/>
         }
       </tabs.Panel>
@@ -54,6 +58,7 @@ view Page() {
       <ShapeDialog shape={shape} game={session.game} on.close={@inspected = none}/>
     }
     <dialog.ConfirmDialog/>
+    <toasts.ToastList/>
     <tooltips.Tooltips/>
   </div>
 }

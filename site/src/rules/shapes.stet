@@ -63,6 +63,11 @@ pub fn Shape.fits(self, body: Shape) -> Bool {
   @role != :body and body.role == :body and @joints.all(joint => body.joints.has(joint))
 }
 
+// Whether any of the others can be joined to this shape by that joint.
+pub fn Shape.has_match(self, joint: Joint, others: [Shape]) -> Bool {
+  others.any(other => other.joints.has(joint) and (@fits(other) or other.fits(self)))
+}
+
 expect Shape.button.fits(:melon) and not Shape.dome.fits(:melon)
 expect not Shape.onion.fits(:melon) and not Shape.button.fits(:trumpet)
 

@@ -1,0 +1,91 @@
+// The mold maker's shop, which shows what each mold would add to the catalog.
+import icons { Icon }
+import widgets/toasts
+import ../rules/game { Game }
+import ../rules/molds { Mold }
+import ../rules/products { added_by }
+import ../rules/shapes { Role, Shape }
+import ./buy_button { BuyButton }
+import ./mold { MoldPicture }
+import ./pot { PotRow }
+import ./words
+
+pub view MoldMaker(game: Game, on.inspect: Shape) {
+  <p class="advice">
+    "Parts fit together where their joints match. A "
+    <span class="joint matched">"green joint"</span>
+    " matches a mold that you own."
+  </p>
+  for role in Role.all {
+    <section aria-label={role.plural} tabindex="-1">
+      <div class="heading"><h2>{role.plural}</h2></div>
+      <ul class="bare">
+        for shape in Shape.all.filter(it => it.role == role) {
+          <Card shape={shape} game={game} on.inspect={on.inspect(shape)}/>
+        }
+      </ul>
+    </section>
+  }
+}
+
+view Card(shape: Shape, game: Game, on.inspect) {
+  live owned = game.workshop.shapes
+
+  <li id="sell-{shape.name}" class.owned={@owned.has(shape)}>
+    <h3>
+      {shape.title()}
+      if shape == game.fashion() { " " <span class="badge primary">"in fashion"</span> }
+    </h3>
+    <div class="sample">
+      <MoldPicture mold={Mold(shape)}/>
+      <div class="joints">
+        for joint in shape.joints {
+          is_matched = shape.has_match(joint, @owned)
+          <span class="joint" class.matched={is_matched}>
+            if is_matched { <Icon name={icons.check}/> }
+            {joint.label}
+          </span>
+        }
+      </div>
+    </div>
+    if @owned.has(shape) {
+      <p class="gain">"You own {game.workshop.copies(shape)}."</p>
+      <button class="small" on.click={on.inspect()}>"Copy or remake…"</button>
+    } else {
+      <Gain shape={shape} owned={@owned} game={game}/>
+    }
+  </li>
+}
+
+view Gain(shape: Shape, owned: [Shape], game: Game) {
+  live added = added_by(shape, owned)
+  live news =
+    "The {shape.title()} adds {@added.size.with_noun("product", "products")} to your catalog."
+
+  if @added.map(product => product.list_price()).max() is some(best) {
+    <PotRow products={@added} molds={game.workshop.molds} most={3}/>
+    <p class="gain">
+      <b class="good">"+{@added.size.with_noun("product", "products")}"</b>
+      ", up to {words.dollars(best)}"
+    </p>
+  } else {
+    <p class="gain">{what_it_needs(shape, owned)}</p>
+  }
+  <BuyButton
+    purchase={:mold(shape)}
+    game={game}
+    on.buy={toasts.show(@news, kind: :success, duration: 3s)}
+  >
+    "Buy"
+  </BuyButton>
+}
+
+fn what_it_needs(shape: Shape, owned: [Shape]) -> Text {
+  if shape.role == :body {
+    has_foot = owned.any(part => part.role == :foot and part.fits(shape))
+    return if has_foot { "Needs a lid or a neck that fits." } else { "Needs a foot that fits." }
+  }
+
+  if owned.any(body => shape.fits(body)) { return "Needs more parts to go with it." }
+  "Needs a body with a {shape.joints[0].label}."
+}

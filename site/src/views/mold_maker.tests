@@ -1,0 +1,40 @@
+import test_tabs { css }
+import ../helpers { day_and_cash, open }
+
+with test_tabs
+
+test "a mold adds as many products as its card promised" {
+  tab = open()
+  tab.click("Mold maker")
+  expect tab.texts(css("#sell-onion .gain")) == ["+4 products, up to $14"]
+  expect tab.texts(css("#sell-trumpet .gain")) == ["+3 products, up to $13"]
+  tab.click(css("#sell-trumpet button"))
+  expect tab.is_visible("The Trumpet neck adds 3 products to your catalog.")
+  expect day_and_cash(tab) == "1 $70" and tab.is_disabled(css("#sell-onion button"))
+  expect tab.texts(css("#sell-onion .gain")) == ["+7 products, up to $15"]
+  tab.click("Catalog")
+  expect tab.count(css(".product")) == 7
+}
+
+test "a mold that fits nothing says why, and adds nothing" {
+  tab = open()
+  tab.click("Mold maker")
+  expect tab.texts(css("#sell-basket .matched")) == ["low spout", "short grip"]
+  expect tab.texts(css(":is(#sell-basket, #sell-tulip, #sell-dome) .gain")) == [
+    "Needs a foot that fits.",
+    "Needs a lid or a neck that fits.",
+    "Needs a body with a wide mouth.",
+  ]
+  tab.click(css("#sell-dome button"))
+  expect tab.texts(css("#sell-basket .matched")) == ["wide mouth", "low spout", "short grip"]
+  expect tab.count(css("#sell-pagoda .matched")) == 0
+  tab.click("Catalog")
+  expect tab.count(css(".product")) == 4
+}
+
+test "a second click doesn't buy a second mold" {
+  tab = open()
+  tab.click("Mold maker")
+  for _ in 0..2 { tab.click(css("#sell-trumpet button")) }
+  expect day_and_cash(tab) == "1 $70"
+}
