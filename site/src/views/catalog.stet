@@ -1,30 +1,56 @@
-// The catalog, which draws every product as the workshop's molds would cast it now.
+// The catalog, which draws every product as the workshop's most worn molds would cast it now.
 import ../rules/game { Game }
 import ../rules/molds { Mold }
 import ../rules/products { Form, Product }
+import ../rules/shapes { Shape }
 import ../session
 import ./pot { Pot, wear_of }
+import ./product_dialog { ProductDialog }
 import ./words
 
 pub view Catalog(game: Game) {
-  for form in Form.all {
-    of_form = session.catalog.filter(product => product.form == form)
-    if of_form.is_empty() { continue }
-    <section class="plate">
-      <h3>"{form.plural} " <small>"{of_form.size}"</small></h3>
-      <ul class="bare">
-        for product in of_form key product {
-          <li><Entry product={product} molds={game.workshop.molds}/></li>
-        }
-      </ul>
-    </section>
+  var chosen: Shape? = none
+  var opened: Product? = none
+
+  // An undo can take away the mold that was chosen.
+  live part = game.workshop.shapes.first_where(shape => @chosen == shape)
+  live shown = session.catalog.filter(product => product.uses(@part else return true) > 0)
+
+  <div class="heading">
+    <h2>{@shown.size.with_noun("product", "products")}</h2>
+    <select aria-label="Made with" value={@part} on.change={@chosen = value}>
+      <option value="">"Made with any part"</option>
+      for shape in game.workshop.shapes { <option value={shape.name}>{shape.title()}</option> }
+    </select>
+  </div>
+  <div class="plates">
+    for form in Form.all {
+      products = @shown.filter(product => product.form == form)
+      if products.is_empty() { continue }
+      <section class="plate" style.flex="{products.size} 1 {products.size * 9 + 2}rem">
+        <h3>"{form.plural} " <small>"{products.size}"</small></h3>
+        <ul class="bare">
+          for product in products key product {
+            <Entry product={product} molds={game.workshop.molds} on.click={@opened = product}/>
+          }
+        </ul>
+      </section>
+    }
+  </div>
+  if @shown.is_empty() {
+    <p>"This mold needs others to go with it. The mold maker has them."</p>
+  }
+  if @opened is some(product) {
+    <ProductDialog product={product} molds={game.workshop.molds} on.close={@opened = none}/>
   }
 }
 
-view Entry(product: Product, molds: [Mold]) {
-  <div class="product">
-    <Pot product={product} wear={wear_of(product, molds)}/>
-    <span class="name">"{product.body.word} " <b>{words.dollars(product.list_price())}</b></span>
-    <small>{words.fittings(product)}</small>
-  </div>
+view Entry(product: Product, molds: [Mold], on.click) {
+  <li>
+    <button class="plain product" on.click={on.click()}>
+      <Pot product={product} wear={wear_of(product, molds)}/>
+      <span class="name">"{product.body.word} " <b>{words.dollars(product.list_price())}</b></span>
+      <small>{words.fittings(product)}</small>
+    </button>
+  </li>
 }

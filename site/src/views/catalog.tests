@@ -1,4 +1,5 @@
 import test_tabs { css, open_tab }
+import ../helpers
 
 with test_tabs
 
@@ -9,4 +10,31 @@ test "the catalog draws each product from its own parts" {
   expect tab.texts(css(".product .name")) == ["Melon $12", "Melon $10", "Melon $7", "Melon $11"]
   expect tab.count(css(".product .melon-part")) == 4 and tab.count(css(".product .swan-part")) == 2
   expect tab.count(css(".product .button-part")) == 3 and tab.count(css(".product .ear-part")) == 4
+}
+
+test "the catalog can be narrowed to one part, for as long as its mold is owned" {
+  tab = helpers.open()
+  tab.click("Mold maker")
+  tab.click(css("#sell-trumpet button"))
+  tab.click("Catalog")
+  tab.type("Made with", "Trumpet neck")
+  expect tab.texts(css(".plate h3")) == ["Vases 1", "Ewers 1", "Amphoras 1"]
+  tab.click("Undo")
+  expect tab.is_visible("4 products") and tab.value("Made with") == ""
+}
+
+test "a product opens to show its parts and their prices" {
+  tab = helpers.open(helpers.game_with_wear([(:ear, 40)]))
+  tab.click("Catalog")
+  tab.click(css(".plate:last-child .product"))
+  expect tab.texts(css(".parts li")) == [
+    "Melon body crisp $4", "Ring foot slim base, crisp $1", "Button lid narrow mouth, crisp $2",
+    "Ear handle short grip, soft $2", "Ear handle short grip, soft $2", "List price $11",
+  ]
+
+  // The lid sits on a foot 10 high and a body 64 high, and then on two gaps of 12 as well.
+  lid = css(".stage svg > g:last-child")
+  expect tab.attribute(lid, "transform")?.ends_with(" -74.00)") == true
+  tab.click("Pull it apart")
+  expect tab.attribute(lid, "transform")?.ends_with(" -98.00)") == true
 }
