@@ -8,6 +8,7 @@ import ./views/bar
 import ./views/bench { Bench }
 import ./views/buyers { Buyers }
 import ./views/catalog { Catalog }
+import ./views/masthead { Masthead, Promotion }
 import ./views/mold_maker { MoldMaker }
 import ./views/order_book { OrderBook }
 import ./views/pot { Definitions }
@@ -25,7 +26,7 @@ var inspected: Shape? = none
 view Page() {
   <div class="page light">
     <Definitions/>
-    <header class="page-width"><h1>"Spouts, Lids and Handles"</h1></header>
+    <Masthead game={session.game}/>
     <div class="bar">
       <div class="page-width">
         <tabs.Tabs
@@ -56,6 +57,9 @@ view Page() {
     </main>
     if @inspected is some(shape) {
       <ShapeDialog shape={shape} game={session.game} on.close={@inspected = none}/>
+    }
+    if session.is_celebrating {
+      <Promotion game={session.game} on.close={session.stop_celebrating()}/>
     }
     <dialog.ConfirmDialog/>
     <toasts.ToastList/>

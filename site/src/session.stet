@@ -5,6 +5,7 @@ import ./rules/game { Game, Move }
 
 var first_seed = new_seed()
 var history = undo.History<Game>.new(max_steps: 50)
+pub var is_celebrating = false
 
 live saved = storage.slot("game", Game(@first_seed), on.outside_change: @history.clear())
 
@@ -18,7 +19,10 @@ pub fn play(move: Move) {
   before = copy @game
   @saved.change(it => it.play(move))
   if @game != before { @history.record(before) }
+  @is_celebrating = @game.rank != before.rank
 }
+
+pub fn stop_celebrating() { @is_celebrating = false }
 
 pub fn take_back() {
   var earlier = copy @game

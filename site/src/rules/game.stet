@@ -25,6 +25,7 @@ pub type Game {
   pub readonly money: Int = first_money,
   pub readonly renown: Int = 0,
   pub readonly rank: Rank = :shed,
+  pub readonly promoted_on: Int = 1,
   pub readonly workshop: Workshop,
   pub readonly offers: List<Order> = [],
   pub readonly shipped_today: List<Shipment> = [],
@@ -117,7 +118,8 @@ fn Game.next_day(edit self) {
   @day += 1
   @shipped_today.clear()
   for shipment in @workshop.work(@day) { @settle(shipment) }
-  @rank = @rank.promoted(@renown, @catalog().size)
+  earned = @rank.promoted(@renown, @catalog().size)
+  if earned != @rank { (@rank, @promoted_on) = (earned, @day) }
   @receive_buyers()
 }
 

@@ -1,0 +1,44 @@
+import test_tabs { css }
+import ../helpers { game_after, open }
+import ../rules/game { Game }
+import ../rules/player
+import ../rules/ranks { Rank }
+
+with test_tabs
+
+// The game on the last evening before the simple player reaches this rank.
+fn on_the_eve_of(rank: Rank) -> Game {
+  var game = Game(3)
+  loop {
+    before = copy game
+    game.play(player.next_move(game))
+    if game.rank == rank { return before }
+  }
+}
+
+test "the goals follow renown and the catalog" {
+  tab = open(game_after([:accept(4), :next_day, :next_day, :buy(:mold(:trumpet))]))
+  expect tab.texts(css("#rank, .goal"))
+    == ["Garden shed · next, a back-street shop", "Renown 4 of 20", "Products 7 of 12"]
+  expect tab.count(css(".built")) == 1
+}
+
+test "a promotion is announced once, and adds a building" {
+  tab = open(on_the_eve_of(:shop))
+  tab.click("Next day")
+  expect tab.is_visible("A back-street shop!")
+  tab.click("Back to work")
+  tab.click("Next day")
+  expect not tab.is_visible("A back-street shop!") and tab.count(css(".built")) == 2
+}
+
+test "the game can be won, and goes on afterward" {
+  set_time_limit(120s)
+  game = on_the_eve_of(:manufactory)
+  tab = open(game)
+  tab.click("Next day")
+  expect tab.has_text(css("dialog"), "you've won")
+  tab.click("Back to work")
+  tab.click("Next day")
+  expect tab.texts(css("#rank")) == ["World-famous manufactory since day {game.day + 1}"]
+}
