@@ -8,6 +8,7 @@ import ./views/bar
 import ./views/bench { Bench }
 import ./views/buyers { Buyers }
 import ./views/catalog { Catalog }
+import ./views/ledger { Ledger }
 import ./views/masthead { Masthead, Promotion }
 import ./views/mold_maker { MoldMaker }
 import ./views/order_book { OrderBook }
@@ -18,6 +19,7 @@ table Room   | title: Str {
   workshop   | "Workshop"
   mold_maker | "Mold maker"
   catalog    | "Catalog"
+  ledger     | "Ledger"
 }
 
 var room = Room.workshop
@@ -51,6 +53,7 @@ view Page() {
           }
           :mold_maker => <MoldMaker game={session.game} on.inspect={@inspected = value}/>
           :catalog => <Catalog game={session.game}/>
+          :ledger => <Ledger sales={session.game.ledger}/>
         }
       </tabs.Panel>
       <Buyers game={session.game}/>

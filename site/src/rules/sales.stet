@@ -1,4 +1,5 @@
 // A line in the ledger, which is all that's kept of a shipment once its day is over.
+import fields
 import ./orders { Shipment }
 
 pub data Sale {
@@ -11,6 +12,8 @@ pub data Sale {
   pay: Int,
   renown: Int,
 }
+
+pub Sale is fields.Fields
 
 pub fn Sale.new(shipment: Shipment) -> Sale {
   order = shipment.order
