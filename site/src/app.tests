@@ -1,5 +1,7 @@
+import json
 import test_tabs { open_tab }
 import ./helpers { day_and_cash, open, take_teapots }
+import ./rules/player
 
 with test_tabs
 
@@ -28,4 +30,63 @@ test "a second tab shares the game, and the first can't undo its moves" {
   first.click(take_teapots)
   open_tab("/").click("Next day")
   expect day_and_cash(first) == "2 $130" and first.is_disabled("Undo")
+}
+
+test "the welcome goes once an order is taken" {
+  tab = open()
+  expect tab.is_visible("Five molds and a bucket of clay")
+  tab.click(take_teapots)
+  expect not tab.is_visible("Five molds and a bucket of clay")
+}
+
+test "the keys work, but not when they're held down or behind a dialog" {
+  tab = open()
+  tab.key_down("n")
+  tab.key_repeat("n")
+  tab.key_up("n")
+  expect day_and_cash(tab) == "2 $130"
+  tab.press("u")
+  tab.press("3")
+  expect tab.is_visible("4 products")
+  tab.press("?")
+  tab.press("n")
+  expect day_and_cash(tab) == "1 $130"
+}
+
+test "starting over asks first, and can be undone" {
+  tab = open()
+  tab.click("Next day")
+  tab.click("How to play")
+  tab.click("Start over…")
+  tab.click("Cancel")
+  expect day_and_cash(tab) == "2 $130"
+  tab.click("Start over…")
+  tab.click("Start again")
+  expect day_and_cash(tab) == "1 $130"
+  tab.click("Undo")
+  expect day_and_cash(tab) == "2 $130"
+}
+
+test "a save that offers what its molds can't make is set aside, and the page says so" {
+  tab = open()
+  saved = json.encode(helpers.game_after([]))
+  tab.store(:local, "game", saved.replace(`"top":"button"`, `"top":"spire"`))
+  tab.reload()
+  expect tab.is_visible("Your saved game couldn't be read, so this is a new one.")
+  tab.click("Next day")
+  expect day_and_cash(tab) == "2 $130"
+  expect not tab.is_visible("Your saved game couldn't be read, so this is a new one.")
+}
+
+test "the game goes on when it can't be saved" {
+  tab = open()
+  tab.set_storage_full(true)
+  tab.click(take_teapots)
+  for _ in 0..2 { tab.click("Next day") }
+  expect day_and_cash(tab) == "3 $202"
+}
+
+test "nothing that's clicked at random breaks the page" {
+  set_time_limit(120s)
+  open(player.played(3, each(1, 6, 12))).run_random_steps(120)
 }

@@ -12,6 +12,7 @@ live saved = storage.slot("game", Game(@first_seed), on.outside_change: @history
 pub live game = @saved.value
 pub live catalog = @game.catalog()
 pub live can_undo = @history.can_undo()
+pub live is_unreadable = @saved.is_unreadable
 
 fn new_seed() -> Int { Random.below(1_000_000) }
 
@@ -27,4 +28,9 @@ pub fn stop_celebrating() { @is_celebrating = false }
 pub fn take_back() {
   var earlier = copy @game
   if @history.undo(edit earlier) { @saved.set(earlier) }
+}
+
+pub fn start_over() {
+  @history.record(copy @game)
+  @saved.set(Game(new_seed()))
 }

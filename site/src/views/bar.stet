@@ -11,8 +11,11 @@ pub view Figures(game: Game) {
   </dl>
 }
 
-pub view Buttons() {
+pub view Buttons(on.help) {
   <div class="buttons">
+    <button class="ghost icon" aria-label="How to play" data-tip="How to play" on.click={on.help()}>
+      <Icon name={icons.circle_question_mark}/>
+    </button>
     <button
       class="ghost icon"
       aria-label="Undo"

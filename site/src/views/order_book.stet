@@ -6,6 +6,7 @@ import ../rules/game { Game }
 import ../rules/orders { Order, Shipment }
 import ../rules/stock { Piece }
 import ../session
+import ./help { Welcome }
 import ./pot { Pot, Silhouette }
 import ./words
 
@@ -16,7 +17,9 @@ pub view OrderBook(game: Game) {
     <div class="heading">
       <h2>"Orders"</h2><small>"The earliest deadline is filled first."</small>
     </div>
-    if game.workshop.orders.is_empty() and game.shipped_today.is_empty() {
+    if game.workshop.orders.is_empty() and game.ledger.is_empty() {
+      <Welcome/>
+    } else if game.workshop.orders.is_empty() and game.shipped_today.is_empty() {
       <p class="idle">"The boards are bare. Take an order from a buyer at the door."</p>
     }
     <ul class="bare boards">
