@@ -55,9 +55,10 @@ pub fn Stock.new() -> Stock { Stock {} }
 
 pub fn Stock.count(self, shape: Shape) -> Int { @loose.count(casting => casting.shape == shape) }
 
-// The part of this product that the loose castings would run out of first.
-pub fn Stock.scarcest(self, product: Product) -> Shape {
-  product.parts().min_by(part => @count(part) / product.uses(part)) else product.body
+// The part of this product that would run out first, once some of each shape are set aside.
+pub fn Stock.scarcest(self, product: Product, set_aside: fn(Shape) -> Int) -> Shape {
+  product.parts().min_by(part => (@count(part) - set_aside(part)) / product.uses(part))
+    else product.body
 }
 
 pub fn Stock.pieces_for(self, order_id: Int) -> List<Piece> {

@@ -116,12 +116,15 @@ fn Workshop.join_pieces(edit self) {
 
 fn Workshop.ship_orders(edit self, day: Int) -> List<Shipment> {
   leaving = @orders.filter(order => order.made == order.quantity or order.due <= day)
-  leaving.filter_map(order => @close(order.id, day))
+
+  // The last is closed first, so that it can still see what the earlier ones kept from it.
+  leaving.reversed().filter_map(order => @close(order.id, day)).reversed()
 }
 
 // Sends off whatever has been made for an order. Its loose parts stay for the others.
 pub fn Workshop.close(edit self, order_id: Int, day: Int) -> Shipment? {
   at = try @orders.find_where(order => order.id == order_id)
   order = @orders.remove(at)
-  Shipment { scarcest: @stock.scarcest(order.product), order, day, pieces: @stock.ship(order_id) }
+  scarcest = @stock.scarcest(order.product, shape => demand(@orders[..at], shape))
+  Shipment { order, day, pieces: @stock.ship(order_id), scarcest }
 }

@@ -100,3 +100,10 @@ test "later orders never delay or shorten an earlier one" (
   crowded = shipments(wishes, racks, 8).filter(it => it.order.due <= due)
   expect crowded.map(it => (it.order, it.day)) == alone.map(it => (it.order, it.day))
 }
+
+test "a short order blames the part that was being kept for another with the same deadline" {
+  var workshop = Workshop([:melon, :onion, :ring, :button, :button])
+  workshop.take_on(order(1, jar, 6, due: 2))
+  workshop.take_on(order(2, onion_jar, 2, due: 2))
+  expect workshop.work(2).map(it => (it.missing(), it.scarcest)) == [(3, :melon), (2, :ring)]
+}
