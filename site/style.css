@@ -26,6 +26,8 @@ p { margin: 0 }
 small { color: var(--faint-ink) }
 
 .bare { list-style: none; margin: 0; padding: 0 }
+.remark { font-size: 0.82rem }
+.remark .link { color: inherit; font: inherit; text-decoration: underline; vertical-align: baseline }
 .good { color: var(--good) }
 .caution { color: var(--caution) }
 .bad { color: var(--bad) }

@@ -3,7 +3,6 @@ import widgets/shortcuts
 import widgets/tabs
 import widgets/toasts
 import widgets/tooltips
-import ./rules/shapes { Shape }
 import ./session
 import ./views/bar
 import ./views/bench { Bench }
@@ -27,7 +26,6 @@ table Room   | title: Str {
 type Shortcut = next_day | undo | help | visit(Room)
 
 var room = Room.workshop
-var inspected: Shape? = none
 var shows_help = false
 var listener = shortcuts.Listener()
 
@@ -90,18 +88,16 @@ view OpenRoom() {
   match @room {
     :workshop => {
       <OrderBook game={session.game}/>
-      <Bench game={session.game} on.inspect={@inspected = value}/>
+      <Bench game={session.game}/>
     }
-    :mold_maker => <MoldMaker game={session.game} on.inspect={@inspected = value}/>
+    :mold_maker => <MoldMaker game={session.game}/>
     :catalog => <Catalog game={session.game}/>
     :ledger => <Ledger sales={session.game.ledger}/>
   }
 }
 
 view Overlays() {
-  if @inspected is some(shape) {
-    <ShapeDialog shape={shape} game={session.game} on.close={@inspected = none}/>
-  }
+  <ShapeDialog game={session.game}/>
   if session.is_celebrating {
     <Promotion game={session.game} on.close={session.stop_celebrating()}/>
   }

@@ -3,11 +3,11 @@ import icons { Icon }
 import ../rules/drying { places_per_rack }
 import ../rules/game { Game }
 import ../rules/molds { Mold, drops_dried_on_bench }
-import ../rules/shapes { Shape }
 import ./buy_button { BuyButton }
 import ./mold { Gauges, MoldPicture }
+import ./shape_dialog
 
-pub view Bench(game: Game, on.inspect: Shape) {
+pub view Bench(game: Game) {
   live worn = game.workshop.molds.count(mold => mold.is_worn())
   live racked = game.workshop.racked()
 
@@ -27,7 +27,7 @@ pub view Bench(game: Game, on.inspect: Shape) {
         for at, mold in game.workshop.molds key at {
           if mold.shape != shape { continue }
           <li>
-            <Tile mold={mold} game={game} is_racked={@racked.has(at)} on.click={on.inspect(shape)}/>
+            <Tile mold={mold} game={game} is_racked={@racked.has(at)}/>
           </li>
         }
       }
@@ -43,10 +43,10 @@ fn rack_report(racks: Int, in_use: Int) -> Text {
   "{racks.with_noun("rack", "racks")}, with {in_use} of {racks * places_per_rack} places in use tonight. A mold in a rack is dry by morning."
 }
 
-view Tile(mold: Mold, game: Game, is_racked: Bool, on.click) {
+view Tile(mold: Mold, game: Game, is_racked: Bool) {
   live to_cast = game.workshop.to_cast(mold.shape)
 
-  <button class="plain mold" data-tip="Copy or remake" on.click={on.click()}>
+  <button class="plain mold" data-tip="Copy or remake" on.click={shape_dialog.inspect(mold.shape)}>
     <MoldPicture mold={mold} is_racked={is_racked} day={game.day}/>
     <span class="label">
       <b>{mold.shape.title()}</b>

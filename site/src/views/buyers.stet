@@ -6,6 +6,7 @@ import ../rules/market
 import ../rules/orders { Order, percent_paid }
 import ../rules/shapes { Shape }
 import ../session
+import ./outlook { Outlook }
 import ./pot { PartPicture, Pot, wear_of }
 import ./words
 
@@ -62,7 +63,7 @@ view Offer(offer: Order, game: Game) {
     </div>
     <footer>
       if game.prospect(offer.id) is some(prospect) {
-        <Outlook prospect={prospect} today={game.day}/>
+        <Prospect prospect={prospect} today={game.day}/>
       }
       <button
         class="small"
@@ -75,9 +76,9 @@ view Offer(offer: Order, game: Game) {
   </li>
 }
 
-view Outlook(prospect: forecast.Prospect, today: Int) {
+view Prospect(prospect: forecast.Prospect, today: Int) {
   <div class="outlook">
-    <p class={words.tone(prospect.shipment)}>{words.outlook(prospect.shipment, today)}</p>
+    <Outlook shipment={prospect.shipment} today={today}/>
     if not prospect.crowded_out.is_empty() {
       <p class="bad">
         "Leaves {prospect.crowded_out.map(order => order.buyer.title).join(" and ")} short"

@@ -8,9 +8,10 @@ import ../rules/shapes { Role, Shape }
 import ./buy_button { BuyButton }
 import ./mold { MoldPicture }
 import ./pot { PotRow }
+import ./shape_dialog
 import ./words
 
-pub view MoldMaker(game: Game, on.inspect: Shape) {
+pub view MoldMaker(game: Game) {
   <p class="advice">
     "Parts fit together where their joints match. A "
     <span class="joint matched">"green joint"</span>
@@ -21,14 +22,14 @@ pub view MoldMaker(game: Game, on.inspect: Shape) {
       <div class="heading"><h2>{role.plural}</h2></div>
       <ul class="bare">
         for shape in Shape.all.filter(it => it.role == role) {
-          <Card shape={shape} game={game} on.inspect={on.inspect(shape)}/>
+          <Card shape={shape} game={game}/>
         }
       </ul>
     </section>
   }
 }
 
-view Card(shape: Shape, game: Game, on.inspect) {
+view Card(shape: Shape, game: Game) {
   live owned = game.workshop.shapes
 
   <li id="sell-{shape.name}" class.owned={@owned.has(shape)}>
@@ -50,7 +51,7 @@ view Card(shape: Shape, game: Game, on.inspect) {
     </div>
     if @owned.has(shape) {
       <p class="gain">"You own {game.workshop.copies(shape)}."</p>
-      <button class="small" on.click={on.inspect()}>"Copy or remake…"</button>
+      <button class="small" on.click={shape_dialog.inspect(shape)}>"Copy or remake…"</button>
     } else {
       <Gain shape={shape} owned={@owned} game={game}/>
     }

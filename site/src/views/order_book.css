@@ -4,7 +4,6 @@ section { outline: none }
 .boards { display: flex; flex-wrap: wrap; gap: 0.6rem }
 .order { flex: 1 1 22rem; display: flex; flex-direction: column; gap: 0.35rem; min-width: 0; margin: 0; padding: 0.6rem 0.8rem; background: var(--sheet); border: 1px solid var(--rule); border-radius: var(--radius) }
 .long { flex-basis: 100% }
-.order p { font-size: 0.82rem }
 header { display: flex; align-items: center; gap: 0.25rem; line-height: 1.25 }
 header > div { flex: 1 }
 

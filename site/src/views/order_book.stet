@@ -7,6 +7,7 @@ import ../rules/orders { Order, Shipment }
 import ../rules/stock { Piece }
 import ../session
 import ./help { Welcome }
+import ./outlook { Outlook }
 import ./pot { Pot, Silhouette }
 import ./words
 
@@ -51,7 +52,7 @@ view Open(order: Order, game: Game, expected: Shipment) {
       </button>
     </header>
     <Board order={order} pieces={game.workshop.stock.pieces_for(order.id)}/>
-    <p class={words.tone(expected)}>{words.outlook(expected, game.day)}</p>
+    <Outlook shipment={expected} today={game.day}/>
   </li>
 }
 
@@ -83,7 +84,7 @@ view Shipped(shipment: Shipment) {
       </span>
     </header>
     <Board order={shipment.order} pieces={shipment.pieces}/>
-    <p class={words.tone(shipment)}>
+    <p class="remark {words.tone(shipment)}">
       "Paid {words.dollars(shipment.pay())}{words.flaws(shipment)} · {words.signed(shipment.renown())} renown"
     </p>
   </li>

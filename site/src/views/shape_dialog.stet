@@ -8,11 +8,19 @@ import ./mold { Gauges, MoldPicture }
 import ./pot { PotRow }
 import ./sheet { Sheet }
 
-pub view ShapeDialog(shape: Shape, game: Game, on.close) {
+var inspected: Shape? = none
+
+pub fn inspect(shape: Shape) { @inspected = shape }
+
+pub view ShapeDialog(game: Game) {
+  if @inspected is some(shape) { <Copies shape={shape} game={game}/> }
+}
+
+view Copies(shape: Shape, game: Game) {
   live workshop = game.workshop
   live products = session.catalog.filter(product => product.uses(shape) > 0)
 
-  <Sheet title={shape.title()} on.close={on.close()}>
+  <Sheet title={shape.title()} on.close={@inspected = none}>
     <p class="summary">
       "Each casting adds {drops_per_casting(shape).with_noun("drop", "drops")} of water. "
       "You have {@workshop.stock.count(shape)} cast and waiting, and your orders need {@workshop.to_cast(shape)} more."

@@ -5,7 +5,7 @@ with test_tabs
 
 test "a copy of the scarce mold rescues an order" {
   tab = open(game_after([:accept(4), :accept(5), :next_day]))
-  tab.click(css(".shelves li:first-child button"))
+  tab.click(css(".order .link", text: "Melon bodies"))
   expect tab.has_text(css(".summary"), "0 cast and waiting, and your orders need 5 more")
   tab.click("Buy a copy $40")
   expect tab.texts(css(".copy small")) == ["Wear 4, soft at 40", "Wear 0, soft at 40"]

@@ -36,16 +36,6 @@ pub fn flaws(shipment: Shipment) -> Text {
   if counts.is_empty() { "" } else { " ({counts.join(", ")})" }
 }
 
-// Says how an order is forecast to end.
-pub fn outlook(shipment: Shipment, today: Int) -> Text {
-  pay = dollars(shipment.pay())
-  if shipment.is_full() {
-    return "Ready {when(shipment.day, today)}, for {pay}{flaws(shipment)}"
-  }
-
-  "{shipment.missing()} short, for {pay}: too few {plural(shipment.scarcest)}"
-}
-
 // The class that colors a remark about this shipment.
 pub fn tone(shipment: Shipment) -> Literal {
   if not shipment.is_full() { return "bad" }
