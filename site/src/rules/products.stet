@@ -139,5 +139,9 @@ fn choices(place: Role?, body: Shape, owned: [Shape]) -> List<Shape?> {
 // The products that a first mold of this shape would add to the catalog.
 pub fn added_by(shape: Shape, owned: [Shape]) -> List<Product> {
   if owned.has(shape) { return [] }
-  catalog(owned + [shape]).filter(product => product.uses(shape) > 0)
+  using(shape, catalog(owned + [shape]))
+}
+
+pub fn using(shape: Shape, products: [Product]) -> List<Product> {
+  products.filter(product => product.uses(shape) > 0)
 }

@@ -26,10 +26,10 @@ pub table Joint | label: Str {
 pub table Shape | word: Str   | role: Role | joints: [Joint]                | worth: Int | price: Int {
   melon         | "Melon"     | :body      | [:narrow, :slim, :low, :short] | 4          | 80
   onion         | "Onion"     | :body      | [:narrow, :slim, :low, :short] | 6          | 120
-  basket        | "Basket"    | :body      | [:wide, :broad, :low, :short]  | 7          | 140
-  tulip         | "Tulip"     | :body      | [:wide, :slim, :high, :short]  | 8          | 200
-  pear          | "Pear"      | :body      | [:narrow, :broad, :low, :long] | 10         | 280
-  column        | "Column"    | :body      | [:wide, :broad, :high, :long]  | 12         | 400
+  tulip         | "Tulip"     | :body      | [:wide, :slim, :low, :short]   | 8          | 140
+  basket        | "Basket"    | :body      | [:wide, :broad, :high, :short] | 9          | 180
+  pear          | "Pear"      | :body      | [:narrow, :broad, :low, :long] | 11         | 280
+  column        | "Column"    | :body      | [:wide, :broad, :high, :long]  | 13         | 400
   mermaid       | "Mermaid"   | :body      | [:narrow, :slim, :high, :long] | 15         | 560
   pineapple     | "Pineapple" | :body      | [:wide, :slim, :low, :long]    | 18         | 720
   ring          | "Ring"      | :foot      | [:slim]                        | 1          | 40

@@ -11,7 +11,7 @@ test "each offer gives its terms and its forecast" {
   expect tab.texts(css(".offer .badge")) == ["easygoing", "in fashion", "fair", "in fashion"]
   expect tab.texts(css(".outlook .good"))
     == ["Ready in 2 days, for $36", "Ready in 2 days, for $72"]
-  expect tab.texts(css(".fashion p")) == ["This week Melon body", "From day 8 Basket body"]
+  expect tab.texts(css(".fashion p")) == ["This week Melon body", "From day 8 Tulip body"]
 }
 
 test "taking one offer changes the forecast for the other" {

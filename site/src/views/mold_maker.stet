@@ -3,13 +3,16 @@ import icons { Icon }
 import widgets/toasts
 import ../rules/game { Game }
 import ../rules/molds { Mold }
-import ../rules/products { added_by }
+import ../rules/products { Product, added_by, catalog, using }
 import ../rules/shapes { Role, Shape }
+import ../session
 import ./buy_button { BuyButton }
 import ./mold { MoldPicture }
 import ./pot { PotRow }
 import ./shape_dialog
 import ./words
+
+const every_product: List<Product> = catalog(Shape.all)
 
 pub view MoldMaker(game: Game) {
   <p class="advice">
@@ -50,6 +53,7 @@ view Card(shape: Shape, game: Game) {
       </div>
     </div>
     if @owned.has(shape) {
+      <PotRow products={using(shape, session.catalog)} molds={game.workshop.molds} most={3}/>
       <p class="gain">"You own {game.workshop.copies(shape)}."</p>
       <button class="small" on.click={shape_dialog.inspect(shape)}>"Copy or remake…"</button>
     } else {
@@ -70,6 +74,7 @@ view Gain(shape: Shape, owned: [Shape], game: Game) {
       ", up to {words.dollars(best)}"
     </p>
   } else {
+    <div class="someday"><PotRow products={using(shape, every_product)} molds={[]} most={3}/></div>
     <p class="gain">{what_it_needs(shape, owned)}</p>
   }
   <BuyButton

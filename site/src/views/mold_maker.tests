@@ -19,14 +19,15 @@ test "a mold adds as many products as its card promised" {
 test "a mold that fits nothing says why, and adds nothing" {
   tab = open()
   tab.click("Mold maker")
-  expect tab.texts(css("#sell-basket .matched")) == ["low spout", "short grip"]
-  expect tab.texts(css(":is(#sell-basket, #sell-tulip, #sell-dome) .gain")) == [
+  expect tab.texts(css("#sell-basket .matched")) == ["short grip"]
+  expect tab.texts(css(":is(#sell-basket, #sell-pineapple, #sell-dome) .gain")) == [
     "Needs a foot that fits.",
     "Needs a lid or a neck that fits.",
     "Needs a body with a wide mouth.",
   ]
+  expect tab.count(css("#sell-dome .someday .dome-part")) == 3
   tab.click(css("#sell-dome button"))
-  expect tab.texts(css("#sell-basket .matched")) == ["wide mouth", "low spout", "short grip"]
+  expect tab.texts(css("#sell-basket .matched")) == ["wide mouth", "short grip"]
   expect tab.count(css("#sell-pagoda .matched")) == 0
   tab.click("Catalog")
   expect tab.count(css(".product")) == 4

@@ -1,6 +1,7 @@
 // A close look at the molds of one shape, where they can be remade or copied.
 import ../rules/game { Game }
 import ../rules/molds { Mold, blurred_at, drops_per_casting, soft_at }
+import ../rules/products { using }
 import ../rules/shapes { Shape }
 import ../session
 import ./buy_button { BuyButton }
@@ -18,7 +19,7 @@ pub view ShapeDialog(game: Game) {
 
 view Copies(shape: Shape, game: Game) {
   live workshop = game.workshop
-  live products = session.catalog.filter(product => product.uses(shape) > 0)
+  live products = using(shape, session.catalog)
 
   <Sheet title={shape.title()} on.close={@inspected = none}>
     <p class="summary">
