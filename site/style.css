@@ -19,6 +19,14 @@
 }
 
 body, .page { min-height: 100dvh; background: var(--paper); color: var(--ink) }
+.page {
+  --background: var(--sheet);
+  --secondary: #ecdcc0;
+  --muted: #f1e7d5;
+  --accent: #f1e7d5;
+  --border: var(--rule);
+}
+
 h1, h2, h3 { font-family: var(--font-heading); margin: 0 }
 h2 { font-size: 1.2rem }
 h3 { font-size: 1rem }
@@ -54,13 +62,3 @@ main { display: grid; grid-template-columns: minmax(0, 1fr) 23rem; align-items: 
   .bar [role=tab] { font-size: 0.875rem }
 }
 
-/* Each body has a glaze of its own, and any other part is bare clay until it's joined to one. */
-.unglazed { color: #b9693f }
-.glaze-melon { color: #4f9481 }
-.glaze-onion { color: #4a6fb5 }
-.glaze-basket { color: #c4882d }
-.glaze-tulip { color: #cc5d62 }
-.glaze-pear { color: #84973c }
-.glaze-column { color: #4b5266 }
-.glaze-mermaid { color: #1f8ca3 }
-.glaze-pineapple { color: #86508f }

@@ -44,6 +44,7 @@ fn rack_report(racks: Int, in_use: Int) -> Text {
 }
 
 view Tile(mold: Mold, game: Game, is_racked: Bool) {
+  live copies = game.workshop.copies(mold.shape)
   live to_cast = game.workshop.to_cast(mold.shape)
 
   <button class="plain mold" data-tip="Copy or remake" on.click={shape_dialog.inspect(mold.shape)}>
@@ -52,7 +53,9 @@ view Tile(mold: Mold, game: Game, is_racked: Bool) {
       <b>{mold.shape.title()}</b>
       <Gauges mold={mold}/>
       <small class="to-cast">
-        if @to_cast > 0 { "{@to_cast} to cast" }
+        if @to_cast > 0 {
+          if @copies == 1 { "{@to_cast} to cast" } else { "shares {@to_cast} to cast" }
+        }
       </small>
       if is_racked { <span class="sr-only">"in a rack"</span> }
     </span>

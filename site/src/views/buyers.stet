@@ -1,5 +1,6 @@
 // This evening's offers, each with a forecast of how it would go.
 import icons { Icon }
+import ../art/glazes
 import ../rules/forecast
 import ../rules/game { Game }
 import ../rules/market
@@ -21,7 +22,9 @@ pub view Buyers(game: Game) {
     </ul>
     <section class="fashions" aria-label="Fashion">
       <p>
-        "Buyers pay " <b>"{market.fashion_bonus_percent}% more"</b> " for a part that's in fashion."
+        "Buyers pay "
+        <b>"{market.fashion_bonus_percent}% more"</b>
+        " for anything with the part that's in fashion."
       </p>
       <Fashion shape={game.fashion()} when="This week"/>
       <Fashion
@@ -43,7 +46,11 @@ view Offer(offer: Order, game: Game) {
 
   <li class="offer">
     <div class="picture">
-      <Pot product={offer.product} wear={wear_of(offer.product, game.workshop.molds)}/>
+      <Pot
+        product={offer.product}
+        glaze={glazes.for_buyer(offer.buyer)}
+        wear={wear_of(offer.product, game.workshop.molds)}
+      />
     </div>
     <div class="terms">
       <h3><span>{words.goods(offer)}</span> " " <span>{words.dollars(offer.full_pay())}</span></h3>

@@ -7,8 +7,8 @@ section { outline: none }
 header { display: flex; align-items: center; gap: 0.25rem; line-height: 1.25 }
 header > div { flex: 1 }
 
-.board { flex: 1; display: flex; align-items: end; padding-inline: 0.25rem; border-bottom: 6px solid var(--wood); border-radius: 2px; box-shadow: 0 2px 0 var(--dark-wood) }
-.board > div { flex: 0 1 5.5rem; min-width: 0 }
+.board { flex: 1; display: flex; align-items: end; gap: 0 2px; padding-inline: 0.25rem; border-bottom: 6px solid var(--wood); border-radius: 2px; box-shadow: 0 2px 0 var(--dark-wood) }
+.board > div { flex: 0 1 5rem; min-width: 0 }
 .gap { color: #e8ddca }
 
 .shipped { background: #f1f6e9; border-color: #bcd0ac; --stamp: var(--good) }
@@ -17,7 +17,7 @@ header > div { flex: 1 }
 
 @media (width < 40rem) {
   .long .board { flex-wrap: wrap-reverse }
-  .long .board > div { flex-basis: 12.5% }
+  .long .board > div { flex-basis: 11.5% }
 }
 
 @media (prefers-reduced-motion: no-preference) {

@@ -1,6 +1,7 @@
 // The orders, each as a board that fills up with its pieces.
 import icons { Icon }
 import widgets/dialog
+import ../art/glazes
 import ../rules/forecast
 import ../rules/game { Game }
 import ../rules/orders { Order, Shipment }
@@ -96,7 +97,11 @@ view Board(order: Order, pieces: [Piece]) {
     for at in 0..order.quantity {
       if pieces.get(at) is some(piece) {
         <div class="piece">
-          <Pot product={order.product} wear={piece.parts.map(part => (part.shape, part.grade))}/>
+          <Pot
+            product={order.product}
+            glaze={glazes.for_buyer(order.buyer)}
+            wear={piece.parts.map(part => (part.shape, part.grade))}
+          />
         </div>
       } else {
         <div class="gap"><Silhouette product={order.product}/></div>

@@ -1,5 +1,6 @@
 // Pictures of parts and of whole pots.
 import ../art/drawings { Placed }
+import ../art/glazes { Glaze }
 import ../rules/molds { Grade, Mold, worst_grade }
 import ../rules/products { Product }
 import ../rules/shapes { Shape }
@@ -71,10 +72,11 @@ fn frame(parts: [Placed]) -> Text {
   [extent.center().x - side / 2.0, 1.0 - side, side, side].map(it => it.to_fixed(1)).join(" ")
 }
 
-pub view Pot(product: Product, wear: Wear = [], gap: F64 = 0.0) {
+pub view Pot(product: Product, wear: Wear = [], glaze: Glaze? = none, gap: F64 = 0.0) {
+  live color = (glaze else glazes.for_shape(product.body)).color
   live parts = drawings.arrange(product, gap)
 
-  <svg class="pot glaze-{product.body.name}" viewBox={frame(@parts)} aria-hidden="true">
+  <svg class="pot" style.color={@color} viewBox={frame(@parts)} aria-hidden="true">
     for at, part in @parts key at {
       <g transform={part.transform()}>
         <Part shape={part.shape} grade={grade_in(wear, part.shape)}/>
@@ -113,7 +115,12 @@ pub fn centered(shape: Shape, size: F64) -> Text {
 }
 
 pub view PartPicture(shape: Shape, grade: Grade = :crisp) {
-  <svg class="pot unglazed glaze-{shape.name}" viewBox="-50 -50 100 100" aria-hidden="true">
+  <svg
+    class="pot"
+    style.color={glazes.for_shape(shape).color}
+    viewBox="-50 -50 100 100"
+    aria-hidden="true"
+  >
     <g transform={centered(shape, 94.0)}><Part shape={shape} grade={grade}/></g>
   </svg>
 }

@@ -13,7 +13,7 @@ pub fn signed(number: Int) -> Text {
 // Names every part but the body, which is already in the product's title.
 pub fn fittings(product: Product) -> Text {
   parts = [product.top, product.spout, product.handle, some(product.foot)]
-  parts.filter_map(part => part?.word).join(" · ")
+  parts.filter_map(part => part?.word).join(", ")
 }
 
 pub fn goods(order: Order) -> Text {
