@@ -1,4 +1,5 @@
 // A close look at the molds of one shape, where they can be remade or copied.
+import ../rules/forecast
 import ../rules/game { Game }
 import ../rules/molds { Mold, blurred_at, drops_per_casting, soft_at }
 import ../rules/products { using }
@@ -6,8 +7,10 @@ import ../rules/shapes { Shape }
 import ../session
 import ./buy_button { BuyButton }
 import ./mold { Gauges, MoldPicture }
+import ./outlook { Outlook }
 import ./pot { PotRow }
 import ./sheet { Sheet }
+import ./words
 
 var inspected: Shape? = none
 
@@ -42,9 +45,28 @@ view Copies(shape: Shape, game: Game) {
       </small>
       <BuyButton purchase={:mold(shape)} game={game}>"Buy a copy"</BuyButton>
     </div>
+    <Effects shape={shape} game={game}/>
     <h3>"Used in {@products.size} of your {session.catalog.size} products"</h3>
     <PotRow products={@products} molds={@workshop.molds} most={6}/>
   </Sheet>
+}
+
+// The forecasts that a copy or a remake may change, since the dialog hides those on the page.
+view Effects(shape: Shape, game: Game) {
+  live taken = forecast.shipments(game.workshop, game.day)
+  live offered = game.offers.filter_map(offer => game.prospect(offer.id)?.shipment)
+
+  <dl class="effects">
+    for at, shipment in @taken + @offered key shipment.order.id {
+      if shipment.order.product.uses(shape) == 0 { continue }
+      <div>
+        <dt>
+          {words.goods(shipment.order)} if at >= @taken.size { <small>" (on offer)"</small> }
+        </dt>
+        <dd><Outlook shipment={shipment} today={game.day}/></dd>
+      </div>
+    }
+  </dl>
 }
 
 fn wear_report(mold: Mold) -> Text {

@@ -14,6 +14,17 @@ test "a copy of the scarce mold rescues an order" {
   expect tab.texts(css(".order p")) == ["Ready tomorrow, for $36", "Ready in 2 days, for $72"]
 }
 
+test "the dialog shows what a purchase does to the orders and offers that use the shape" {
+  tab = open(game_after([:accept(4)]))
+  tab.click("Melon bodies")
+  expect tab.texts(css(".effects dt")) == ["4 Melon jars", "4 Melon teapots (on offer)"]
+  tab.click("Buy a copy $40")
+  expect tab.texts(css(".effects dd")) == ["Ready tomorrow, for $36", "Ready in 2 days, for $72"]
+  tab.click("Close")
+  tab.click(css(".shelves li:has(.swan-part) button"))
+  expect tab.texts(css(".effects dt")) == ["4 Melon teapots (on offer)"]
+}
+
 test "a worn mold blurs everything that uses it, until it's remade" {
   tab = open(game_with_wear([(:swan, 85)]))
   expect tab.texts(css(".outlook"))
