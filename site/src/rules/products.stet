@@ -142,6 +142,12 @@ pub fn added_by(shape: Shape, owned: [Shape]) -> List<Product> {
   using(shape, catalog(owned + [shape]))
 }
 
+// The mold that adds the most products for its price, or none if no one mold adds any.
+pub fn best_value(owned: [Shape]) -> Shape? {
+  useful = Shape.all.filter(shape => not added_by(shape, owned).is_empty())
+  useful.max_by(shape => added_by(shape, owned).size * 1_000_000 / shape.price)
+}
+
 pub fn using(shape: Shape, products: [Product]) -> List<Product> {
   products.filter(product => product.uses(shape) > 0)
 }

@@ -45,3 +45,5 @@ fn combinations(body: Shape, owned: [Shape]) -> Int {
   tops = lids + necks
   feet * (tops + tops * handles + spouts * handles + tops * spouts * handles)
 }
+
+expect best_value(tea_set) == :trumpet and best_value(Shape.all) is none

@@ -1,11 +1,11 @@
 section { outline: none }
 .advice { margin-block: 0.5rem -0.75rem; color: var(--faint-ink) }
-ul { display: grid; grid-template-columns: repeat(auto-fill, minmax(11rem, 1fr)); gap: 0.6rem }
+ul { display: grid; grid-template-columns: repeat(auto-fill, minmax(10.6rem, 1fr)); gap: 0.6rem }
 li { display: flex; flex-direction: column; gap: 0.45rem; margin: 0; padding: 0.65rem; background: var(--sheet); border: 1px solid var(--rule); border-radius: var(--radius) }
 .owned { background: none }
-.sample { display: grid; grid-template-columns: minmax(0, 5.5rem) auto; align-items: center; justify-content: start; gap: 0.35rem }
+.sample { display: grid; grid-template-columns: minmax(0, 4.6rem) auto; align-items: center; justify-content: start; gap: 0.35rem }
 .someday { filter: grayscale(0.8); opacity: 0.4 }
-.badge { font-family: var(--font-sans) }
+h3 { display: flex; justify-content: space-between }
 .gain { margin-top: auto; color: var(--faint-ink); font-size: 0.85rem }
 
 .joints { display: grid; justify-items: start; gap: 2px }

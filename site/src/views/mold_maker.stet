@@ -3,7 +3,7 @@ import icons { Icon }
 import widgets/toasts
 import ../rules/game { Game }
 import ../rules/molds { Mold }
-import ../rules/products { Product, added_by, catalog, using }
+import ../rules/products { Product, added_by, best_value, catalog, using }
 import ../rules/shapes { Role, Shape }
 import ../session
 import ./buy_button { BuyButton }
@@ -18,7 +18,14 @@ pub view MoldMaker(game: Game) {
   <p class="advice">
     "Parts fit together where their joints match. A "
     <span class="joint matched">"green joint"</span>
-    " matches a mold that you own."
+    " matches a mold that you own. "
+    if best_value(game.workshop.shapes) is some(best) {
+      "The "
+      <button class="link" on.click={Window.scroll_into_view("sell-{best.name}")}>
+        {best.title()}
+      </button>
+      " adds the most for its price."
+    }
   </p>
   for role in Role.all {
     <section aria-label={role.plural} tabindex="-1">
@@ -38,7 +45,17 @@ view Card(shape: Shape, game: Game) {
   <li id="sell-{shape.name}" class.owned={@owned.has(shape)}>
     <h3>
       {shape.title()}
-      if shape == game.fashion() { " " <span class="badge primary">"in fashion"</span> }
+      if shape == game.fashion() {
+        " "
+        <span
+          class="badge primary"
+          role="img"
+          aria-label="in fashion"
+          data-tip="In fashion this week"
+        >
+          <Icon name={icons.sparkles}/>
+        </span>
+      }
     </h3>
     <div class="sample">
       <MoldPicture mold={Mold(shape)}/>
@@ -82,7 +99,7 @@ view Gain(shape: Shape, owned: [Shape], game: Game) {
     game={game}
     on.buy={toasts.show(@news, kind: :success, duration: 3s)}
   >
-    "Buy"
+    "Buy" <span class="sr-only">" {shape.title()}"</span>
   </BuyButton>
 }
 

@@ -8,7 +8,9 @@ test "a mold adds as many products as its card promised" {
   tab.click("Mold maker")
   expect tab.texts(css("#sell-onion .gain")) == ["+4 products, up to $14"]
   expect tab.texts(css("#sell-trumpet .gain")) == ["+3 products, up to $13"]
+  expect tab.texts(css(".advice .link")) == ["Trumpet neck"]
   tab.click(css("#sell-trumpet button"))
+  expect tab.texts(css(".advice .link")) == ["Onion body"]
   expect tab.is_visible("The Trumpet neck adds 3 products to your catalog.")
   expect day_and_cash(tab) == "1 $70" and tab.is_disabled(css("#sell-onion button"))
   expect tab.texts(css("#sell-onion .gain")) == ["+7 products, up to $15"]
