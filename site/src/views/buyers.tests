@@ -1,4 +1,4 @@
-import test_tabs { css }
+import test_tabs { css, wait }
 import ../helpers { open, take_jars, take_teapots }
 
 with test_tabs
@@ -22,4 +22,12 @@ test "taking one offer changes the forecast for the other" {
   expect tab.texts(css(".outlook .bad")) == ["2 short, for $18: too few Melon bodies"]
   tab.click(take_teapots)
   expect tab.is_visible("No one else is waiting. More buyers call tomorrow.")
+}
+
+test "a double click doesn't take the offer that moves up under the pointer" {
+  tab = open()
+  wait(1s)
+  pressed = tab.bounding_box(take_jars)
+  tab.double_click(take_jars)
+  expect tab.count(css(".order")) == 1 and tab.bounding_box(take_teapots).overlaps(pressed)
 }
