@@ -56,7 +56,11 @@ html { scroll-padding-top: 7rem }
 main { display: grid; grid-template-columns: minmax(0, 1fr) 23rem; align-items: start; gap: 1.75rem; padding-block: 1rem 3rem }
 
 @media (width < 60rem) {
-  main { grid-template-columns: minmax(0, 1fr) }
+  /* The buyers go between the orders and the molds, so that they aren't missed. */
+  main { grid-template-columns: minmax(0, 1fr); gap: 1.25rem }
+  [role=tabpanel] { display: contents }
+  .bench { order: 1 }
+
   .bar > div { padding-top: 0.4rem }
   .bar [role=tablist] { order: 1; flex-basis: 100% }
   .bar [role=tab] { font-size: 0.875rem }

@@ -40,6 +40,11 @@ live commands = [
     keys: "{Int(it) + 1}",
   })
 
+fn visit(chosen: Room) {
+  @room = chosen
+  Window.scroll_into_view("top")
+}
+
 fn press(key: KeyEvent) {
   // Holding a key down mustn't run through a week of deadlines.
   if key.repeat { return }
@@ -48,7 +53,7 @@ fn press(key: KeyEvent) {
     :next_day => session.play(:next_day)
     :undo => session.take_back()
     :help => @shows_help = true
-    :visit(chosen) => @room = chosen
+    :visit(chosen) => visit(chosen)
   }
 }
 
@@ -63,7 +68,7 @@ view Page() {
           aria-label="Rooms"
           items={Room.all}
           selected={@room}
-          on.select={@room = value}
+          on.select={visit(value)}
         >
           view label(choice) { {choice.title} }
         </tabs.Tabs>

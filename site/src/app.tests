@@ -1,5 +1,5 @@
 import json
-import test_tabs { open_tab }
+import test_tabs { css, open_tab }
 import ./helpers { day_and_cash, open, take_teapots }
 import ./rules/player
 
@@ -84,6 +84,16 @@ test "the game goes on when it can't be saved" {
   tab.click(take_teapots)
   for _ in 0..2 { tab.click("Next day") }
   expect day_and_cash(tab) == "3 $202"
+}
+
+test "every room fits a phone" {
+  set_time_limit(120s)
+  tab = open(player.played(3, 30))
+  tab.resize(360, 740)
+  for each_room in Room.all {
+    tab.click(each_room.title)
+    expect not tab.overflows_horizontally(css("html"))
+  }
 }
 
 test "nothing that's clicked at random breaks the page" {

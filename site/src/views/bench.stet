@@ -11,7 +11,7 @@ pub view Bench(game: Game) {
   live worn = game.workshop.molds.count(mold => mold.is_worn())
   live racked = game.workshop.racked()
 
-  <section aria-label="Molds" tabindex="-1">
+  <section class="bench" aria-label="Molds" tabindex="-1">
     <div class="heading">
       <h2>"Molds"</h2>
       <BuyButton purchase={:remake_worn} game={game}>

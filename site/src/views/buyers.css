@@ -14,6 +14,10 @@ footer { grid-column: 1 / -1; display: flex; align-items: center; gap: 0.5rem; p
 .fashion { display: grid; grid-template-columns: 2.5rem 1fr; align-items: center; gap: 0.5rem; line-height: 1.2 }
 .fashion small { display: block }
 
+@media (width >= 60rem) {
+  aside { position: sticky; top: 4rem; max-height: calc(100dvh - 4.5rem); overflow-y: auto; scrollbar-width: thin }
+}
+
 @media (prefers-reduced-motion: no-preference) {
   .offer { animation: arrive 0.35s ease-out }
 }

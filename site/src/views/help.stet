@@ -61,7 +61,7 @@ pub view Help(on.close, children: view()) {
     </p>
     <p>
       <b>"Water."</b>
-      " Casting a body adds two drops to its mold, and any other part adds one. A mold is damp at {damp_at} drops and wet at {wet_at}, and nothing is poured into a wet one. It loses {drops_dried_on_bench} drops a night, or all of them in a rack. Each rack holds {places_per_rack} molds, and the earliest order's go in first."
+      " Casting a body adds two drops to its mold, and any other part adds one. A mold is damp at {damp_at} drops and wet at {wet_at}, and nothing is poured into a wet one. It loses {drops_dried_on_bench} drops a night, or all of them in a rack. Each rack holds {places_per_rack} molds, starting with those that the earliest order needs."
     </p>
     <p>
       <b>"Wear."</b>

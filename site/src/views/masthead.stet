@@ -6,7 +6,7 @@ import ./sheet { Sheet }
 import ./skyline { Skyline }
 
 pub view Masthead(game: Game) {
-  <header class="dusk">
+  <header id="top" class="dusk">
     <div class="page-width masthead">
       <div class="standing">
         <h1>"Spouts, Lids " <i>"and"</i> " Handles"</h1>

@@ -15,10 +15,10 @@ header > div { flex: 1 }
 .short { background: #fcefe8; border-color: #e6bfae; --stamp: var(--bad) }
 .stamp { padding: 0 0.5rem; border: 3px double; border-radius: 4px; color: var(--stamp); font: bold 0.8rem/1.6 var(--font-heading); letter-spacing: 0.1em; text-transform: uppercase; rotate: -5deg }
 
-@media (width < 40rem) {
-  .long .board { flex-wrap: wrap-reverse }
-  .long .board > div { flex-basis: 11.5% }
-}
+/* On a crowded board the pieces overlap, rather than shrink to nothing. */
+.long .board { padding-inline-end: 1.75rem }
+.board :global(svg) { min-width: 2.75rem }
+.piece { position: relative }
 
 @media (prefers-reduced-motion: no-preference) {
   .piece { animation: set-down 0.45s ease-out }
