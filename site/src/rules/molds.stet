@@ -27,6 +27,8 @@ pub type Mold {
   pub readonly wear: Size = 0,
   pub readonly cast_today: Size = 0,
 }
+  // However hard it's worked, a mold is never soaked past what one last casting could add.
+  claim @water <= wet_at + 1
 
 pub Mold is Json
 

@@ -82,7 +82,7 @@ pub fn Stock.join(edit self, shapes: [Shape], order_id: Int) {
     @count(shape) == old @count(shape) - shapes.count(it => it == shape)
   }
 
-  claim @pieces.size == old @pieces.size + 1
+  claim @pieces.size == old @pieces.size + 1 and @cast_count == old @cast_count
   claim every part in @pieces[old @pieces.size].parts { (old @loose).has(part) }
 
   var parts = List<Casting>()
@@ -105,7 +105,9 @@ pub fn Stock.join(edit self, shapes: [Shape], order_id: Int) {
 
 // Hands over an order's pieces. Their castings leave with them, and never come back.
 pub fn Stock.ship(edit self, order_id: Int) -> List<Piece> {
-  claim @loose == old @loose
+  claim @loose == old @loose and @cast_count == old @cast_count
+  claim result == old @pieces.filter(piece => piece.order_id == order_id)
+  claim @pieces == old @pieces.filter(piece => piece.order_id != order_id)
 
   shipped = @pieces_for(order_id)
   @pieces.retain(piece => piece.order_id != order_id)

@@ -8,6 +8,7 @@ import ./products { Product }
 import ./shapes { Shape }
 import ./stock { Stock }
 
+// `shapes` lists each shape that there's a mold for, once.
 pub type Workshop {
   pub readonly molds: List<Mold>,
   pub readonly shapes: List<Shape>,
