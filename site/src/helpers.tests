@@ -32,3 +32,8 @@ pub fn game_with_wear(wear: [(Shape, Int)]) -> Game {
 
   json.try_decode<Game>(saved) else panic("wear breaks no rule")
 }
+
+pub fn game_with_money(money: Int) -> Game {
+  saved = json.encode(game_after([])).replace(`"money":130`, `"money":` + "{money}")
+  json.try_decode<Game>(saved) else panic("money breaks no rule")
+}

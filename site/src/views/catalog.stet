@@ -4,9 +4,11 @@ import ../rules/molds { Mold }
 import ../rules/products { Form, Product }
 import ../rules/shapes { Shape }
 import ../session
-import ./pot { Pot, wear_of }
+import ./pot { Pot, selection, wear_of }
 import ./product_dialog { ProductDialog }
 import ./words
+
+const selection_size = 12
 
 pub view Catalog(game: Game) {
   var chosen: Shape? = none
@@ -27,14 +29,7 @@ pub view Catalog(game: Game) {
     for form in Form.all {
       products = @shown.filter(product => product.form == form)
       if products.is_empty() { continue }
-      <section class="plate" style.flex="{products.size} 1 {products.size * 9 + 2}rem">
-        <h3>"{form.plural} " <small>"{products.size}"</small></h3>
-        <ul class="bare">
-          for product in products key product {
-            <Entry product={product} molds={game.workshop.molds} on.click={@opened = product}/>
-          }
-        </ul>
-      </section>
+      <Plate form={form} products={products} molds={game.workshop.molds} on.open={@opened = value}/>
     }
   </div>
   if @shown.is_empty() {
@@ -43,6 +38,27 @@ pub view Catalog(game: Game) {
   if @opened is some(product) {
     <ProductDialog product={product} molds={game.workshop.molds} on.close={@opened = none}/>
   }
+}
+
+// Hundreds of pictures take seconds to lay out, so a long plate starts as a selection.
+view Plate(form: Form, products: [Product], molds: [Mold], on.open: Product) {
+  var shows_all = false
+  live is_folded = products.size > 2 * selection_size and not @shows_all
+  live shown = selection(products, if @is_folded { selection_size } else { products.size })
+
+  <section class="plate" tabindex="-1" style.flex="{products.size} 1 {products.size * 9 + 2}rem">
+    <h3>"{form.plural} " <small>"{products.size}"</small></h3>
+    <ul class="bare">
+      for product in @shown key product {
+        <Entry product={product} molds={molds} on.click={on.open(product)}/>
+      }
+    </ul>
+    if @is_folded {
+      <button class="unfold" on.click={@shows_all = true}>
+        "Show all {products.size} {form.plural.lower_ascii()}"
+      </button>
+    }
+  </section>
 }
 
 view Entry(product: Product, molds: [Mold], on.click) {

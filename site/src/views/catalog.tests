@@ -38,3 +38,16 @@ test "a product opens to show its parts and their prices" {
   tab.click("Pull it apart")
   expect tab.attribute(lid, "transform")?.ends_with(" -98.00)") == true
 }
+
+test "a long plate unfolds to draw every combination" {
+  var game = helpers.game_with_money(5000)
+  for shape in [Shape.onion, :pedestal, :bamboo, :spire, :rope] { game.play(:buy(:mold(shape))) }
+  tab = helpers.open(game)
+  tab.click("Catalog")
+  teapots = css(".plate:first-child .product")
+  expect tab.count(teapots) == 12
+
+  // There are two choices for each of a teapot's five parts.
+  tab.click("Show all 32 teapots")
+  expect Set.of(tab.texts(teapots)).size == 32
+}

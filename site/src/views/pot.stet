@@ -85,13 +85,15 @@ pub view Pot(product: Product, wear: Wear = [], glaze: Glaze? = none, gap: F64 =
   </svg>
 }
 
-// A few of these products, picked evenly so that they show the range of forms.
-pub view PotRow(products: [Product], molds: [Mold], most: Int) {
+// A few of these products, picked evenly so that they show their range.
+pub fn selection(products: [Product], most: Int) -> List<Product> {
   count = min(most, products.size)
+  List.filled_by(count, at => products[at * products.size / count])
+}
 
+pub view PotRow(products: [Product], molds: [Mold], most: Int) {
   <div class="pot-row" style.grid-template-columns="repeat({most}, 1fr)">
-    for at in 0..count {
-      product = products[at * products.size / count]
+    for product in selection(products, most) key product {
       <Pot product={product} wear={wear_of(product, molds)}/>
     }
   </div>
