@@ -31,3 +31,13 @@ test "a double click doesn't take the offer that moves up under the pointer" {
   tab.double_click(take_jars)
   expect tab.count(css(".order")) == 1 and tab.bounding_box(take_teapots).overlaps(pressed)
 }
+
+test "an offer warns of the order that it would spoil" {
+  // Here the apothecary's 3 urns are due on day 6, and the grocer's 5 jars on day 5. The body's
+  // mold casts 7 by day 6.
+  var game = Game(2)
+  game.play(:accept(4))
+  tab = open(game)
+  expect tab.texts(css(".outlook p"))
+    == ["Ready in 3 days, for $30", "Leaves Okafor's Apothecary short"]
+}
