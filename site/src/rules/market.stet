@@ -1,5 +1,5 @@
 // The buyers who call each evening, and the fashions that they follow. All of it comes from the
-// game's seed, so a reload or an undo never brings different buyers.
+// game's seed, so undoing a day never brings different buyers.
 import random { Rng }
 import ./orders { Buyer, Order }
 import ./products { Product }

@@ -16,6 +16,8 @@ test "a day's casting shows on each mold" {
   expect tab.texts(css(".gauges > span:first-of-type")) == ["wet", "damp", "dry", "damp", "dry"]
   expect tab.texts(css(".to-cast")).filter(text => text != "") == ["1 to cast"]
   expect tab.attribute(css(".shelves li:nth-child(2) .detail-left"), "width") == "75"
+  expect tab.attribute(css(".shelves li:nth-child(2) .water"), "style")?.contains("inset(34%")
+    == true
 }
 
 test "a rack takes two molds, and rescues an order" {

@@ -11,6 +11,8 @@ test "each offer gives its terms and its forecast" {
   expect tab.texts(css(".offer .badge")) == ["easygoing", "in fashion", "fair", "in fashion"]
   expect tab.texts(css(".outlook .good"))
     == ["Ready in 2 days, for $36", "Ready in 2 days, for $72"]
+  expect tab.attribute(css(".badge", text: "fair"), "data-tip")
+    == "Pays 80% for a soft piece, and 50% for a blurred one"
   expect tab.texts(css(".fashion p")) == ["This week Melon body", "From day 8 Tulip body"]
 }
 

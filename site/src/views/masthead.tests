@@ -20,6 +20,7 @@ test "the goals follow renown and the catalog" {
   tab = open(game_after([:accept(4), :next_day, :next_day, :buy(:mold(:trumpet))]))
   expect tab.texts(css("#rank, .goal"))
     == ["Garden shed · next, a back-street shop", "Renown 4 of 20", "Products 7 of 12"]
+  expect tab.attribute(css(".goal:first-child .track div"), "style")?.contains("20%") == true
   expect tab.count(css(".built")) == 1
 }
 

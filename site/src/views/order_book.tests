@@ -32,6 +32,7 @@ test "an order that's overbooked goes out short, as its board warned" {
 test "giving up asks first, and then sells what's made at half price" {
   tab = open(game_after([:accept(5), :next_day]))
   tab.click("Give up 4 Melon teapots")
+  expect tab.has_text(css("dialog"), "you lose up to 1 renown")
   tab.click("Keep the order")
   expect tab.count(css(".open")) == 1
   tab.click("Give up 4 Melon teapots")

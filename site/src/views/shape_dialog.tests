@@ -10,6 +10,7 @@ test "a copy of the scarce mold rescues an order" {
   tab.click("Buy a copy $40")
   expect tab.texts(css(".copy small")) == ["Wear 4, soft at 40", "Wear 0, soft at 40"]
   tab.press("escape")
+  expect tab.count(css(".to-cast", text: "shares 5 to cast")) == 2
   expect day_and_cash(tab) == "2 $90" and tab.count(css(".mold")) == 6
   expect tab.texts(css(".order p")) == ["Ready tomorrow, for $36", "Ready in 2 days, for $72"]
 }
