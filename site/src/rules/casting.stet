@@ -81,6 +81,7 @@ pub fn fill_all(orders: [Order], edit stock: Stock) -> List<Order> {
 
   var filled = List<Order>()
   for waiting in orders {
+    // The stock only shrinks, so an order that was held up at its turn stays held up.
     invariant every at, done in filled { is_held_up(done, filled[..at], stock) }
 
     var order = waiting
