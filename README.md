@@ -29,7 +29,7 @@ pieces from the stock. That an order's count of pieces made agrees with the stoc
 order a piece, every order with an earlier deadline is left all that it needs of that piece's
 parts. It's also proved that no piece is left unjoined while there are parts to spare for it. Three
 things are only tested: that a tie goes to the order taken first, that the racks serve the earliest
-order, and that over several days a later order never delays an earlier one.
+order, and that from any evening on, no order is delayed by those behind it in the line.
 
 **The workshop never pours into a wet mold.** This is proved at every pour, as is that each casting
 dampens and wears its mold, and that pouring a shape stops only when there's enough or all its molds
@@ -47,6 +47,10 @@ return, so they don't rule out a panic.
 - A mold is *wet* at six drops. A *damp* one is still poured, and wears twice as fast.
 - An order keeps its place in line even when it can't be finished. Give it up to free its parts.
 - A later order may finish first, if it needs nothing that an earlier one is waiting for.
+- Work that's done stays done. An urgent order goes to the front of the line, but it and those it
+  passes may wait for molds that a later order has already wetted, and pieces aren't taken apart.
+- A piece takes the oldest loose castings. So a later order can leave an earlier one a softer part,
+  and a lower pay.
 - The catalog draws each shape from its most worn mold. An order's board draws each piece from its
   own castings.
 - Molds never break, and there's no debt, so a game can't be lost.

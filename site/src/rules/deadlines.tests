@@ -1,0 +1,69 @@
+// What the orders at the back of the line can do to those at the front, over days of play.
+import ./evenings { Evening, first_workshop }
+import ./forecast
+import ./orders { Order }
+import ./samples { jar, onion_jar, order, tea_set }
+import ./workshop { Workshop }
+
+test "from any evening of play, no order is delayed by those behind it" (play: [Evening; 8]) {
+  var workshop = first_workshop()
+  for day, evening in play {
+    _ = evening.spend(edit workshop, day)
+    for front in 1..=workshop.orders.size { compare_with_front_alone(workshop, front, play, day) }
+    _ = workshop.work(day + 1)
+  }
+}
+
+// Plays on beside a workshop that keeps only the first orders in the line, and takes no others.
+fn compare_with_front_alone(workshop: Workshop, front: Int, play: [Evening], today: Int) {
+  ids = workshop.orders[..front].map(it => it.id)
+  last_due = workshop.orders[front - 1].due
+  var crowded = copy workshop, alone = copy workshop
+  for behind in workshop.orders[front..] { _ = alone.close(behind.id, today) }
+
+  for day in today + 1..=last_due {
+    shipped = crowded.work(day).map(it => it.order).filter(it => ids.has(it.id))
+    expect shipped == alone.work(day).map(it => it.order)
+    expect crowded.orders.filter(it => ids.has(it.id)) == alone.orders
+
+    // An order that cuts in changes the front of the line, which is compared from that evening.
+    evening = play.get(day) else continue
+    if evening.orders(day).any(it => it.due < last_due) { return }
+    evening.shop(edit alone)
+    if evening.spend(edit crowded, day) is some(given_up) {
+      _ = alone.close(given_up.order.id, day)
+    }
+  }
+
+  expect alone.orders.is_empty()
+}
+
+test "an urgent order waits for a mold that was wetted before it came" {
+  urgent = order(2, jar, 3, due: 3)
+  var busy = Workshop(tea_set)
+  busy.take_on(order(1, jar, 9, due: 7))
+  _ = busy.work(2)
+  expect forecast.prospect(Workshop(tea_set), urgent, 2).shipment.is_full()
+
+  // The body's mold has dried enough for one casting, and the urgent order gets it.
+  busy.take_on(urgent)
+  expect busy.work(3).map(it => it.order) == [Order { ..urgent, made: 1 }]
+  expect busy.orders.map(it => it.made) == [3]
+}
+
+test "a later order can leave an earlier one a softer part, though not a day later" {
+  var workshop = Workshop([:melon, :onion, :ring, :button, :button])
+  for _ in 0..3 { workshop.add_rack() }
+  for day in 1..=35 {
+    workshop.take_on(order(day, [jar, onion_jar][day % 2], 1, due: day))
+    _ = workshop.work(day)
+  }
+
+  // The foot has four crisp castings left, and each piece takes the oldest that's loose.
+  earlier = order(36, jar, 4, due: 37)
+  workshop.take_on(earlier)
+  alone = forecast.outcome(forecast.shipments(workshop, 35), earlier)
+  workshop.take_on(order(37, onion_jar, 1, due: 38))
+  crowded = forecast.outcome(forecast.shipments(workshop, 35), earlier)
+  expect (alone.day, alone.pay()) == (37, 40) and (crowded.day, crowded.pay()) == (37, 38)
+}
