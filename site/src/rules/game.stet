@@ -4,7 +4,7 @@ import ./forecast { Prospect }
 import ./market
 import ./molds { Mold }
 import ./orders { Order, Shipment }
-import ./products { Product }
+import ./products { Product, has_no_repeats }
 import ./ranks { Rank }
 import ./sales { Sale }
 import ./shapes { Shape }
@@ -43,7 +43,19 @@ pub fn Game.new(seed: Int) -> Game {
   game
 }
 
-pub fn Game.catalog(self) -> List<Product> { products.catalog(@workshop.shapes) }
+pub fn Game.catalog(self) -> List<Product> {
+  // It has just the products whose joints match and whose molds you own, once each.
+  claim every product: Product { result.has(product) == @can_offer(product) }
+  claim has_no_repeats(result)
+
+  products.catalog(@workshop.shapes)
+}
+
+spec fn Game.can_offer(self, product: Product) -> Bool {
+  product.has_matching_joints() and every part in product.parts() {
+    any mold in @workshop.molds { mold.shape == part }
+  }
+}
 
 pub fn Game.fashion(self, weeks_ahead: Int = 0) -> Shape {
   market.fashion(@seed, market.week_of(@day) + weeks_ahead)

@@ -112,6 +112,9 @@ pub fn worst_grade(molds: [Mold], shape: Shape) -> Grade {
 
 pub fn shapes_of(molds: [Mold]) -> List<Shape> {
   claim every shape: Shape { result.has(shape) == molds.any(mold => mold.shape == shape) }
+  claim result.all_distinct(shape => shape)
 
+  prove every at, shape in Shape.all { Int(shape) == at }
+  prove Shape.all.all_distinct(shape => shape)
   Shape.all.filter(shape => molds.any(mold => mold.shape == shape))
 }

@@ -94,14 +94,64 @@ pub proof fn nothing_is_missing(product: Product, owned: [Shape]) {
   }
 }
 
-// Every product that molds of these shapes can make.
+// The brief's rule, in words that the catalog's code doesn't share. Each place that the form has
+// holds the right kind of part, and the body has every part's joint.
+pub spec fn Product.has_matching_joints(self) -> Bool {
+  @body.role == :body
+    and @foot.role == :foot
+    and @top?.role == @form.top
+    and (if @form.has_spout { @spout?.role == :spout } else { @spout is none })
+    and (if @form.handles > 0 { @handle?.role == :handle } else { @handle is none })
+    and every part in @parts() {
+      every joint in part.joints { @body.joints.has(joint) }
+    }
+}
+
+// Matching joints and a mold for each part are all that it takes.
+pub proof fn nothing_else_is_needed(product: Product, owned: [Shape]) {
+  claim product.can_be_made(owned)
+    == (product.has_matching_joints() and every part in product.parts() { owned.has(part) })
+}
+
+// A new mold never takes a product away.
+pub proof fn stays_makeable(product: Product, owned: [Shape], more: [Shape]) {
+  require product.can_be_made(owned) and every shape in owned { more.has(shape) }
+  claim product.can_be_made(more)
+}
+
+// Every product that molds of these shapes can make, once each.
 pub fn catalog(owned: [Shape]) -> List<Product> {
-  claim every product in result { product.can_be_made(owned) }
+  claim every product: Product { result.has(product) == product.can_be_made(owned) }
+  claim if has_no_repeats(owned) { has_no_repeats(result) }
 
   var products = List<Product>()
-  for form in Form.all {
-    for body in owned {
-      for foot in owned {
+  for forms_done, form in Form.all {
+    invariant if has_no_repeats(owned) { has_no_repeats(products) }
+    invariant every it: Product {
+      products.has(it) == (it.can_be_made(owned) and Form.all[..forms_done].has(it.form))
+    }
+
+    spec by_form = products
+    for bodies_done, body in owned {
+      invariant if has_no_repeats(owned) { has_no_repeats(products) }
+      invariant every it: Product {
+        products.has(it)
+          == (by_form.has(it)
+            or (it.can_be_made(owned) and it.form == form and owned[..bodies_done].has(it.body)))
+      }
+
+      spec by_body = products
+      for feet_done, foot in owned {
+        invariant if has_no_repeats(owned) { has_no_repeats(products) }
+        invariant every it: Product {
+          products.has(it)
+            == (by_body.has(it)
+              or (it.can_be_made(owned)
+                and it.form == form
+                and it.body == body
+                and owned[..feet_done].has(it.foot)))
+        }
+
         if fills(foot, :foot, body) { products.append(variations(form, body, foot, owned)) }
       }
     }
@@ -110,20 +160,49 @@ pub fn catalog(owned: [Shape]) -> List<Product> {
   products
 }
 
+pub spec fn has_no_repeats<T: Exact>(items: [T]) -> Bool { items.all_distinct(it => it) }
+
 fn variations(form: Form, body: Shape, foot: Shape, owned: [Shape]) -> List<Product> {
   proved require owned.has(body) and owned.has(foot) and fills(foot, :foot, body)
-  claim every product in result { product.can_be_made(owned) }
+  claim every it: Product {
+    result.has(it)
+      == (it.can_be_made(owned) and it.form == form and it.body == body and it.foot == foot)
+  }
 
-  var products = List<Product>()
-  for top in choices(form.top, body, owned) {
-    for spout in choices(form.spout(), body, owned) {
-      for handle in choices(form.handle(), body, owned) {
-        products.push(Product { form, body, foot, top, spout, handle })
-      }
+  claim if has_no_repeats(owned) { has_no_repeats(result) }
+
+  spouts = choices(form.spout(), body, owned)
+  handles = choices(form.handle(), body, owned)
+  fittings = pairs(choices(form.top, body, owned), pairs(spouts, handles))
+  prove every it: Product {
+    if it.can_be_made(owned) and it.form == form and it.body == body {
+      fittings.has((it.top, (it.spout, it.handle)))
     }
   }
 
-  products
+  fittings.map(((top, (spout, handle))) => Product { form, body, foot, top, spout, handle })
+}
+
+// Each of the first with each of the second.
+fn pairs<A: Copy + Equal, B: Copy + Equal>(firsts: [A], seconds: [B]) -> List<(A, B)> {
+  claim every pair: (A, B) {
+    result.has(pair) == (firsts.has(pair.0) and seconds.has(pair.1))
+  }
+
+  claim if has_no_repeats(firsts) and has_no_repeats(seconds) { has_no_repeats(result) }
+
+  var all = List<(A, B)>()
+  for done, first in firsts {
+    invariant every pair: (A, B) {
+      all.has(pair) == (firsts[..done].has(pair.0) and seconds.has(pair.1))
+    }
+
+    invariant if has_no_repeats(firsts) and has_no_repeats(seconds) { has_no_repeats(all) }
+
+    all.append(seconds.map(second => (first, second)))
+  }
+
+  all
 }
 
 // The ways to fill one place on a body. A place that the form doesn't have is filled by nothing.
@@ -132,12 +211,21 @@ fn choices(place: Role?, body: Shape, owned: [Shape]) -> List<Shape?> {
     result.has(part) == (fills(part, place, body) and is_owned(part, owned))
   }
 
+  claim if has_no_repeats(owned) { has_no_repeats(result) }
+
   if place is none { return [none] }
   owned.filter(shape => fills(shape, place, body)).map(shape => some(shape))
 }
 
 // The products that a first mold of this shape would add to the catalog.
 pub fn added_by(shape: Shape, owned: [Shape]) -> List<Product> {
+  claim every it: Product {
+    result.has(it)
+      == (it.has_matching_joints()
+        and not it.can_be_made(owned)
+        and every part in it.parts() { part == shape or owned.has(part) })
+  }
+
   if owned.has(shape) { return [] }
   using(shape, catalog(owned + [shape]))
 }

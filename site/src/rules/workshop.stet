@@ -20,6 +20,12 @@ pub type Workshop {
   claim every order in @orders { order.product.can_be_made(@shapes) }
   // allow(slow-guard): there are only 28 shapes.
   claim every shape in @shapes { @molds.any(mold => mold.shape == shape) }
+  // allow(slow-guard): there are only 28 shapes.
+  claim every mold in @molds { @shapes.has(mold.shape) }
+  // allow(slow-guard): there are only 28 shapes.
+  claim every later, shape in @shapes {
+    every earlier in 0..later { @shapes[earlier] != shape }
+  }
   // The order book is kept by deadline.
   // allow(slow-guard): only a few orders are open at once.
   claim every later, order in @orders {
@@ -41,6 +47,9 @@ pub fn Workshop.add_mold(edit self, shape: Shape) {
 
   @molds.push(Mold(shape))
   @shapes = shapes_of(@molds)
+  prove every order in @orders { order.product.can_be_made(@shapes) } by {
+    products.stays_makeable(order.product, old @shapes, @shapes)
+  }
 }
 
 pub fn Workshop.remake_mold(edit self, at: Int) { @molds[at].remake() }
