@@ -102,6 +102,9 @@ fn Mold.is_readier_than(self, other: Mold) -> Bool { (@water, @wear) < (other.wa
 
 // The grade of the most worn mold of this shape.
 pub fn worst_grade(molds: [Mold], shape: Shape) -> Grade {
+  claim every mold in molds { mold.shape != shape or Int(mold.grade()) <= Int(result) }
+  claim result == :crisp or any mold in molds { mold.shape == shape and mold.grade() == result }
+
   var worst = Grade.crisp
   for mold in molds {
     if mold.shape == shape { worst = worst.or_worse(mold.grade()) }

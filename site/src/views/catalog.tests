@@ -52,3 +52,42 @@ test "a long plate unfolds to draw every combination" {
   tab.click("Show all 32 teapots")
   expect Set.of(tab.texts(teapots)).size == 32
 }
+
+test "with every mold, the catalog draws all 512 products from their own parts" {
+  set_time_limit(120s)
+  var game = helpers.game_with_money(9000)
+  for shape in Shape.all { game.play(:buy(:mold(shape))) }
+  tab = helpers.open(game)
+  tab.click("Catalog")
+  for plate in [
+    "128 teapots", "64 jugs", "32 vases", "32 jars", "64 urns", "128 ewers", "64 amphoras",
+  ] {
+    tab.click("Show all {plate}")
+  }
+
+  expect tab.count(css(".product")) == 512 and Set.of(tab.texts(css(".product"))).size == 512
+
+  // Each body is in 64 products, and has a choice of two parts for each place.
+  for shape in Shape.all {
+    bodies = Shape.all.count(body => shape.fits(body))
+    drawn = match shape.role {
+      :body => 64
+      :lid | :neck => bodies * 14
+      :foot => bodies * 32
+      :spout => bodies * 20
+      :handle => bodies * 36
+    }
+
+    expect tab.count(css(".product .{shape.name}-part")) == drawn
+  }
+}
+
+test "a worn mold blurs its part on every product that uses it, even beside a fresh copy" {
+  var game = helpers.game_with_wear([(:ear, 80), (:swan, 40)])
+  game.play(:buy(:mold(:ear)))
+  tab = helpers.open(game)
+  tab.click("Catalog")
+  expect tab.count(css(".product .ear-part.blurred")) == 4
+    and tab.count(css(".product .blurred")) == 4
+  expect tab.count(css(".product .swan-part.soft")) == 2 and tab.count(css(".product .soft")) == 2
+}

@@ -87,6 +87,8 @@ pub view Pot(product: Product, wear: Wear = [], glaze: Glaze? = none, gap: F64 =
 
 // A few of these products, picked evenly so that they show their range.
 pub fn selection(products: [Product], most: Int) -> List<Product> {
+  claim if most >= products.size { result == products }
+
   count = min(most, products.size)
   List.filled_by(count, at => products[at * products.size / count])
 }
