@@ -32,7 +32,9 @@ pub fn Placed.transform(self) -> Text {
 // The parts from back to front, each `gap` away from the body. Spouts and handles come first, so
 // that the body hides their roots.
 pub fn arrange(product: Product, gap: F64) -> List<Placed> {
-  claim every shape: Shape { result.count(part => part.shape == shape) == product.uses(shape) }
+  claim every shape: Shape {
+    result.count(part => part.shape == shape) == product.uses(shape)
+  }
 
   body = Placed { shape: product.body, y: bounds(product.foot).top + gap }
   var placed = List<Placed>()

@@ -1,6 +1,6 @@
 // A day's work at the benches: pouring the parts that orders need, and joining them into pieces.
-import ./molds { Mold, next_to_pour }
-import ./orders { Order, demand }
+import ./molds { Mold, are_poured_from, next_to_pour, pours_today }
+import ./orders { Order, demand, parts_owed }
 import ./shapes { Shape }
 import ./stock { Stock }
 
@@ -8,6 +8,18 @@ import ./stock { Stock }
 pub fn pour(edit molds: List<Mold>, edit stock: Stock, shape: Shape, wanted: Int) {
   claim molds.size == old molds.size and stock.pieces == old stock.pieces
   claim every at, before in old molds { molds[at].shape == before.shape }
+
+  // Each casting that reaches the stock has dampened and worn a mold of its shape.
+  claim are_poured_from(molds, old molds)
+  claim every it: Shape {
+    stock.count(it) - old stock.count(it) == pours_today(molds, it) - pours_today(old molds, it)
+  }
+
+  // Nothing is cast that isn't wanted.
+  claim old stock.count(shape) <= stock.count(shape) <= max(wanted, old stock.count(shape))
+  claim every other: Shape {
+    other == shape or stock.count(other) == old stock.count(other)
+  }
 
   // A wet mold is left just as it was.
   claim every at, before in old molds {
@@ -36,7 +48,7 @@ fn can_join(order: Order, earlier: [Order], stock: Stock) -> Bool {
 pub spec fn is_held_up(order: Order, earlier: [Order], stock: Stock) -> Bool {
   order.made == order.quantity or any shape: Shape {
     order.product.uses(shape) > 0
-      and stock.count(shape) - demand(earlier, shape) < order.product.uses(shape)
+      and stock.count(shape) - parts_owed(earlier, shape) < order.product.uses(shape)
   }
 }
 

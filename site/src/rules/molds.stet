@@ -39,7 +39,11 @@ pub fn drops_per_casting(shape: Shape) -> Int {
   if shape.role == :body { 2 } else { 1 }
 }
 
-pub fn Mold.is_wet(self) -> Bool { @water >= wet_at }
+pub fn Mold.is_wet(self) -> Bool {
+  claim result == (@water >= 6)
+
+  @water >= wet_at
+}
 
 pub fn Mold.dampness(self) -> Dampness {
   if @is_wet() { :wet } else if @water >= damp_at { :damp } else { :dry }
@@ -51,11 +55,34 @@ pub fn Mold.grade(self) -> Grade {
 
 pub fn Mold.is_worn(self) -> Bool { @grade() != :crisp }
 
+// Whether this is that mold after some more castings, or none. Each has dampened and worn it, and
+// even the last was poured before it was wet. The figures are those that the player is told.
+pub spec fn Mold.is_poured_from(self, before: Mold) -> Bool {
+  castings = @cast_today - before.cast_today
+  drops = if @shape.role == :body { 2 } else { 1 }
+  @shape == before.shape
+    and castings >= 0
+    and @water == before.water + castings * drops
+    and castings <= @wear - before.wear <= 2 * castings
+    and (castings == 0 or @water - drops < 6)
+}
+
+pub spec fn are_poured_from(molds: [Mold], before: [Mold]) -> Bool {
+  molds.size == before.size and every at, mold in molds { mold.is_poured_from(before[at]) }
+}
+
+// How many times the molds of this shape have been poured since last night.
+pub spec fn pours_today(molds: [Mold], shape: Shape) -> Int {
+  molds.sum(mold => if mold.shape == shape { mold.cast_today } else { 0 })
+}
+
 // Returns the grade of the part that was cast. Damp plaster is soft, and wears twice as fast.
 pub fn Mold.pour(edit self) -> Grade {
   proved require not @is_wet()
   claim @water > old @water and @wear > old @wear
   claim result == old @grade() and @shape == old @shape
+  claim @is_poured_from(old self) and @cast_today == old @cast_today + 1
+  claim @wear == old @wear + if old @dampness() == :damp { 2 } else { 1 }
 
   grade = @grade()
   @wear += if @water >= damp_at { 2 } else { 1 }

@@ -51,7 +51,22 @@ pub fn Order.full_pay(self) -> Int { @quantity * @price }
 // How many more castings of this shape the order will take.
 pub fn Order.needs(self, shape: Shape) -> Int { (@quantity - @made) * @product.uses(shape) }
 
+// How many castings of this shape the orders' unmade pieces have in all.
+pub spec fn parts_owed(orders: [Order], shape: Shape) -> Int {
+  claim result >= 0
+  claim every order in orders { order.owes(shape) <= result }
+
+  orders.sum(order => order.owes(shape))
+}
+
+pub spec fn Order.owes(self, shape: Shape) -> Int {
+  claim result >= 0
+
+  (@quantity - @made) * @product.uses(shape)
+}
+
 pub fn demand(orders: [Order], shape: Shape) -> Int {
+  claim result == parts_owed(orders, shape)
   claim every order in orders { order.needs(shape) <= result }
 
   orders.sum(order => order.needs(shape))

@@ -70,6 +70,8 @@ pub fn Stock.cast(edit self, edit mold: Mold) {
   claim @loose
     == old @loose
       + [Casting { serial: old @cast_count, shape: mold.shape, grade: old mold.grade() }]
+  claim mold.is_poured_from(old mold) and mold.cast_today == old mold.cast_today + 1
+  claim @pieces == old @pieces and @cast_count == old @cast_count + 1
 
   grade = mold.pour()
   @loose.push(Casting { serial: @cast_count, shape: mold.shape, grade })

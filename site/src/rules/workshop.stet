@@ -2,8 +2,8 @@
 import json { Json }
 import ./casting
 import ./drying { places_per_rack, queue_for_racks }
-import ./molds { Mold, shapes_of }
-import ./orders { Order, Shipment, demand }
+import ./molds { Mold, are_poured_from, pours_today, shapes_of }
+import ./orders { Order, Shipment, demand, parts_owed }
 import ./products { Product }
 import ./shapes { Shape }
 import ./stock { Stock }
@@ -99,6 +99,20 @@ fn Workshop.pour_parts(edit self) {
   claim @molds.size == old @molds.size
   claim every at, before in old @molds {
     if before.is_wet() { @molds[at] == before }
+  }
+
+  claim are_poured_from(@molds, old @molds)
+  claim every shape: Shape {
+    @stock.count(shape) - old @stock.count(shape)
+      == pours_today(@molds, shape) - pours_today(old @molds, shape)
+  }
+
+  claim every shape: Shape {
+    @stock.count(shape) <= max(parts_owed(@orders, shape), old @stock.count(shape))
+  }
+
+  claim every mold in @molds {
+    mold.is_wet() or @stock.count(mold.shape) >= parts_owed(@orders, mold.shape)
   }
 
   for shape in @shapes {
