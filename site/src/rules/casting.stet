@@ -74,6 +74,20 @@ fn fill(edit order: Order, earlier: [Order], edit stock: Stock) {
     }
   }
 
+  // Each piece that's counted is in the stock, and has taken its product's parts.
+  claim every shape: Shape {
+    stock.count(shape) - order.owes(shape) == old stock.count(shape) - old order.owes(shape)
+  }
+
+  claim every id: Int {
+    stock.made_for(id) - old stock.made_for(id)
+      == if id == order.id { order.made - old order.made } else { 0 }
+  }
+
+  claim every piece in stock.pieces {
+    (old stock.pieces).has(piece) or (piece.order_id == order.id and piece.is_a(order.product))
+  }
+
   while can_join(order, earlier, stock) {
     stock.join(order.product.parts(), order.id)
     order.made += 1
@@ -82,6 +96,8 @@ fn fill(edit order: Order, earlier: [Order], edit stock: Stock) {
 
 // Fills the orders from first to last.
 pub fn fill_all(orders: [Order], edit stock: Stock) -> List<Order> {
+  proved require orders.all_distinct(order => order.id)
+  proved require every order in orders { stock.made_for(order.id) == order.made }
   claim result.size == orders.size
   claim every at, order in result { order == Order { ..orders[at], made: order.made } }
   claim every at, order in result { is_held_up(order, result[..at], stock) }
@@ -91,10 +107,29 @@ pub fn fill_all(orders: [Order], edit stock: Stock) -> List<Order> {
     }
   }
 
+  claim every at, order in result { order.made >= orders[at].made }
+  claim every shape: Shape {
+    stock.count(shape) - parts_owed(result, shape)
+      == old stock.count(shape) - parts_owed(orders, shape)
+  }
+
+  claim every order in result { stock.made_for(order.id) == order.made }
+  claim every piece in stock.pieces {
+    (old stock.pieces).has(piece)
+      or any order in orders { piece.order_id == order.id and piece.is_a(order.product) }
+  }
+
   var filled = List<Order>()
-  for waiting in orders {
+  for turn, waiting in orders {
     // The stock only shrinks, so an order that was held up at its turn stays held up.
     invariant every at, done in filled { is_held_up(done, filled[..at], stock) }
+    invariant every shape: Shape {
+      stock.count(shape) - parts_owed(filled, shape)
+        == old stock.count(shape) - parts_owed(orders[..turn], shape)
+    }
+
+    invariant every done in filled { stock.made_for(done.id) == done.made }
+    invariant every at in turn..orders.size { stock.made_for(orders[at].id) == orders[at].made }
 
     var order = waiting
     fill(edit order, filled, edit stock)

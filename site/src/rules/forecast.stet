@@ -19,7 +19,7 @@ pub fn shipments(workshop: Workshop, today: Int) -> List<Shipment> {
 pub data Prospect { shipment: Shipment, crowded_out: List<Order> }
 
 pub fn prospect(workshop: Workshop, offer: Order, today: Int) -> Prospect {
-  proved require offer.product.can_be_made(workshop.shapes)
+  proved require offer.product.can_be_made(workshop.shapes) and workshop.is_new(offer)
 
   var busier = copy workshop
   busier.take_on(offer)

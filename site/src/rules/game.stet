@@ -3,7 +3,7 @@ import json { Json }
 import ./forecast { Prospect }
 import ./market
 import ./molds { Mold }
-import ./orders { Order, Shipment }
+import ./orders { Order, Shipment, have_different_ids }
 import ./products { Product, has_no_repeats }
 import ./ranks { Rank }
 import ./sales { Sale }
@@ -34,6 +34,12 @@ pub type Game {
   // Whatever is offered has matching joints, and a mold for each of its parts.
   claim every offer in @offers { offer.product.can_be_made(@workshop.shapes) }
   claim @money >= 0 and @renown >= 0 and @day >= 1
+  // No two orders ever share an id, so none can be sent another's pieces.
+  // allow(slow-guard): there are at most four offers.
+  claim have_different_ids(@offers) and every offer in @offers { @workshop.is_new(offer) }
+  // Nothing stays open past its deadline.
+  claim every offer in @offers { market.day_offered(offer) <= @day < offer.due }
+  claim every order in @workshop.orders { market.day_offered(order) <= @day < order.due }
 
 pub Game is Json
 
@@ -128,6 +134,7 @@ fn Game.buy(edit self, purchase: Purchase) {
 
 fn Game.next_day(edit self) {
   @day += 1
+  @offers.clear()
   @shipped_today.clear()
   for shipment in @workshop.work(@day) { @settle(shipment) }
   earned = @rank.promoted(@renown, @catalog().size)
@@ -143,4 +150,8 @@ fn Game.settle(edit self, shipment: Shipment) {
   if @ledger.size > ledger_length { @ledger.truncate(ledger_length) }
 }
 
-fn Game.receive_buyers(edit self) { @offers = market.offers(@catalog(), @rank, @seed, @day) }
+fn Game.receive_buyers(edit self) {
+  proved require every order in @workshop.orders { market.day_offered(order) < @day }
+
+  @offers = market.offers(@catalog(), @rank, @seed, @day)
+}

@@ -1,7 +1,7 @@
 // The buyers who call each evening, and the fashions that they follow. All of it comes from the
 // game's seed, so undoing a day never brings different buyers.
 import random { Rng }
-import ./orders { Buyer, Order }
+import ./orders { Buyer, Order, have_different_ids }
 import ./products { Product }
 import ./ranks { Rank }
 import ./shapes { Shape }
@@ -27,10 +27,16 @@ pub table callers(catalog_size: Int) -> Int {
   else    => most_callers
 }
 
+// Each evening has its own run of ids.
+pub fn day_offered(order: Order) -> Int { order.id / most_callers }
+
 // The first caller asks for the shape that's in fashion, if the catalog has it.
 pub fn offers(catalog: [Product], rank: Rank, seed: Int, day: Int) -> List<Order> {
+  proved require day >= 0
   claim every offer in result { catalog.has(offer.product) }
   claim every offer in result { offer.due > day and offer.made == 0 }
+  claim have_different_ids(result) and every offer in result { day_offered(offer) == day }
+  claim result.size == callers(catalog.size)
 
   var rng = random.stream(seed, day)
   in_fashion = fashion(seed, week_of(day))

@@ -46,7 +46,15 @@ pub data Order {
 
 pub Order is Json
 
+pub fn have_different_ids(orders: [Order]) -> Bool {
+  every later, order in orders {
+    every earlier in 0..later { orders[earlier].id != order.id }
+  }
+}
+
 pub fn Order.full_pay(self) -> Int { @quantity * @price }
+
+pub fn Order.leaves_on(self, day: Int) -> Bool { @made == @quantity or @due <= day }
 
 // How many more castings of this shape the order will take.
 pub fn Order.needs(self, shape: Shape) -> Int { (@quantity - @made) * @product.uses(shape) }
@@ -76,6 +84,12 @@ pub fn demand(orders: [Order], shape: Shape) -> Int {
 pub data Shipment { order: Order, day: Int, pieces: List<Piece>, scarcest: Shape }
 
 pub Shipment is Json
+
+// Whether it has every piece that was made for its order, each with just the product's parts.
+pub spec fn Shipment.is_as_ordered(self) -> Bool {
+  @pieces.size == @order.made
+    and every piece in @pieces { piece.order_id == @order.id and piece.is_a(@order.product) }
+}
 
 pub fn Shipment.grades(self) -> List<Grade> { @pieces.map(piece => piece.grade()) }
 

@@ -1,4 +1,5 @@
 // A simple player, which shows that the game can be won, and about how long that takes.
+import json
 import ./forecast
 import ./game { Game, Move, Purchase }
 import ./molds { soft_at }
@@ -49,4 +50,12 @@ test "a player who trusts the forecasts is never late, and wins in six to ten we
   game = played(each(1, 2, 3), 70)
   expect game.rank == :manufactory and game.day > 42
   expect game.ledger.all(sale => sale.sent == sale.ordered)
+}
+
+test "a game reads back the same after every move" {
+  var game = Game(4)
+  while game.day < 30 {
+    game.play(next_move(game))
+    expect json.try_decode<Game>(json.encode(game)) == game
+  }
 }

@@ -19,6 +19,11 @@ pub fn Piece.grade(self) -> Grade {
   worst
 }
 
+// Whether the piece has just this product's parts.
+pub fn Piece.is_a(self, product: Product) -> Bool {
+  Shape.all.all(shape => @parts.count(part => part.shape == shape) == product.uses(shape))
+}
+
 pub type Stock {
   pub readonly cast_count: Int = 0,
   pub readonly loose: List<Casting> = [],
@@ -61,6 +66,10 @@ pub fn Stock.scarcest(self, product: Product, set_aside: fn(Shape) -> Int) -> Sh
     else product.body
 }
 
+pub fn Stock.made_for(self, order_id: Int) -> Int {
+  @pieces.count(piece => piece.order_id == order_id)
+}
+
 pub fn Stock.pieces_for(self, order_id: Int) -> List<Piece> {
   @pieces.filter(piece => piece.order_id == order_id)
 }
@@ -87,6 +96,16 @@ pub fn Stock.join(edit self, shapes: [Shape], order_id: Int) {
   claim @pieces.size == old @pieces.size + 1 and @cast_count == old @cast_count
   claim every part in @pieces[old @pieces.size].parts { (old @loose).has(part) }
 
+  // The new piece has the shapes that were asked for, and just the castings that are no longer
+  // loose.
+  claim @pieces.last() is some(piece)
+    and @pieces == old @pieces + [piece]
+    and piece.order_id == order_id
+    and is_permutation(@loose + piece.parts, old @loose)
+    and every shape: Shape {
+      piece.parts.count(part => part.shape == shape) == shapes.count(it => it == shape)
+    }
+
   var parts = List<Casting>()
   for done, wanted in shapes {
     invariant every shape: Shape {
@@ -94,6 +113,7 @@ pub fn Stock.join(edit self, shapes: [Shape], order_id: Int) {
         == old @count(shape) - shapes[..done].count(it => it == shape)
     }
 
+    invariant is_permutation(@loose + parts, old @loose)
     invariant are_distinct(parts) and are_distinct(@loose) and share_none(parts, @loose)
     invariant every part in parts { (old @loose).has(part) }
     invariant every casting in @loose { (old @loose).has(casting) }
@@ -110,6 +130,10 @@ pub fn Stock.ship(edit self, order_id: Int) -> List<Piece> {
   claim @loose == old @loose and @cast_count == old @cast_count
   claim result == old @pieces.filter(piece => piece.order_id == order_id)
   claim @pieces == old @pieces.filter(piece => piece.order_id != order_id)
+  claim result.size == old @made_for(order_id)
+  claim every other: Int {
+    other == order_id or @made_for(other) == old @made_for(other)
+  }
 
   shipped = @pieces_for(order_id)
   @pieces.retain(piece => piece.order_id != order_id)

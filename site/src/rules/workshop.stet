@@ -3,7 +3,7 @@ import json { Json }
 import ./casting
 import ./drying { places_per_rack, queue_for_racks }
 import ./molds { Mold, are_poured_from, pours_today, shapes_of }
-import ./orders { Order, Shipment, demand, parts_owed }
+import ./orders { Order, Shipment, demand, have_different_ids, parts_owed }
 import ./products { Product }
 import ./shapes { Shape }
 import ./stock { Stock }
@@ -30,6 +30,15 @@ pub type Workshop {
   // allow(slow-guard): only a few orders are open at once.
   claim every later, order in @orders {
     every earlier in 0..later { @orders[earlier].due <= order.due }
+  }
+  // allow(slow-guard): only a few orders are open at once.
+  claim have_different_ids(@orders)
+  // The stock has the pieces that the orders count as made, each with just its product's parts.
+  // allow(slow-guard): only the pieces of open orders are kept.
+  claim every order in @orders { @stock.made_for(order.id) == order.made }
+  // allow(slow-guard): only the pieces of open orders are kept.
+  claim every piece in @stock.pieces {
+    any order in @orders { piece.order_id == order.id and piece.is_a(order.product) }
   }
 
 pub Workshop is Json
@@ -62,9 +71,19 @@ pub fn Workshop.remake_worn_molds(edit self) {
 
 pub fn Workshop.add_rack(edit self) { @racks += 1 }
 
+pub fn Workshop.is_new(self, order: Order) -> Bool {
+  order.made == 0 and @orders.all(other => other.id != order.id)
+}
+
 // Of two orders that are due on the same day, the one that was taken first goes first.
 pub fn Workshop.take_on(edit self, order: Order) {
-  proved require order.product.can_be_made(@shapes)
+  proved require order.product.can_be_made(@shapes) and @is_new(order)
+  claim identical(self, Workshop { ..old self, orders: @orders })
+  claim any at in 0..=old @orders.size {
+    @orders == (old @orders)[..at] + [order] + (old @orders)[at..]
+      and every ahead in (old @orders)[..at] { ahead.due <= order.due }
+      and every behind in (old @orders)[at..] { behind.due > order.due }
+  }
 
   at = @orders.find_where(other => other.due > order.due) else @orders.size
   @orders.insert(at, order)
@@ -84,9 +103,17 @@ pub fn Workshop.racked(self) -> List<Int> {
 
 // Passes a night and the day after it, and returns what was shipped that evening.
 pub fn Workshop.work(edit self, day: Int) -> List<Shipment> {
+  claim every order in @orders {
+    order.due > day and any before in old @orders { before.id == order.id }
+  }
+
   @dry_molds()
   @pour_parts()
   @join_pieces()
+  prove every order in @orders {
+    any before in old @orders { before.id == order.id }
+  }
+
   @ship_orders(day)
 }
 
@@ -122,6 +149,7 @@ fn Workshop.pour_parts(edit self) {
 
 fn Workshop.join_pieces(edit self) {
   claim @orders.size == old @orders.size
+  claim every at, order in @orders { order == Order { ..(old @orders)[at], made: order.made } }
 
   // No piece is left unmade if there are parts to spare for it.
   claim every at, order in @orders { casting.is_held_up(order, @orders[..at], @stock) }
@@ -139,16 +167,40 @@ fn Workshop.join_pieces(edit self) {
 }
 
 fn Workshop.ship_orders(edit self, day: Int) -> List<Shipment> {
-  leaving = @orders.filter(order => order.made == order.quantity or order.due <= day)
+  claim identical(self, Workshop { ..old self, orders: @orders, stock: @stock })
+  claim @stock.loose == old @stock.loose
+  claim @orders == (old @orders).filter(order => not order.leaves_on(day))
+  claim result.map(shipment => shipment.order)
+    == (old @orders).filter(order => order.leaves_on(day))
+  claim every shipment in result { shipment.day == day and shipment.is_as_ordered() }
 
   // The last is closed first, so that it can still see what the earlier ones kept from it.
-  leaving.reversed().filter_map(order => @close(order.id, day)).reversed()
+  var shipped = List<Shipment>()
+  for at in reverse 0..@orders.size {
+    invariant @orders
+      == (old @orders)[..at] + (old @orders)[at..].filter(order => not order.leaves_on(day))
+    invariant shipped.map(shipment => shipment.order)
+      == (old @orders)[at..].filter(order => order.leaves_on(day))
+
+    if @orders[at].leaves_on(day) { shipped.insert(0, @send_off(at, day)) }
+  }
+
+  shipped
 }
 
 // Sends off whatever has been made for an order. Its loose parts stay for the others.
 pub fn Workshop.close(edit self, order_id: Int, day: Int) -> Shipment? {
   at = try @orders.find_where(order => order.id == order_id)
+  @send_off(at, day)
+}
+
+fn Workshop.send_off(edit self, at: Int, day: Int) -> Shipment {
+  require 0 <= at < @orders.size
+  claim identical(self, Workshop { ..old self, orders: @orders, stock: @stock })
+  claim @stock.loose == old @stock.loose and @orders == (old @orders).without(at)
+  claim result.order == (old @orders)[at] and result.day == day and result.is_as_ordered()
+
   order = @orders.remove(at)
   scarcest = @stock.scarcest(order.product, shape => demand(@orders[..at], shape))
-  Shipment { order, day, pieces: @stock.ship(order_id), scarcest }
+  Shipment { order, day, pieces: @stock.ship(order.id), scarcest }
 }
