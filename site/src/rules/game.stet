@@ -8,6 +8,7 @@ import ./products { Product, has_no_repeats }
 import ./ranks { Rank }
 import ./sales { Sale }
 import ./shapes { Shape }
+import ./workday { is_days_work }
 import ./workshop { Workshop }
 
 const first_molds: List<Shape> = [:melon, :ring, :swan, :button, :ear]
@@ -74,6 +75,10 @@ pub fn Game.prospect(self, order_id: Int) -> Prospect? {
 
 // A move that isn't possible does nothing, since it may come from a second click or an old tab.
 pub fn Game.play(edit self, move: Move) {
+  claim if move == :next_day {
+    @day == old @day + 1 and is_days_work(old @workshop, @workshop, @shipped_today, @day)
+  }
+
   match move {
     :accept(order_id) => @accept(order_id)
     :give_up(order_id) => @give_up(order_id)

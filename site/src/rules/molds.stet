@@ -91,7 +91,13 @@ pub fn Mold.pour(edit self) -> Grade {
   grade
 }
 
+// The mold in the morning. A rack takes all of its water, and the bench takes two drops.
+pub spec fn Mold.dried(self, is_racked: Bool) -> Mold {
+  Mold { ..self, water: if is_racked { 0 } else { max(0, @water - 2) }, cast_today: 0 }
+}
+
 pub fn Mold.dry_overnight(edit self, is_racked: Bool) {
+  claim self == (old self).dried(is_racked)
   claim if old @water > 0 { @water < old @water }
   claim @wear == old @wear and @shape == old @shape
 

@@ -7,6 +7,7 @@ import ./orders { Order, Shipment, demand, have_different_ids, parts_owed }
 import ./products { Product }
 import ./shapes { Shape }
 import ./stock { Stock }
+import ./workday { is_days_work }
 
 // `shapes` lists each shape that there's a mold for, once.
 pub type Workshop {
@@ -107,22 +108,38 @@ pub fn Workshop.work(edit self, day: Int) -> List<Shipment> {
     order.due > day and any before in old @orders { before.id == order.id }
   }
 
+  claim is_days_work(old self, self, result, day)
+
   @dry_molds()
+  spec dried = @molds
+  prove every shape: Shape { pours_today(dried, shape) == 0 }
   @pour_parts()
   @join_pieces()
+  spec worked = @orders
   prove every order in @orders {
     any before in old @orders { before.id == order.id }
   }
 
-  @ship_orders(day)
+  shipped = @ship_orders(day)
+  prove workday.cares_for_molds(old self, @molds)
+  prove workday.only_adds_pieces(old @orders, worked)
+  prove workday.accounts_for_parts(old self, worked, self)
+  prove workday.casts_what_is_wanted(old self, @molds)
+  prove workday.fills_by_deadline(old @orders, worked, @stock)
+  prove workday.ships_what_is_ready(worked, @orders, shipped, day)
+  shipped
 }
 
 fn Workshop.dry_molds(edit self) {
+  claim identical(self, Workshop { ..old self, molds: @molds }) and @molds.size == old @molds.size
+  claim every at, mold in @molds { mold == (old @molds)[at].dried((old @racked()).has(at)) }
+
   racked = @racked()
   for at in 0..@molds.size { @molds[at].dry_overnight(racked.has(at)) }
 }
 
 fn Workshop.pour_parts(edit self) {
+  claim @orders == old @orders and @racks == old @racks
   claim @molds.size == old @molds.size
   claim every at, before in old @molds {
     if before.is_wet() { @molds[at] == before }
@@ -148,19 +165,12 @@ fn Workshop.pour_parts(edit self) {
 }
 
 fn Workshop.join_pieces(edit self) {
-  claim @orders.size == old @orders.size
-  claim every at, order in @orders { order == Order { ..(old @orders)[at], made: order.made } }
-
-  // No piece is left unmade if there are parts to spare for it.
-  claim every at, order in @orders { casting.is_held_up(order, @orders[..at], @stock) }
-
-  // No order is left short of a part that went to one with a later deadline.
-  claim every at, served in @orders {
-    every waiting in @orders {
-      if waiting.due < served.due and served.made != (old @orders)[at].made {
-        casting.has_shared_parts(waiting, served, @stock)
-      }
-    }
+  claim workday.only_adds_pieces(old @orders, @orders)
+  claim workday.fills_by_deadline(old @orders, @orders, @stock)
+  claim @molds == old @molds and @racks == old @racks
+  claim every shape: Shape {
+    @stock.count(shape) - parts_owed(@orders, shape)
+      == old @stock.count(shape) - parts_owed(old @orders, shape)
   }
 
   @orders = casting.fill_all(@orders, edit @stock)

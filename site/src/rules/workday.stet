@@ -1,0 +1,75 @@
+// What a day's work has to do, said by comparing the workshop on one evening and the next.
+// Workshop.work and Game.play are proved to do it.
+import ./casting { has_shared_parts, is_held_up }
+import ./molds { Mold, pours_today }
+import ./orders { Order, Shipment, parts_owed }
+import ./shapes { Shape }
+import ./stock { Stock }
+import ./workshop { Workshop }
+
+// `worked` is the order book once the day's pieces are made, and before any are shipped.
+pub spec fn is_days_work(before: Workshop, after: Workshop, shipped: [Shipment], day: Int) -> Bool {
+  after.racks == before.racks and cares_for_molds(before, after.molds) and any worked: List<Order> {
+    only_adds_pieces(before.orders, worked)
+      and accounts_for_parts(before, worked, after)
+      and casts_what_is_wanted(before, after.molds)
+      and fills_by_deadline(before.orders, worked, after.stock)
+      and ships_what_is_ready(worked, after.orders, shipped, day)
+  }
+}
+
+// Each mold dries overnight. Then each casting dampens and wears it, and none is made once it's
+// wet.
+pub spec fn cares_for_molds(before: Workshop, molds: [Mold]) -> Bool {
+  molds.size == before.molds.size and every at, mold in molds {
+    mold.is_poured_from(before.molds[at].dried(before.racked().has(at)))
+  }
+}
+
+pub spec fn only_adds_pieces(orders: [Order], worked: [Order]) -> Bool {
+  worked.size == orders.size and every at, order in worked {
+    order.made >= orders[at].made and Order { ..order, made: orders[at].made } == orders[at]
+  }
+}
+
+// Each part that was loose or was poured today is either loose now, or in one of the day's pieces.
+pub spec fn accounts_for_parts(before: Workshop, worked: [Order], after: Workshop) -> Bool {
+  every shape: Shape {
+    before.stock.count(shape) + pours_today(after.molds, shape)
+      == after.stock.count(shape) + parts_owed(before.orders, shape) - parts_owed(worked, shape)
+  }
+}
+
+// A shape is cast until the orders have enough or all of its molds are wet, and no further.
+pub spec fn casts_what_is_wanted(before: Workshop, molds: [Mold]) -> Bool {
+  every mold in molds {
+    wanted = max(0, parts_owed(before.orders, mold.shape) - before.stock.count(mold.shape))
+    poured = pours_today(molds, mold.shape)
+    poured == wanted or (poured < wanted and mold.is_wet())
+  }
+}
+
+// No piece is left unmade while there are parts to spare for it. And if an order got a piece, each
+// one with an earlier deadline, or ahead of it in a tie, has all that it needs of those parts.
+pub spec fn fills_by_deadline(orders: [Order], worked: [Order], stock: Stock) -> Bool {
+  worked.size == orders.size and every at, order in worked {
+    is_held_up(order, worked[..at], stock) and every place, waiting in worked {
+      if order.made > orders[at].made and (waiting.due < order.due or place < at) {
+        has_shared_parts(waiting, order, stock)
+      }
+    }
+  }
+}
+
+// Just the orders that are finished or due go out, each with its own pieces.
+pub spec fn ships_what_is_ready(
+  worked: [Order],
+  kept: [Order],
+  shipped: [Shipment],
+  day: Int,
+) -> Bool {
+  kept == worked.filter(order => order.made < order.quantity and order.due > day)
+    and shipped.map(it => it.order)
+      == worked.filter(order => order.made == order.quantity or order.due <= day)
+    and every shipment in shipped { shipment.day == day and shipment.is_as_ordered() }
+}
