@@ -75,8 +75,11 @@ pub fn Game.prospect(self, order_id: Int) -> Prospect? {
 
 // A move that isn't possible does nothing, since it may come from a second click or an old tab.
 pub fn Game.play(edit self, move: Move) {
-  claim if move == :next_day {
-    @day == old @day + 1 and is_days_work(old @workshop, @workshop, @shipped_today, @day)
+  claim match move {
+    :accept(order_id) => @has_accepted(old self, order_id)
+    :give_up(order_id) => @has_given_up(old self, order_id)
+    :buy(purchase) => @has_bought(old self, purchase)
+    :next_day => @has_passed_a_day(old self)
   }
 
   match move {
@@ -87,12 +90,30 @@ pub fn Game.play(edit self, move: Move) {
   }
 }
 
+spec fn Game.has_accepted(self, before: Game, order_id: Int) -> Bool {
+  offer = before.offers.first_where(it => it.id == order_id) else return self == before
+  @day == before.day and @money == before.money and @workshop.has_taken_on(before.workshop, offer)
+}
+
 fn Game.accept(edit self, order_id: Int) {
+  claim @has_accepted(old self, order_id)
+
   at = @offers.find_where(offer => offer.id == order_id) else return
   @workshop.take_on(@offers.remove(at))
 }
 
+spec fn Game.has_given_up(self, before: Game, order_id: Int) -> Bool {
+  at = before.workshop.orders.find_where(it => it.id == order_id) else return self == before
+  shipment = @shipped_today.last() else return false
+  @day == before.day
+    and @money == before.money + shipment.earnings()
+    and @shipped_today == before.shipped_today + [shipment]
+    and @workshop.has_sent_off(before.workshop, at, shipment)
+}
+
 fn Game.give_up(edit self, order_id: Int) {
+  claim @has_given_up(old self, order_id)
+
   if @workshop.close(order_id, @day) is some(shipment) { @settle(shipment) }
 }
 
@@ -119,7 +140,28 @@ pub fn Game.can_buy(self, purchase: Purchase) -> Bool {
   @cost(purchase) is some(cost) and cost <= @money
 }
 
+// A purchase takes just its price and delivers just what was bought, or else changes nothing.
+spec fn Game.has_bought(self, before: Game, purchase: Purchase) -> Bool {
+  cost = before.cost(purchase) else return identical(self, before)
+  if cost > before.money { return identical(self, before) }
+  (was, now) = (before.workshop, @workshop)
+  @day == before.day
+    and cost > 0
+    and @money == before.money - cost
+    and now.stock == was.stock
+    and now.orders == was.orders
+    and now.racks == was.racks + Int(purchase == :rack)
+    and match purchase {
+      :mold(shape) => now.molds == was.molds + [Mold(shape)]
+      :remake(at) => now.molds == was.molds.with_item_at(at, was.molds[at].remade())
+      :remake_worn =>
+        now.molds == was.molds.map(mold => if mold.is_worn() { mold.remade() } else { mold })
+      :rack => now.molds == was.molds
+    }
+}
+
 fn Game.buy(edit self, purchase: Purchase) {
+  claim @has_bought(old self, purchase)
   claim if old @can_buy(purchase) {
     old @cost(purchase) == old @money - @money
   } else {
@@ -137,17 +179,36 @@ fn Game.buy(edit self, purchase: Purchase) {
   }
 }
 
+spec fn Game.has_passed_a_day(self, before: Game) -> Bool {
+  @day == before.day + 1
+    and is_days_work(before.workshop, @workshop, @shipped_today, @day)
+    and @money == before.money + @shipped_today.sum(shipment => shipment.earnings())
+}
+
 fn Game.next_day(edit self) {
+  claim @has_passed_a_day(old self)
+
   @day += 1
   @offers.clear()
   @shipped_today.clear()
-  for shipment in @workshop.work(@day) { @settle(shipment) }
+  shipped = @workshop.work(@day)
+  spec worked = @workshop
+  for settled, shipment in shipped {
+    invariant identical(@workshop, worked) and @shipped_today == shipped[..settled]
+    invariant @money == old @money + shipped[..settled].sum(it => it.earnings())
+
+    @settle(shipment)
+  }
+
   earned = @rank.promoted(@renown, @catalog().size)
   if earned != @rank { (@rank, @promoted_on) = (earned, @day) }
   @receive_buyers()
 }
 
 fn Game.settle(edit self, shipment: Shipment) {
+  claim @money == old @money + shipment.earnings()
+    and @shipped_today == old @shipped_today + [shipment]
+
   @money += shipment.pay()
   @renown = max(0, @renown + shipment.renown())
   @shipped_today.push(shipment)

@@ -106,7 +106,11 @@ pub fn Mold.dry_overnight(edit self, is_racked: Bool) {
 }
 
 // Fresh plaster has all of its detail, but it comes back from the mold maker wet.
+pub spec fn Mold.remade(self) -> Mold { Mold { ..self, water: 6, wear: 0 } }
+
 pub fn Mold.remake(edit self) {
+  claim self == (old self).remade()
+
   @wear = 0
   @water = wet_at
 }

@@ -22,6 +22,13 @@ pub table percent_paid(standard: Standard, grade: Grade) -> Int {
   :fussy     | :blurred => 25
 }
 
+// No buyer pays more for a worse piece.
+claim every standard: Standard {
+  percent_paid(standard, :crisp)
+    >= percent_paid(standard, :soft)
+    >= percent_paid(standard, :blurred)
+}
+
 pub table Buyer | title: Str             | standard: Standard | likes: [Form] {
   tea_room      | "Willow Tea Rooms"     | :fair              | [:teapot, :jug]
   canteen       | "Railway Canteen"      | :easygoing         | [:teapot, :jug]
@@ -97,9 +104,29 @@ pub fn Shipment.missing(self) -> Int { @order.quantity - @pieces.size }
 
 pub fn Shipment.is_full(self) -> Bool { @missing() == 0 }
 
-// A buyer who is sent too few pieces takes them at half price.
+spec fn Shipment.is_all_crisp(self) -> Bool {
+  every piece in @pieces {
+    every part in piece.parts { part.grade == :crisp }
+  }
+}
+
+// Each piece is paid by its grade. A buyer who is sent too few takes them at half price.
+pub spec fn Shipment.earnings(self) -> Int {
+  percents = @pieces.sum(piece => percent_paid(@order.buyer.standard, piece.grade()))
+  @order.price * percents / if @pieces.size == @order.quantity { 100 } else { 200 }
+}
+
 pub fn Shipment.pay(self) -> Int {
   claim 0 <= result <= @order.price * @pieces.size
+  claim result == @earnings()
+
+  // Good work is paid what was agreed, and even the worst gets a quarter, or an eighth if it's
+  // short.
+  claim if @pieces.size == @order.quantity and @is_all_crisp() {
+    result == @order.price * @order.quantity
+  }
+
+  claim result >= @order.price * @pieces.size / if @pieces.size == @order.quantity { 4 } else { 8 }
 
   percents = @grades().sum(grade => percent_paid(@order.buyer.standard, grade))
   worth = @order.price * percents / 100

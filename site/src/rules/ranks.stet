@@ -15,6 +15,9 @@ pub fn Rank.next(self) -> Rank? { Rank.all.get(Int(self) + 1) }
 pub fn Rank.promoted(self, renown: Int, products: Int) -> Rank {
   claim Int(result) >= Int(self)
   claim result == self or (renown >= result.renown and products >= result.products)
+  claim every rank: Rank {
+    if renown >= rank.renown and products >= rank.products { Int(result) >= Int(rank) }
+  }
 
   Rank.all.last_where(
     rank => Int(rank) > Int(self) and renown >= rank.renown and products >= rank.products

@@ -77,14 +77,21 @@ pub fn Workshop.is_new(self, order: Order) -> Bool {
 }
 
 // Of two orders that are due on the same day, the one that was taken first goes first.
+pub spec fn Workshop.has_taken_on(self, before: Workshop, order: Order) -> Bool {
+  @molds == before.molds
+    and @racks == before.racks
+    and @stock == before.stock
+    and any at in 0..=before.orders.size {
+      (ahead, behind) = (before.orders[..at], before.orders[at..])
+      @orders == ahead + [order] + behind
+        and ahead.all(other => other.due <= order.due)
+        and behind.all(other => other.due > order.due)
+    }
+}
+
 pub fn Workshop.take_on(edit self, order: Order) {
   proved require order.product.can_be_made(@shapes) and @is_new(order)
-  claim identical(self, Workshop { ..old self, orders: @orders })
-  claim any at in 0..=old @orders.size {
-    @orders == (old @orders)[..at] + [order] + (old @orders)[at..]
-      and every ahead in (old @orders)[..at] { ahead.due <= order.due }
-      and every behind in (old @orders)[at..] { behind.due > order.due }
-  }
+  claim @has_taken_on(old self, order)
 
   at = @orders.find_where(other => other.due > order.due) else @orders.size
   @orders.insert(at, order)
@@ -204,11 +211,17 @@ pub fn Workshop.close(edit self, order_id: Int, day: Int) -> Shipment? {
   @send_off(at, day)
 }
 
+pub spec fn Workshop.has_sent_off(self, before: Workshop, at: Int, shipment: Shipment) -> Bool {
+  @molds == before.molds
+    and @racks == before.racks
+    and @stock.loose == before.stock.loose
+    and before.orders.get(at) == shipment.order
+    and @orders == before.orders.without(at)
+    and shipment.is_as_ordered()
+}
+
 fn Workshop.send_off(edit self, at: Int, day: Int) -> Shipment {
-  require 0 <= at < @orders.size
-  claim identical(self, Workshop { ..old self, orders: @orders, stock: @stock })
-  claim @stock.loose == old @stock.loose and @orders == (old @orders).without(at)
-  claim result.order == (old @orders)[at] and result.day == day and result.is_as_ordered()
+  claim @has_sent_off(old self, at, result) and result.day == day
 
   order = @orders.remove(at)
   scarcest = @stock.scarcest(order.product, shape => demand(@orders[..at], shape))
