@@ -1,12 +1,33 @@
 // Which molds spend the night in the drying racks.
 import ./molds { Mold, drops_dried_on_bench, drops_per_casting }
-import ./orders { Order, demand }
+import ./orders { Order, demand, parts_owed }
 import ./stock { Stock }
 
 pub const places_per_rack = 2
 
+// Whether, going down the line, an order is short of this mold's part as soon as one is of the
+// other's.
+pub spec fn is_wanted_as_soon(mold: Mold, other: Mold, orders: [Order], stock: Stock) -> Bool {
+  every front in 1..=orders.size {
+    if parts_owed(orders[..front], other.shape) > stock.count(other.shape) {
+      parts_owed(orders[..front], mold.shape) > stock.count(mold.shape)
+    }
+  }
+}
+
 // The positions of the molds that a rack would help, starting with the one that needs it most.
 pub fn queue_for_racks(molds: [Mold], orders: [Order], stock: Stock) -> List<Int> {
+  claim every at: Int {
+    result.has(at) == (0 <= at < molds.size and molds[at].water > 2)
+  }
+
+  claim result.all_distinct(at => at)
+  claim every later in 0..result.size {
+    every earlier in 0..later {
+      is_wanted_as_soon(molds[result[earlier]], molds[result[later]], orders, stock)
+    }
+  }
+
   var queue = List<Int>()
   for at, mold in molds {
     if mold.water > drops_dried_on_bench { queue.push(at) }
@@ -19,6 +40,11 @@ pub fn queue_for_racks(molds: [Mold], orders: [Order], stock: Stock) -> List<Int
 // Sorts first by the earliest order that's waiting for this mold, and then by how much water
 // each copy has to soak up for that order, since the thirstiest shape is the one that holds it up.
 fn urgency(mold: Mold, molds: [Mold], orders: [Order], stock: Stock) -> (Int, Int, Int) {
+  claim 0 <= result.0 <= orders.size
+  claim every front in 1..=orders.size {
+    (front > result.0) == (parts_owed(orders[..front], mold.shape) > stock.count(mold.shape))
+  }
+
   copies = molds.count(other => other.shape == mold.shape)
   for at in 0..orders.size {
     short = demand(orders[..at + 1], mold.shape) - stock.count(mold.shape)

@@ -1,6 +1,7 @@
 // What a day's work has to do, said by comparing the workshop on one evening and the next.
 // Workshop.work and Game.play are proved to do it.
 import ./casting { has_shared_parts, is_held_up }
+import ./drying { is_wanted_as_soon }
 import ./molds { Mold, pours_today }
 import ./orders { Order, Shipment, parts_owed }
 import ./shapes { Shape }
@@ -18,11 +19,27 @@ pub spec fn is_days_work(before: Workshop, after: Workshop, shipped: [Shipment],
   }
 }
 
+// The racks hold two molds each. A mold that the bench wouldn't dry is left out only if they're
+// full of ones that the line of orders wants as soon.
+pub spec fn racks_by_deadline(workshop: Workshop, racked: [Int]) -> Bool {
+  racked.size <= 2 * workshop.racks
+    and racked.all_distinct(at => at)
+    and racked.all(at => 0 <= at < workshop.molds.size and workshop.molds[at].water > 2)
+    and every at, mold in workshop.molds {
+      if mold.water > 2 and not racked.has(at) {
+        racked.size == 2 * workshop.racks and every chosen in racked {
+          is_wanted_as_soon(workshop.molds[chosen], mold, workshop.orders, workshop.stock)
+        }
+      }
+    }
+}
+
 // Each mold dries overnight. Then each casting dampens and wears it, and none is made once it's
 // wet.
 pub spec fn cares_for_molds(before: Workshop, molds: [Mold]) -> Bool {
-  molds.size == before.molds.size and every at, mold in molds {
-    mold.is_poured_from(before.molds[at].dried(before.racked().has(at)))
+  molds.size == before.molds.size and any racked: List<Int> {
+    racks_by_deadline(before, racked)
+      and every at, mold in molds { mold.is_poured_from(before.molds[at].dried(racked.has(at))) }
   }
 }
 

@@ -104,6 +104,8 @@ pub fn Workshop.to_cast(self, shape: Shape) -> Int {
 
 // The positions of the molds that spend tonight in the racks.
 pub fn Workshop.racked(self) -> List<Int> {
+  claim workday.racks_by_deadline(self, result)
+
   var queue = queue_for_racks(@molds, @orders, @stock)
   queue.truncate(min(queue.size, @racks * places_per_rack))
   queue
@@ -117,7 +119,8 @@ pub fn Workshop.work(edit self, day: Int) -> List<Shipment> {
 
   claim is_days_work(old self, self, result, day)
 
-  @dry_molds()
+  racked = @racked()
+  @dry_molds(racked)
   spec dried = @molds
   prove every shape: Shape { pours_today(dried, shape) == 0 }
   @pour_parts()
@@ -137,11 +140,10 @@ pub fn Workshop.work(edit self, day: Int) -> List<Shipment> {
   shipped
 }
 
-fn Workshop.dry_molds(edit self) {
+fn Workshop.dry_molds(edit self, racked: [Int]) {
   claim identical(self, Workshop { ..old self, molds: @molds }) and @molds.size == old @molds.size
-  claim every at, mold in @molds { mold == (old @molds)[at].dried((old @racked()).has(at)) }
+  claim every at, mold in @molds { mold == (old @molds)[at].dried(racked.has(at)) }
 
-  racked = @racked()
   for at in 0..@molds.size { @molds[at].dry_overnight(racked.has(at)) }
 }
 
