@@ -7,6 +7,7 @@ import ./stock { Stock }
 // Casts this shape until there are as many as are wanted, or all of its molds are wet.
 pub fn pour(edit molds: List<Mold>, edit stock: Stock, shape: Shape, wanted: Int) {
   claim molds.size == old molds.size and stock.pieces == old stock.pieces
+  claim stock.has_kept_all(old stock)
   claim every at, before in old molds { molds[at].shape == before.shape }
 
   // Each casting that reaches the stock has dampened and worn a mold of its shape.
@@ -62,6 +63,7 @@ pub spec fn has_shared_parts(waiting: Order, other: Order, stock: Stock) -> Bool
 // Joins as many of the order's pieces as it can have without holding up an earlier one.
 fn fill(edit order: Order, earlier: [Order], edit stock: Stock) {
   claim order == Order { ..old order, made: order.made } and order.made >= old order.made
+  claim stock.has_kept_all(old stock)
   claim is_held_up(order, earlier, stock)
   claim every waiting in earlier {
     order.made == old order.made or has_shared_parts(waiting, order, stock)
@@ -98,7 +100,7 @@ fn fill(edit order: Order, earlier: [Order], edit stock: Stock) {
 pub fn fill_all(orders: [Order], edit stock: Stock) -> List<Order> {
   proved require orders.all_distinct(order => order.id)
   proved require every order in orders { stock.made_for(order.id) == order.made }
-  claim result.size == orders.size
+  claim result.size == orders.size and stock.has_kept_all(old stock)
   claim every at, order in result { order == Order { ..orders[at], made: order.made } }
   claim every at, order in result { is_held_up(order, result[..at], stock) }
   claim every at, order in result {

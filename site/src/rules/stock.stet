@@ -4,6 +4,8 @@ import ./molds { Grade, Mold }
 import ./products { Product }
 import ./shapes { Shape }
 
+part proofs/stock
+
 // The serial number tells a casting from every other, including those that have been shipped.
 pub data Casting { serial: Int, shape: Shape, grade: Grade }
 
@@ -56,6 +58,31 @@ fn are_distinct(parts: [Casting]) -> Bool {
   }
 }
 
+// How many times the casting with this serial number is in these pieces.
+pub spec fn times_joined(pieces: [Piece], serial: Int) -> Int {
+  pieces.sum(piece => piece.parts.count(part => part.serial == serial))
+}
+
+pub spec fn Stock.times_held(self, serial: Int) -> Int {
+  @loose.count(part => part.serial == serial) + times_joined(@pieces, serial)
+}
+
+pub spec fn Stock.has_shipped(self, serial: Int) -> Bool {
+  serial < @cast_count and @times_held(serial) == 0
+}
+
+// Casting a part or joining it leaves this as it was. Only shipping it changes this.
+pub spec fn Stock.balance(self, serial: Int) -> Int {
+  @times_held(serial) - Int(serial < @cast_count)
+}
+
+// Whether no casting has been lost, doubled or brought back since then, and no piece taken apart.
+pub spec fn Stock.has_kept_all(self, before: Stock) -> Bool {
+  @cast_count >= before.cast_count
+    and before.pieces.all(piece => @pieces.has(piece))
+    and every serial: Int { @balance(serial) == before.balance(serial) }
+}
+
 pub fn Stock.new() -> Stock { Stock {} }
 
 pub fn Stock.count(self, shape: Shape) -> Int { @loose.count(casting => casting.shape == shape) }
@@ -81,6 +108,7 @@ pub fn Stock.cast(edit self, edit mold: Mold) {
       + [Casting { serial: old @cast_count, shape: mold.shape, grade: old mold.grade() }]
   claim mold.is_poured_from(old mold) and mold.cast_today == old mold.cast_today + 1
   claim @pieces == old @pieces and @cast_count == old @cast_count + 1
+  claim @has_kept_all(old self)
 
   grade = mold.pour()
   @loose.push(Casting { serial: @cast_count, shape: mold.shape, grade })
@@ -105,6 +133,8 @@ pub fn Stock.join(edit self, shapes: [Shape], order_id: Int) {
     and every shape: Shape {
       piece.parts.count(part => part.shape == shape) == shapes.count(it => it == shape)
     }
+
+  claim @has_kept_all(old self)
 
   var parts = List<Casting>()
   for done, wanted in shapes {
@@ -133,6 +163,10 @@ pub fn Stock.ship(edit self, order_id: Int) -> List<Piece> {
   claim result.size == old @made_for(order_id)
   claim every other: Int {
     other == order_id or @made_for(other) == old @made_for(other)
+  }
+
+  claim every serial: Int {
+    @balance(serial) == old @balance(serial) - times_joined(result, serial)
   }
 
   shipped = @pieces_for(order_id)

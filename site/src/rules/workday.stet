@@ -5,18 +5,21 @@ import ./drying { is_wanted_as_soon }
 import ./molds { Mold, pours_today }
 import ./orders { Order, Shipment, parts_owed }
 import ./shapes { Shape }
-import ./stock { Stock }
+import ./stock { Stock, times_joined }
 import ./workshop { Workshop }
 
 // `worked` is the order book once the day's pieces are made, and before any are shipped.
 pub spec fn is_days_work(before: Workshop, after: Workshop, shipped: [Shipment], day: Int) -> Bool {
-  after.racks == before.racks and cares_for_molds(before, after.molds) and any worked: List<Order> {
-    only_adds_pieces(before.orders, worked)
-      and accounts_for_parts(before, worked, after)
-      and casts_what_is_wanted(before, after.molds)
-      and fills_by_deadline(before.orders, worked, after.stock)
-      and ships_what_is_ready(worked, after.orders, shipped, day)
-  }
+  after.racks == before.racks
+    and cares_for_molds(before, after.molds)
+    and casts_what_is_wanted(before, after.molds)
+    and accounts_for_castings(before.stock, after.stock, shipped)
+    and any worked: List<Order> {
+      only_adds_pieces(before.orders, worked)
+        and accounts_for_parts(before, worked, after)
+        and fills_by_deadline(before.orders, worked, after.stock)
+        and ships_what_is_ready(worked, after.orders, shipped, day)
+    }
 }
 
 // The racks hold two molds each. A mold that the bench wouldn't dry is left out only if they're
@@ -55,6 +58,32 @@ pub spec fn accounts_for_parts(before: Workshop, worked: [Order], after: Worksho
     before.stock.count(shape) + pours_today(after.molds, shape)
       == after.stock.count(shape) + parts_owed(before.orders, shape) - parts_owed(worked, shape)
   }
+}
+
+// Each casting that was in the stock or was made today is in the stock or in a shipment, once, and
+// no other is. So one that was shipped before never comes back. No piece is taken apart.
+pub spec fn accounts_for_castings(before: Stock, after: Stock, shipped: [Shipment]) -> Bool {
+  after.cast_count >= before.cast_count
+    and before.pieces.all(
+      piece => after.pieces.has(piece) or shipped.any(it => it.pieces.has(piece))
+    )
+    and every serial: Int {
+      after.balance(serial) + shipped.sum(it => times_joined(it.pieces, serial))
+        == before.balance(serial)
+    }
+}
+
+// No two buyers are sent the same casting, whether on one day or on different ones.
+pub proof fn nothing_is_sent_twice(before: Stock, after: Stock, shipped: [Shipment], serial: Int) {
+  require accounts_for_castings(before, after, shipped)
+
+  spec times_sent = shipped.sum(it => times_joined(it.pieces, serial))
+  claim times_sent <= 1
+  claim if before.has_shipped(serial) { times_sent == 0 }
+  claim after.has_shipped(serial) == (before.has_shipped(serial) or times_sent == 1)
+
+  stock.holds_once_at_most(before, serial)
+  stock.holds_once_at_most(after, serial)
 }
 
 // A shape is cast until the orders have enough or all of its molds are wet, and no further.

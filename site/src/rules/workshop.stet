@@ -148,7 +148,7 @@ fn Workshop.dry_molds(edit self, racked: [Int]) {
 }
 
 fn Workshop.pour_parts(edit self) {
-  claim @orders == old @orders and @racks == old @racks
+  claim @orders == old @orders and @racks == old @racks and @stock.has_kept_all(old @stock)
   claim @molds.size == old @molds.size
   claim every at, before in old @molds {
     if before.is_wet() { @molds[at] == before }
@@ -176,7 +176,7 @@ fn Workshop.pour_parts(edit self) {
 fn Workshop.join_pieces(edit self) {
   claim workday.only_adds_pieces(old @orders, @orders)
   claim workday.fills_by_deadline(old @orders, @orders, @stock)
-  claim @molds == old @molds and @racks == old @racks
+  claim @molds == old @molds and @racks == old @racks and @stock.has_kept_all(old @stock)
   claim every shape: Shape {
     @stock.count(shape) - parts_owed(@orders, shape)
       == old @stock.count(shape) - parts_owed(old @orders, shape)
@@ -188,6 +188,7 @@ fn Workshop.join_pieces(edit self) {
 fn Workshop.ship_orders(edit self, day: Int) -> List<Shipment> {
   claim identical(self, Workshop { ..old self, orders: @orders, stock: @stock })
   claim @stock.loose == old @stock.loose
+    and workday.accounts_for_castings(old @stock, @stock, result)
   claim @orders == (old @orders).filter(order => not order.leaves_on(day))
   claim result.map(shipment => shipment.order)
     == (old @orders).filter(order => order.leaves_on(day))
@@ -200,6 +201,7 @@ fn Workshop.ship_orders(edit self, day: Int) -> List<Shipment> {
       == (old @orders)[..at] + (old @orders)[at..].filter(order => not order.leaves_on(day))
     invariant shipped.map(shipment => shipment.order)
       == (old @orders)[at..].filter(order => order.leaves_on(day))
+    invariant workday.accounts_for_castings(old @stock, @stock, shipped)
 
     if @orders[at].leaves_on(day) { shipped.insert(0, @send_off(at, day)) }
   }
@@ -220,6 +222,7 @@ pub spec fn Workshop.has_sent_off(self, before: Workshop, at: Int, shipment: Shi
     and before.orders.get(at) == shipment.order
     and @orders == before.orders.without(at)
     and shipment.is_as_ordered()
+    and workday.accounts_for_castings(before.stock, @stock, [shipment])
 }
 
 fn Workshop.send_off(edit self, at: Int, day: Int) -> Shipment {

@@ -1,0 +1,31 @@
+// The stock's claims compare castings two at a time. These lemmas turn that into a count.
+part of stock
+
+pub proof fn holds_once_at_most(stock: Stock, serial: Int) {
+  claim 0 <= stock.times_held(serial) <= Int(serial < stock.cast_count)
+
+  counts_once(stock.loose, serial)
+  is_joined_once(stock.pieces, serial)
+}
+
+proof fn counts_once(parts: [Casting], serial: Int) {
+  require are_distinct(parts)
+  claim parts.count(part => part.serial == serial) == Int(parts.any(part => part.serial == serial))
+
+  if parts.size > 0 { counts_once(parts[..parts.size - 1], serial) }
+}
+
+proof fn is_joined_once(pieces: [Piece], serial: Int) {
+  require every i, piece in pieces {
+    are_distinct(piece.parts)
+      and every j, other in pieces { i == j or share_none(piece.parts, other.parts) }
+  }
+
+  claim times_joined(pieces, serial)
+    == Int(pieces.any(piece => piece.parts.any(part => part.serial == serial)))
+
+  if pieces.last() is some(last) {
+    counts_once(last.parts, serial)
+    is_joined_once(pieces[..pieces.size - 1], serial)
+  }
+}
