@@ -53,3 +53,59 @@ test "either of the first evening's offers can be filled without buying anything
   game.play(:accept(game.offers[each(0, 1)].id))
   expect forecast.shipments(game.workshop, game.day)[0].is_full()
 }
+
+type Pick = Int where 0 <= it <= 4
+type Whim = take_offer(Pick) | give_up(Pick) | buy(Shape) | remake(Pick) | buy_rack | wait
+
+fn Whim.move(self, game: Game) -> Move {
+  match self {
+    :take_offer(pick) => :accept(game.offers.get(pick % 2)?.id else return :next_day)
+    :give_up(pick) => :give_up(game.workshop.orders.get(pick)?.id else return :next_day)
+    :buy(shape) => :buy(:mold(shape))
+    :remake(pick) => :buy(:remake(pick))
+    :buy_rack => :buy(:rack)
+    :wait => :next_day
+  }
+}
+
+test "after any moves, an offer ends as forecast and spoils just the orders named" (
+  seed: u16,
+  whims: [Whim; 30],
+) {
+  var game = Game(seed)
+  for whim in whims { game.play(whim.move(game)) }
+  for offer in game.offers {
+    found = game.prospect(offer.id) else panic("this is on offer")
+    var busier = copy game
+    busier.play(:accept(offer.id))
+    shipped = play_out(busier)
+    expect shipped.has(found.shipment)
+
+    short = shipped.filter(it => it.pieces.size < it.order.quantity).map(it => it.order.id)
+    on_time = play_out(game).filter(it => it.pieces.size == it.order.quantity).map(it => it.order)
+    expect found.crowded_out == on_time.filter(order => short.has(order.id))
+  }
+}
+
+fn play_out(take game: Game) -> List<Shipment> {
+  var shipped = List<Shipment>()
+  while not game.workshop.orders.is_empty() {
+    game.play(:next_day)
+    shipped.extend(game.shipped_today)
+  }
+
+  shipped
+}
+
+test "after any moves, the ledger explains the renown, and the game reads back" (
+  seed: u16,
+  whims: [Whim; 60],
+) {
+  var game = Game(seed)
+  for whim in whims { game.play(whim.move(game)) }
+  var renown = 0
+  for sale in game.ledger.reversed() { renown = max(0, renown + sale.renown) }
+  expect game.renown == renown
+  expect Set.of(game.ledger.map(sale => sale.order_id)).size == game.ledger.size
+  expect json.try_decode<Game>(json.encode(game)) == game
+}

@@ -1,0 +1,91 @@
+// A slow, plain workshop, written from the rules that the player is told. It checks what the claims
+// leave open: which copy is poured, just how much it wears, and which castings each piece gets.
+import ./evenings { Evening, first_workshop }
+import ./molds { Grade }
+import ./orders { Order }
+import ./shapes { Shape }
+import ./stock { Piece }
+import ./workshop { Workshop }
+
+data PlainMold { shape: Shape, water: Int, wear: Int }
+data Part { shape: Shape, grade: Grade }
+data Job { order: Order, pieces: List<List<Part>> }
+data Model { molds: List<PlainMold>, loose: List<Part>, jobs: List<Job> }
+
+fn job_of(order: Order, pieces: [Piece]) -> Job {
+  parts = pieces.map(piece => piece.parts.map(it => Part { shape: it.shape, grade: it.grade }))
+  Job { order: Order { ..order, made: 0 }, pieces: parts }
+}
+
+fn model_of(workshop: Workshop) -> Model {
+  Model {
+    molds: workshop.molds.map(it => PlainMold { shape: it.shape, water: it.water, wear: it.wear }),
+    loose: workshop.stock.loose.map(it => Part { shape: it.shape, grade: it.grade }),
+    jobs: workshop.orders.map(order => job_of(order, workshop.stock.pieces_for(order.id))),
+  }
+}
+
+// How many loose parts of this shape the first few jobs can spare. It's negative if they're short.
+fn Model.spare(self, shape: Shape, front: Int) -> Int {
+  var spare = @loose.count(part => part.shape == shape)
+  for job in @jobs[..front] {
+    for _ in job.pieces.size..job.order.quantity {
+      spare -= job.order.product.parts().count(part => part == shape)
+    }
+  }
+
+  spare
+}
+
+fn Model.pour(edit self, shape: Shape) {
+  while @spare(shape, @jobs.size) < 0 {
+    ready = @molds.filter(mold => mold.shape == shape and mold.water < 6)
+    best = ready.min_by(mold => (mold.water, mold.wear)) else return
+    grade = Grade.all[min(best.wear / 40, 2)]
+    @loose.push(Part { shape, grade })
+    edit mold = @molds[@molds.find(best) else panic("it was just found")]
+    mold.wear += if mold.water >= 3 { 2 } else { 1 }
+    mold.water += if shape.role == :body { 2 } else { 1 }
+  }
+}
+
+fn Model.can_join(self, at: Int) -> Bool {
+  parts = @jobs[at].order.product.parts()
+  @jobs[at].pieces.size < @jobs[at].order.quantity
+    and parts.all(shape => @spare(shape, at) >= parts.count(part => part == shape))
+}
+
+fn Model.take_oldest(edit self, shape: Shape) -> Part {
+  @loose.remove(@loose.find_where(part => part.shape == shape) else panic("it can be spared"))
+}
+
+// Returns the jobs that were shipped.
+fn Model.work(edit self, day: Int, racked: [Int]) -> List<Job> {
+  for at in 0..@molds.size {
+    @molds[at].water = if racked.has(at) { 0 } else { max(0, @molds[at].water - 2) }
+  }
+
+  for shape in Shape.all { @pour(shape) }
+  for at in 0..@jobs.size {
+    while @can_join(at) {
+      piece = @jobs[at].order.product.parts().map(shape => @take_oldest(shape))
+      @jobs[at].pieces.push(piece)
+    }
+  }
+
+  shipped = @jobs.filter(job => job.pieces.size == job.order.quantity or job.order.due == day)
+  @jobs.retain(job => not shipped.has(job))
+  shipped
+}
+
+// A month is long enough for a busy mold to blur.
+test "each day of play goes as it does in a plain workshop" (play: [Evening; 30]) {
+  var workshop = first_workshop()
+  for day, evening in play {
+    _ = evening.spend(edit workshop, day)
+    var model = model_of(workshop)
+    expected = model.work(day + 1, workshop.racked())
+    expect workshop.work(day + 1).map(it => job_of(it.order, it.pieces)) == expected
+    expect model_of(workshop) == model
+  }
+}
