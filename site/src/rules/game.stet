@@ -183,6 +183,9 @@ spec fn Game.has_passed_a_day(self, before: Game) -> Bool {
   @day == before.day + 1
     and is_days_work(before.workshop, @workshop, @shipped_today, @day)
     and @money == before.money + @shipped_today.sum(shipment => shipment.earnings())
+    and every product: Product {
+      if @can_offer(product) { not @offers.is_empty() }
+    }
 }
 
 fn Game.next_day(edit self) {
