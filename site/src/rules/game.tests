@@ -109,3 +109,25 @@ test "after any moves, the ledger explains the renown, and the game reads back" 
   expect Set.of(game.ledger.map(sale => sale.order_id)).size == game.ledger.size
   expect json.try_decode<Game>(json.encode(game)) == game
 }
+
+test "renown alone earns no rank, and a long game's ledger keeps its last 100 sales" {
+  var game = Game(1)
+  var sales = List<Sale>()
+  while sales.size <= 100 {
+    if game.workshop.orders.is_empty() and game.workshop.molds[0].water <= 2 {
+      game.play(:accept(game.offers[0].id))
+    }
+
+    game.play(:next_day)
+    sales.extend(game.shipped_today.map(it => Sale(it)))
+  }
+
+  expect game.ledger == sales[1..].reversed()
+  expect game.renown >= 20 and game.rank == :shed
+}
+
+test "each rack costs $70 more than the last, and there's room for eight" {
+  var game = Game { ..Game(1), money: 9000 }
+  for _ in 0..9 { game.play(:buy(:rack)) }
+  expect game.workshop.racks == 8 and game.money == 9000 - 2520 and game.cost(:rack) is none
+}

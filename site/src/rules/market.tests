@@ -2,6 +2,7 @@ import ./products { catalog }
 import ./samples { jug, tea_set }
 
 expect [1, 7, 8, 14, 15].map(week_of) == [1, 1, 2, 2, 3]
+expect [1, 11, 12, 63, 64].map(callers) == [2, 2, 3, 3, 4]
 
 test "the price follows the buyer, the deadline and the fashion" {
   expect price(jug, :tea_room, 4, :lotus) == 10

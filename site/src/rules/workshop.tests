@@ -22,6 +22,14 @@ test "a rack goes to the mold that's holding up the earliest order" {
   expect workshop.work(3).map(shipment => shipment.order.id) == [2]
 }
 
+test "a rack goes to a shape's only mold before copies that share their work" {
+  var workshop = Workshop(tea_set + [Shape.melon, Shape.melon])
+  workshop.add_rack()
+  workshop.take_on(order(1, jar, 20))
+  _ = workshop.work(2)
+  expect workshop.racked().map(at => workshop.molds[at].shape) == [:ring, :button]
+}
+
 test "a second copy doubles what a shape can cast" {
   var workshop = Workshop(tea_set + [Shape.melon])
   workshop.take_on(order(1, jar, 9))

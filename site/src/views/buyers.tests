@@ -43,3 +43,8 @@ test "an offer warns of the order that it would spoil" {
   expect tab.texts(css(".outlook p"))
     == ["Ready in 3 days, for $30", "Leaves Okafor's Apothecary short"]
 }
+
+test "an offer is drawn with the wear of its molds" {
+  tab = open(helpers.game_with_wear([(:swan, 80)]))
+  expect tab.count(css(".offer .blurred")) == 1 and tab.count(css(".offer .swan-part.blurred")) == 1
+}

@@ -39,3 +39,10 @@ test "giving up asks first, and then sells what's made at half price" {
   tab.click(role(:button, "Give up"))
   expect tab.count(css(".open")) == 0 and day_and_cash(tab) == "2 $157"
 }
+
+test "a piece stands on its own order's board, and on no other" {
+  tab = open(game_after([:accept(4), :accept(5), :next_day]))
+  expect tab.count(css(".open:first-child .piece")) == 3
+  expect tab.count(css(".open:last-child .piece")) == 0
+    and tab.count(css(".open:last-child .gap")) == 4
+}
