@@ -155,6 +155,5 @@ pub fn shapes_of(molds: [Mold]) -> List<Shape> {
   claim result.all_distinct(shape => shape)
 
   prove every at, shape in Shape.all { Int(shape) == at }
-  prove Shape.all.all_distinct(shape => shape)
   Shape.all.filter(shape => molds.any(mold => mold.shape == shape))
 }

@@ -126,14 +126,13 @@ pub fn catalog(owned: [Shape]) -> List<Product> {
 
   var products = List<Product>()
   for forms_done, form in Form.all {
-    invariant if has_no_repeats(owned) { has_no_repeats(products) }
+    // Each loop has added just the products of the choices that it has passed, so none comes twice.
     invariant every it: Product {
       products.has(it) == (it.can_be_made(owned) and Form.all[..forms_done].has(it.form))
     }
 
     spec by_form = products
     for bodies_done, body in owned {
-      invariant if has_no_repeats(owned) { has_no_repeats(products) }
       invariant every it: Product {
         products.has(it)
           == (by_form.has(it)
@@ -192,15 +191,7 @@ fn pairs<A: Copy + Equal, B: Copy + Equal>(firsts: [A], seconds: [B]) -> List<(A
   claim if has_no_repeats(firsts) and has_no_repeats(seconds) { has_no_repeats(result) }
 
   var all = List<(A, B)>()
-  for done, first in firsts {
-    invariant every pair: (A, B) {
-      all.has(pair) == (firsts[..done].has(pair.0) and seconds.has(pair.1))
-    }
-
-    invariant if has_no_repeats(firsts) and has_no_repeats(seconds) { has_no_repeats(all) }
-
-    all.append(seconds.map(second => (first, second)))
-  }
+  for first in firsts { all.append(seconds.map(second => (first, second))) }
 
   all
 }

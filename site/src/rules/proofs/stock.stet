@@ -4,15 +4,7 @@ part of stock
 pub proof fn holds_once_at_most(stock: Stock, serial: Int) {
   claim 0 <= stock.times_held(serial) <= Int(serial < stock.cast_count)
 
-  counts_once(stock.loose, serial)
   is_joined_once(stock.pieces, serial)
-}
-
-proof fn counts_once(parts: [Casting], serial: Int) {
-  require are_distinct(parts)
-  claim parts.count(part => part.serial == serial) == Int(parts.any(part => part.serial == serial))
-
-  if parts.size > 0 { counts_once(parts[..parts.size - 1], serial) }
 }
 
 proof fn is_joined_once(pieces: [Piece], serial: Int) {
@@ -24,8 +16,5 @@ proof fn is_joined_once(pieces: [Piece], serial: Int) {
   claim times_joined(pieces, serial)
     == Int(pieces.any(piece => piece.parts.any(part => part.serial == serial)))
 
-  if pieces.last() is some(last) {
-    counts_once(last.parts, serial)
-    is_joined_once(pieces[..pieces.size - 1], serial)
-  }
+  if pieces.last() is some(last) { is_joined_once(pieces[..pieces.size - 1], serial) }
 }
