@@ -17,38 +17,57 @@ back your last 50 moves, until you reload or play in another tab.
 
 ## The rules that it keeps
 
+Every move on the page goes through `Game.play`. What's proved below about a day or a move is proved
+of that function, and rules/workday.stet says what a day's work is.
+
 **A product is offered only when you own molds for all its parts and their joints match.** This is
-proved of the catalog, of every buyer's offer and of every open order. That the catalog has *every*
-such product, once each, is only tested.
+proved of the catalog, of every buyer's offer and of every open order. It's also proved that the
+catalog has *every* such product, once each, that buyers call each new day if there's any to offer,
+and that a product's picture is laid out from just its parts. That the page draws all 512, each with
+its molds' wear, is only tested.
 
 **Each cast part goes into one piece at most.** Every casting has a serial number. It's proved that
-none is in two pieces, twice in one, or both in a piece and loose, and that shipping removes its
-pieces from the stock. That an order's count of pieces made agrees with the stock is only tested.
+none is in two pieces, twice in one, or both in a piece and loose, and that none is lost, comes back
+once shipped or is sent to two buyers. It's also proved that each piece has just the parts of its
+order's product, that those left the loose stock, and that an order's count of pieces made is the
+number that it has in stock, or is sent. That a piece gets the oldest castings is only tested.
 
-**The workshop fills the earliest deadline first.** It's proved that if a day's joining gives an
-order a piece, every order with an earlier deadline is left all that it needs of that piece's
-parts. It's also proved that no piece is left unjoined while there are parts to spare for it. Three
-things are only tested: that a tie goes to the order taken first, that the racks serve the earliest
-order, and that from any evening on, no order is delayed by those behind it in the line.
+**The workshop fills the earliest deadline first.** It's proved that orders stand in line by
+deadline, with a tie going to the one taken first, and that on every day:
 
-**The workshop never pours into a wet mold.** This is proved at every pour, as is that each casting
-dampens and wears its mold, and that pouring a shape stops only when there's enough or all its molds
-are wet.
+- if an order gets a piece, each order ahead of it is left all that it needs of that piece's parts;
+- no piece is left unjoined while there are parts to spare for it;
+- no mold that needs a rack is left out for an empty place, or for a mold that's wanted later;
+- just the orders that are finished or due are shipped.
 
-It's also proved that cash is never negative, that a purchase takes just its price or changes
-nothing, and that a piece is graded by its worst part.
+It's only tested that, from any evening on, no order is delayed by those behind it until a new one
+cuts in ahead. That test takes orders on different days, among wet molds, copies, remakes and orders
+given up. Work that was done before that evening *can* delay an order, as the next section says.
 
-The rest is only tested: the prices, pay and renown, the rates of drying and wear, the forecasts,
-that the game can be won, saving and undo, and what the page shows. The proofs cover calls that
-return, so they don't rule out a panic.
+**The workshop never pours into a wet mold.** This is proved of every day, as is that each casting
+dampens and wears a mold of its shape, at the stated rates of wetting and drying. So is that a shape
+is poured until there's enough or all its molds are wet, and no further. Two things are proved of
+one casting, and only tested over a day: that it takes its mold's grade, and that it wears a damp
+mold double. Which copy is poured, and where *damp*, *soft* and *blurred* begin, are only tested.
+
+**Money.** It's proved that a piece is graded by its worst part, and that a shipment is paid by its
+pieces' grades and its buyer's standard, at half price if it's short. A full, crisp order gets just
+its agreed price, and any full one at least a quarter, rounded down. Cash changes only by that pay
+and by purchases, and is never negative. A purchase takes just its price and delivers what was
+bought, or changes nothing if it can't be had.
+
+The rest is only tested: the prices and the buyers' percentages, renown and promotions, the ledger,
+the forecasts, that the game can be won, saving and undo, and what the page shows. A saved game is
+checked as it's read, and is set aside if its molds, orders and pieces disagree. The proofs take the
+tables of shapes and forms as given. They cover calls that return, so they don't rule out a panic.
 
 ## Where the brief was silent
 
 - A mold is *wet* at six drops. A *damp* one is still poured, and wears twice as fast.
 - An order keeps its place in line even when it can't be finished. Give it up to free its parts.
 - A later order may finish first, if it needs nothing that an earlier one is waiting for.
-- Work that's done stays done. An urgent order goes to the front of the line, but it and those it
-  passes may wait for molds that a later order has already wetted, and pieces aren't taken apart.
+- Work that's done stays done. An urgent order cuts into the line, but it and those it passes may
+  wait for molds that a later order has already wetted, and no piece is taken apart for it.
 - A piece takes the oldest loose castings. So a later order can leave an earlier one a softer part,
   and a lower pay.
 - The catalog draws each shape from its most worn mold. An order's board draws each piece from its
