@@ -32,6 +32,15 @@ test "a second tab shares the game, and the first can't undo its moves" {
   expect day_and_cash(first) == "2 $130" and first.is_disabled("Undo")
 }
 
+test "a tab that slept through another's moves can't undo them" {
+  tab = open()
+  tab.click(take_teapots)
+  later = helpers.game_after([:accept(5), :next_day, :next_day, :next_day])
+  tab.store(:local, "game", json.encode(later), is_heard: false)
+  tab.click("Undo")
+  expect day_and_cash(tab) == "4 $202" and tab.is_disabled("Undo")
+}
+
 test "the welcome goes once an order is taken" {
   tab = open()
   expect tab.is_visible("Five molds and a bucket of clay")
