@@ -1,0 +1,45 @@
+// What's saved, however this tab's moves are mixed with another's.
+import json
+import test_tabs { BrowserTab }
+import ./helpers { game_after, open }
+
+with test_tabs
+
+// A tab that's frozen, or in the back/forward cache, doesn't hear what another saves.
+type Step = next_day | undo | start_over | play_elsewhere(is_heard: Bool)
+
+fn saved_game(tab: BrowserTab) -> Game {
+  text = tab.stored(:local, "game") else panic("the test began with a save")
+  json.try_decode<Game>(text) else panic("every save can be read")
+}
+
+test "Undo takes back just this tab's own steps, since another tab last played" (steps: [Step; 8]) {
+  tab = open()
+  var expected = game_after([])
+  var own_steps = List<Game>()
+  for step in steps {
+    match step {
+      :next_day => {
+        own_steps.push(expected)
+        expected.play(:next_day)
+        tab.press("n")
+      }
+      :undo => {
+        if own_steps.pop() is some(earlier) { expected = earlier }
+        tab.press("u")
+      }
+      :start_over => {
+        own_steps.push(expected)
+        for button in ["How to play", "Start over…", "Start again"] { tab.click(button) }
+        expected = Game(saved_game(tab).seed)
+      }
+      :play_elsewhere(is_heard) => {
+        own_steps.clear()
+        expected.play(:next_day)
+        tab.store(:local, "game", json.encode(expected), is_heard: is_heard)
+      }
+    }
+
+    expect saved_game(tab) == expected
+  }
+}
