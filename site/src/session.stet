@@ -16,8 +16,15 @@ pub live is_unreadable = @saved.is_unreadable
 
 fn new_seed() -> Int { Random.below(1_000_000) }
 
+// A tab that was frozen hasn't heard what others saved. Reading that clears the history, so that
+// Undo can't erase it.
+fn newest_game() -> Game {
+  @saved.read_again()
+  @game
+}
+
 pub fn play(move: Move) {
-  before = copy @game
+  before = newest_game()
   @saved.change(it => it.play(move))
   if @game != before { @history.record(before) }
   @is_celebrating = @game.rank != before.rank
@@ -26,11 +33,12 @@ pub fn play(move: Move) {
 pub fn stop_celebrating() { @is_celebrating = false }
 
 pub fn take_back() {
-  var earlier = copy @game
+  var earlier = newest_game()
   if @history.undo(edit earlier) { @saved.set(earlier) }
 }
 
 pub fn start_over() {
-  @history.record(copy @game)
+  before = newest_game()
+  @history.record(before)
   @saved.set(Game(new_seed()))
 }
