@@ -51,7 +51,7 @@ test "an urgent order waits for a mold that was wetted before it came" {
   expect busy.orders.map(it => it.made) == [3]
 }
 
-test "a later order can leave an earlier one a softer part, though not a day later" {
+test "a later order doesn't take the last crisp parts from an earlier one" {
   var workshop = Workshop([:melon, :onion, :ring, :button, :button])
   for _ in 0..3 { workshop.add_rack() }
   for day in 1..=35 {
@@ -59,11 +59,11 @@ test "a later order can leave an earlier one a softer part, though not a day lat
     _ = workshop.work(day)
   }
 
-  // The foot has four crisp castings left, and each piece takes the oldest that's loose.
+  // The foot has four crisp castings left. The later order is joined a day before the last jar.
   earlier = order(36, jar, 4, due: 37)
   workshop.take_on(earlier)
   alone = forecast.outcome(forecast.shipments(workshop, 35), earlier)
   workshop.take_on(order(37, onion_jar, 1, due: 38))
   crowded = forecast.outcome(forecast.shipments(workshop, 35), earlier)
-  expect (alone.day, alone.pay()) == (37, 40) and (crowded.day, crowded.pay()) == (37, 38)
+  expect (alone.day, alone.pay()) == (37, 40) and (crowded.day, crowded.pay()) == (37, 40)
 }
