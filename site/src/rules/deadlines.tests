@@ -1,17 +1,41 @@
 // What the orders at the back of the line can do to those at the front, over days of play.
+import json
 import ./evenings { Evening, first_workshop }
 import ./forecast
-import ./orders { Order }
+import ./molds { Grade }
+import ./orders { Order, Shipment }
 import ./samples { jar, onion_jar, order, tea_set }
 import ./workshop { Workshop }
 
-test "from any evening of play, no order is delayed by those behind it" (play: [Evening; 8]) {
-  var workshop = first_workshop()
+// The molds start out worn, so that castings of one shape soon differ in grade.
+test "from any evening of play, no order is delayed or paid less for those behind it" (
+  play: [Evening; 8],
+  wear: [Wear; 6],
+) {
+  var workshop = worn_workshop(wear)
   for day, evening in play {
     _ = evening.spend(edit workshop, day)
     for front in 1..=workshop.orders.size { compare_with_front_alone(workshop, front, play, day) }
     _ = workshop.work(day + 1)
   }
+}
+
+type Wear = Int where 25 <= it <= 80
+
+fn worn_workshop(wear: [Wear]) -> Workshop {
+  var saved = json.encode(first_workshop())
+  for at, shape in first_workshop().shapes {
+    mold = `"shape":"` + shape.name + `","water":0,"wear":`
+    saved = saved.replace("{mold}0", "{mold}{wear[at]}")
+  }
+
+  json.try_decode<Workshop>(saved) else panic("wear breaks no rule")
+}
+
+// What a buyer gets. The serial numbers are left out, since every order's castings move them on.
+fn delivery(shipment: Shipment) -> (Order, List<List<Grade>>, Int) {
+  grades = shipment.pieces.map(piece => piece.parts.map(part => part.grade))
+  (shipment.order, grades, shipment.pay())
 }
 
 // Plays on beside a workshop that keeps only the first orders in the line, and takes no others.
@@ -22,8 +46,8 @@ fn compare_with_front_alone(workshop: Workshop, front: Int, play: [Evening], tod
   for behind in workshop.orders[front..] { _ = alone.close(behind.id, today) }
 
   for day in today + 1..=last_due {
-    shipped = crowded.work(day).map(it => it.order).filter(it => ids.has(it.id))
-    expect shipped == alone.work(day).map(it => it.order)
+    shipped = crowded.work(day).filter(it => ids.has(it.order.id))
+    expect shipped.map(delivery) == alone.work(day).map(delivery)
     expect crowded.orders.filter(it => ids.has(it.id)) == alone.orders
 
     // An order that cuts in changes the front of the line, which is compared from that evening.
