@@ -30,7 +30,7 @@ its molds' wear, is only tested.
 none is in two pieces, twice in one, or both in a piece and loose, and that none is lost, comes back
 once shipped or is sent to two buyers. It's also proved that each piece has just the parts of its
 order's product, that those left the loose stock, and that an order's count of pieces made is the
-number that it has in stock, or is sent. That a piece gets the oldest castings is only tested.
+number that it has in stock, or is sent. Which castings a piece gets is only tested.
 
 **The workshop fills the earliest deadline first.** It's proved that orders stand in line by
 deadline, with a tie going to the one taken first, and that on every day:
@@ -40,9 +40,9 @@ deadline, with a tie going to the one taken first, and that on every day:
 - no mold that needs a rack is left out for an empty place, or for a mold that's wanted later;
 - just the orders that are finished or due are shipped.
 
-It's only tested that, from any evening on, no order is delayed by those behind it until a new one
-cuts in ahead. That test takes orders on different days, among wet molds, copies, remakes and orders
-given up. Work that was done before that evening *can* delay an order, as the next section says.
+It's only tested that, from any evening on, no order is delayed or paid less for those behind it,
+until a new one cuts in ahead. That test takes orders on different days, among wet and worn molds,
+copies, remakes and orders given up. Work that was done before that evening *can* delay an order, as the next section says.
 
 **The workshop never pours into a wet mold.** This is proved of every day, as is that each casting
 dampens and wears a mold of its shape, at the stated rates of wetting and drying. So is that a shape
@@ -68,8 +68,7 @@ tables of shapes and forms as given. They cover calls that return, so they don't
 - A later order may finish first, if it needs nothing that an earlier one is waiting for.
 - Work that's done stays done. An urgent order cuts into the line, but it and those it passes may
   wait for molds that a later order has already wetted, and no piece is taken apart for it.
-- A piece takes the oldest loose castings. So a later order can leave an earlier one a softer part,
-  and a lower pay.
+- The oldest loose castings go to the earliest order, whatever their grade.
 - The catalog draws each shape from its most worn mold. An order's board draws each piece from its
   own castings.
 - Molds never break, and there's no debt, so a game can't be lost.

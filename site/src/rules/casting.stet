@@ -60,7 +60,8 @@ pub spec fn has_shared_parts(waiting: Order, other: Order, stock: Stock) -> Bool
   }
 }
 
-// Joins as many of the order's pieces as it can have without holding up an earlier one.
+// Joins as many of the order's pieces as it can have without holding up an earlier one. The oldest
+// castings were poured for the earlier ones, and are left for them.
 fn fill(edit order: Order, earlier: [Order], edit stock: Stock) {
   claim order == Order { ..old order, made: order.made } and order.made >= old order.made
   claim stock.has_kept_all(old stock)
@@ -91,7 +92,7 @@ fn fill(edit order: Order, earlier: [Order], edit stock: Stock) {
   }
 
   while can_join(order, earlier, stock) {
-    stock.join(order.product.parts(), order.id)
+    stock.join(order.product.parts(), order.id, shape => demand(earlier, shape))
     order.made += 1
   }
 }

@@ -55,8 +55,15 @@ fn Model.can_join(self, at: Int) -> Bool {
     and parts.all(shape => @spare(shape, at) >= parts.count(part => part == shape))
 }
 
-fn Model.take_oldest(edit self, shape: Shape) -> Part {
-  @loose.remove(@loose.find_where(part => part.shape == shape) else panic("it can be spared"))
+// The jobs ahead have the oldest parts, so the spare ones are the newest.
+fn Model.take_spare(edit self, shape: Shape, front: Int) -> Part {
+  var left = @spare(shape, front), at = @loose.size
+  while left > 0 {
+    at -= 1
+    if @loose[at].shape == shape { left -= 1 }
+  }
+
+  @loose.remove(at)
 }
 
 // Returns the jobs that were shipped.
@@ -68,7 +75,7 @@ fn Model.work(edit self, day: Int, racked: [Int]) -> List<Job> {
   for shape in Shape.all { @pour(shape) }
   for at in 0..@jobs.size {
     while @can_join(at) {
-      piece = @jobs[at].order.product.parts().map(shape => @take_oldest(shape))
+      piece = @jobs[at].order.product.parts().map(shape => @take_spare(shape, at))
       @jobs[at].pieces.push(piece)
     }
   }

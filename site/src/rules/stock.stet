@@ -115,8 +115,8 @@ pub fn Stock.cast(edit self, edit mold: Mold) {
   @cast_count += 1
 }
 
-// Joins one piece from the oldest castings of its shapes.
-pub fn Stock.join(edit self, shapes: [Shape], order_id: Int) {
+// Joins one piece from the oldest castings of its shapes, after those that are set aside.
+pub fn Stock.join(edit self, shapes: [Shape], order_id: Int, set_aside: fn(Shape) -> Int) {
   claim every shape: Shape {
     @count(shape) == old @count(shape) - shapes.count(it => it == shape)
   }
@@ -148,11 +148,23 @@ pub fn Stock.join(edit self, shapes: [Shape], order_id: Int) {
     invariant every part in parts { (old @loose).has(part) }
     invariant every casting in @loose { (old @loose).has(casting) }
 
-    at = @loose.find_where(casting => casting.shape == wanted) else panic("a part hasn't been cast")
+    at = find_casting(@loose, wanted, set_aside(wanted))
     parts.push(@loose.remove(at))
   }
 
   @pieces.push(Piece { order_id, parts })
+}
+
+// The position of the casting of this shape that has so many older ones.
+fn find_casting(castings: [Casting], shape: Shape, older: Int) -> Int {
+  var passed = 0
+  for at, casting in castings {
+    if casting.shape != shape { continue }
+    if passed == older { return at }
+    passed += 1
+  }
+
+  panic("a part hasn't been cast")
 }
 
 // Hands over an order's pieces. Their castings leave with them, and never come back.
