@@ -109,11 +109,12 @@ test "later orders never delay or shorten an earlier one" (
   expect crowded.map(it => (it.order, it.day)) == alone.map(it => (it.order, it.day))
 }
 
-test "a short order blames the part that was being kept for another with the same deadline" {
+test "an order that goes out short leaves its spare feet to another that's due that day" {
   var workshop = Workshop([:melon, :onion, :ring, :button, :button])
   workshop.take_on(order(1, jar, 6, due: 2))
   workshop.take_on(order(2, onion_jar, 2, due: 2))
-  expect workshop.work(2).map(it => (it.missing(), it.scarcest)) == [(3, :melon), (2, :ring)]
+  shipped = workshop.work(2)
+  expect shipped.map(it => it.missing()) == [3, 0] and shipped[0].scarcest == :melon
 }
 
 test "a save whose pieces don't match its orders isn't read" {
