@@ -14,6 +14,7 @@ pub spec fn is_days_work(before: Workshop, after: Workshop, shipped: [Shipment],
     and cares_for_molds(before, after.molds)
     and casts_what_is_wanted(before, after.molds)
     and accounts_for_castings(before.stock, after.stock, shipped)
+    and sends_all_it_can(shipped, after.stock)
     and any worked: List<Order> {
       only_adds_pieces(before.orders, worked)
         and accounts_for_parts(before, worked, after)
@@ -103,6 +104,15 @@ pub spec fn fills_by_deadline(orders: [Order], worked: [Order], stock: Stock) ->
       if order.made > orders[at].made and (waiting.due < order.due or place < at) {
         has_shared_parts(waiting, order, stock)
       }
+    }
+  }
+}
+
+// No order goes out short while the parts for another of its pieces are left on the shelf.
+pub spec fn sends_all_it_can(shipped: [Shipment], stock: Stock) -> Bool {
+  every shipment in shipped {
+    shipment.pieces.size == shipment.order.quantity or any shape: Shape {
+      stock.count(shape) < shipment.order.product.uses(shape)
     }
   }
 }
