@@ -35,8 +35,10 @@ number that it has in stock, or is sent. Which castings a piece gets is only tes
 **The workshop fills the earliest deadline first.** It's proved that orders stand in line by
 deadline, with a tie going to the one taken first, and that on every day:
 
-- if an order gets a piece, each order ahead of it is left all that it needs of that piece's parts;
-- no piece is left unjoined while there are parts to spare for it;
+- if an order gets a piece, each one ahead that stays open is left all it needs of that piece's parts;
+- an order that's due couldn't have had another piece, even with the parts that went to those behind;
+- no piece is left unjoined while there are parts to spare for it, and no order goes out short at its
+  deadline while the parts for another piece are left on the shelf;
 - no mold that needs a rack is left out for an empty place, or for a mold that's wanted later;
 - just the orders that are finished or due are shipped.
 
@@ -64,7 +66,8 @@ tables of shapes and forms as given. They cover calls that return, so they don't
 ## Where the brief was silent
 
 - A mold is *wet* at six drops. A *damp* one is still poured, and wears twice as fast.
-- An order keeps its place in line even when it can't be finished. Give it up to free its parts.
+- An order keeps its place in line even when it can't be finished. The parts that it can't use are
+  freed on its last day, or when you give it up.
 - A later order may finish first, if it needs nothing that an earlier one is waiting for.
 - Work that's done stays done. An urgent order cuts into the line, but it and those it passes may
   wait for molds that a later order has already wetted, and no piece is taken apart for it.

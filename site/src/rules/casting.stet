@@ -62,7 +62,7 @@ pub spec fn has_shared_parts(waiting: Order, other: Order, stock: Stock) -> Bool
 
 // Joins as many of the order's pieces as it can have without holding up an earlier one. The oldest
 // castings were poured for the earlier ones, and are left for them.
-fn fill(edit order: Order, earlier: [Order], edit stock: Stock) {
+pub fn fill(edit order: Order, earlier: [Order], edit stock: Stock) {
   claim order == Order { ..old order, made: order.made } and order.made >= old order.made
   claim stock.has_kept_all(old stock)
   claim is_held_up(order, earlier, stock)
@@ -95,49 +95,4 @@ fn fill(edit order: Order, earlier: [Order], edit stock: Stock) {
     stock.join(order.product.parts(), order.id, shape => demand(earlier, shape))
     order.made += 1
   }
-}
-
-// Fills the orders from first to last.
-pub fn fill_all(orders: [Order], edit stock: Stock) -> List<Order> {
-  proved require orders.all_distinct(order => order.id)
-  proved require every order in orders { stock.made_for(order.id) == order.made }
-  claim result.size == orders.size and stock.has_kept_all(old stock)
-  claim every at, order in result { order == Order { ..orders[at], made: order.made } }
-  claim every at, order in result { is_held_up(order, result[..at], stock) }
-  claim every at, order in result {
-    every earlier in 0..at {
-      order.made == orders[at].made or has_shared_parts(result[earlier], order, stock)
-    }
-  }
-
-  claim every at, order in result { order.made >= orders[at].made }
-  claim every shape: Shape {
-    stock.count(shape) - parts_owed(result, shape)
-      == old stock.count(shape) - parts_owed(orders, shape)
-  }
-
-  claim every order in result { stock.made_for(order.id) == order.made }
-  claim every piece in stock.pieces {
-    (old stock.pieces).has(piece)
-      or any order in orders { piece.order_id == order.id and piece.is_a(order.product) }
-  }
-
-  var filled = List<Order>()
-  for turn, waiting in orders {
-    // The stock only shrinks, so an order that was held up at its turn stays held up.
-    invariant every at, done in filled { is_held_up(done, filled[..at], stock) }
-    invariant every shape: Shape {
-      stock.count(shape) - parts_owed(filled, shape)
-        == old stock.count(shape) - parts_owed(orders[..turn], shape)
-    }
-
-    invariant every done in filled { stock.made_for(done.id) == done.made }
-    invariant every at in turn..orders.size { stock.made_for(orders[at].id) == orders[at].made }
-
-    var order = waiting
-    fill(edit order, filled, edit stock)
-    filled.push(order)
-  }
-
-  filled
 }

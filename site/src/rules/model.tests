@@ -73,15 +73,19 @@ fn Model.work(edit self, day: Int, racked: [Int]) -> List<Job> {
   }
 
   for shape in Shape.all { @pour(shape) }
-  for at in 0..@jobs.size {
+  var shipped = List<Job>()
+  for id in @jobs.map(job => job.order.id) {
+    at = @jobs.find_where(job => job.order.id == id) else panic("it hasn't had its turn")
     while @can_join(at) {
       piece = @jobs[at].order.product.parts().map(shape => @take_spare(shape, at))
       @jobs[at].pieces.push(piece)
     }
+
+    if @jobs[at].pieces.size == @jobs[at].order.quantity or @jobs[at].order.due == day {
+      shipped.push(@jobs.remove(at))
+    }
   }
 
-  shipped = @jobs.filter(job => job.pieces.size == job.order.quantity or job.order.due == day)
-  @jobs.retain(job => not shipped.has(job))
   shipped
 }
 

@@ -87,10 +87,10 @@ pub fn Stock.new() -> Stock { Stock {} }
 
 pub fn Stock.count(self, shape: Shape) -> Int { @loose.count(casting => casting.shape == shape) }
 
-// The part of this product that would run out first, once some of each shape are set aside.
-pub fn Stock.scarcest(self, product: Product, set_aside: fn(Shape) -> Int) -> Shape {
-  product.parts().min_by(part => (@count(part) - set_aside(part)) / product.uses(part))
-    else product.body
+// The part of this product that would run out first.
+pub fn Stock.scarcest(self, product: Product) -> Shape {
+  product.parts().min_by(part => @count(part) / product.uses(part))
+    else panic("every product has a body")
 }
 
 pub fn Stock.made_for(self, order_id: Int) -> Int {

@@ -45,5 +45,5 @@ test "a save that has one casting in two pieces isn't read" {
 }
 
 test "one handle is too few for an urn" {
-  expect stock_of([:melon, :ring, :button, :ear]).scarcest(samples.urn, _ => 0) == :ear
+  expect stock_of([:melon, :ring, :button, :ear]).scarcest(samples.urn) == :ear
 }

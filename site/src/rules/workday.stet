@@ -8,17 +8,21 @@ import ./shapes { Shape }
 import ./stock { Stock, times_joined }
 import ./workshop { Workshop }
 
-// `worked` is the order book once the day's pieces are made, and before any are shipped.
+part proofs/workday
+
+// `worked` is the order book with the day's pieces counted, including the orders that were shipped.
 pub spec fn is_days_work(before: Workshop, after: Workshop, shipped: [Shipment], day: Int) -> Bool {
   after.racks == before.racks
     and cares_for_molds(before, after.molds)
     and casts_what_is_wanted(before, after.molds)
     and accounts_for_castings(before.stock, after.stock, shipped)
+    and joins_all_it_can(after.orders, after.stock)
     and sends_all_it_can(shipped, after.stock)
     and any worked: List<Order> {
       only_adds_pieces(before.orders, worked)
         and accounts_for_parts(before, worked, after)
-        and fills_by_deadline(before.orders, worked, after.stock)
+        and fills_by_deadline(before.orders, worked, after.stock, day)
+        and serves_due_orders_first(before.orders, worked, after.stock, day)
         and ships_what_is_ready(worked, after.orders, shipped, day)
     }
 }
@@ -96,24 +100,44 @@ pub spec fn casts_what_is_wanted(before: Workshop, molds: [Mold]) -> Bool {
   }
 }
 
-// No piece is left unmade while there are parts to spare for it. And if an order got a piece, each
-// one with an earlier deadline, or ahead of it in a tie, has all that it needs of those parts.
-pub spec fn fills_by_deadline(orders: [Order], worked: [Order], stock: Stock) -> Bool {
+// If an order got a piece, each one that stays open with an earlier deadline, or ahead of it in a
+// tie, has all that it needs of those parts.
+pub spec fn fills_by_deadline(orders: [Order], worked: [Order], stock: Stock, day: Int) -> Bool {
   worked.size == orders.size and every at, order in worked {
-    is_held_up(order, worked[..at], stock) and every place, waiting in worked {
+    every place, waiting in worked {
       if order.made > orders[at].made and (waiting.due < order.due or place < at) {
-        has_shared_parts(waiting, order, stock)
+        waiting.due <= day or has_shared_parts(waiting, order, stock)
       }
     }
   }
 }
 
+// An order that's due is finished, or couldn't have had another piece even with all the parts that
+// went to those behind it.
+pub spec fn serves_due_orders_first(
+  orders: [Order],
+  worked: [Order],
+  stock: Stock,
+  day: Int,
+) -> Bool {
+  worked.size == orders.size and every at, order in worked {
+    order.due > day or order.made == order.quantity or any shape: Shape {
+      taken_behind = parts_owed(orders[at + 1..], shape) - parts_owed(worked[at + 1..], shape)
+      stock.count(shape) + taken_behind < order.product.uses(shape)
+    }
+  }
+}
+
+// No piece of an open order is left unmade while there are parts to spare for it.
+pub spec fn joins_all_it_can(kept: [Order], stock: Stock) -> Bool {
+  every at, order in kept { is_held_up(order, kept[..at], stock) }
+}
+
 // No order goes out short while the parts for another of its pieces are left on the shelf.
 pub spec fn sends_all_it_can(shipped: [Shipment], stock: Stock) -> Bool {
   every shipment in shipped {
-    shipment.pieces.size == shipment.order.quantity or any shape: Shape {
-      stock.count(shape) < shipment.order.product.uses(shape)
-    }
+    shipment.pieces.size == shipment.order.quantity
+      or any shape: Shape { stock.count(shape) < shipment.order.product.uses(shape) }
   }
 }
 

@@ -124,14 +124,7 @@ pub fn Workshop.work(edit self, day: Int) -> List<Shipment> {
   spec dried = @molds
   prove every shape: Shape { pours_today(dried, shape) == 0 }
   @pour_parts()
-  @join_pieces()
-  spec worked = @orders
-  prove every order in @orders {
-    any before in old @orders { before.id == order.id }
-  }
-
-  shipped = @ship_orders(day)
-  prove workday.accounts_for_parts(old self, worked, self)
+  shipped = @serve_orders(day)
   prove workday.casts_what_is_wanted(old self, @molds)
   shipped
 }
@@ -169,40 +162,148 @@ fn Workshop.pour_parts(edit self) {
   }
 }
 
-fn Workshop.join_pieces(edit self) {
-  claim workday.only_adds_pieces(old @orders, @orders)
-  claim workday.fills_by_deadline(old @orders, @orders, @stock)
-  claim @molds == old @molds and @racks == old @racks and @stock.has_kept_all(old @stock)
-  claim every shape: Shape {
-    @stock.count(shape) - parts_owed(@orders, shape)
-      == old @stock.count(shape) - parts_owed(old @orders, shape)
+// Goes down the line once. An order that's finished or due leaves as soon as it has had its turn,
+// so that it keeps no parts from those behind it.
+fn Workshop.serve_orders(edit self, day: Int) -> List<Shipment> {
+  claim @molds == old @molds and @racks == old @racks
+  claim workday.accounts_for_castings(old @stock, @stock, result)
+  claim workday.joins_all_it_can(@orders, @stock) and workday.sends_all_it_can(result, @stock)
+  claim every order in @orders {
+    order.due > day and any before in old @orders { before.id == order.id }
   }
 
-  @orders = casting.fill_all(@orders, edit @stock)
+  claim any worked: List<Order> {
+    workday.only_adds_pieces(old @orders, worked)
+      and workday.fills_by_deadline(old @orders, worked, @stock, day)
+      and workday.serves_due_orders_first(old @orders, worked, @stock, day)
+      and workday.ships_what_is_ready(worked, @orders, result, day)
+      and every shape: Shape {
+        @stock.count(shape) - parts_owed(worked, shape)
+          == old @stock.count(shape) - parts_owed(old @orders, shape)
+      }
+  }
+
+  var shipped = List<Shipment>()
+  var at = 0
+  spec var worked = List<Order>()
+  while at < @orders.size {
+    invariant 0 <= at <= @orders.size and worked.size <= old @orders.size
+    invariant @orders[at..] == (old @orders)[worked.size..]
+    invariant workday.only_adds_pieces((old @orders)[..worked.size], worked)
+    invariant workday.ships_what_is_ready(worked, @orders[..at], shipped, day)
+    invariant workday.accounts_for_castings(old @stock, @stock, shipped)
+    invariant workday.joins_all_it_can(@orders[..at], @stock)
+    invariant workday.sends_all_it_can(shipped, @stock)
+    invariant workday.fills_by_deadline((old @orders)[..worked.size], worked, @stock, day)
+    invariant every order in @orders {
+      any before in old @orders { before.id == order.id }
+    }
+
+    invariant every shape: Shape {
+      @stock.count(shape) - parts_owed(worked, shape)
+        == old @stock.count(shape) - parts_owed((old @orders)[..worked.size], shape)
+    }
+
+    invariant every turn, order in worked {
+      order.due > day
+        or order.made == order.quantity
+        or workday.ran_out(turn, old @orders, worked, old @stock)
+    }
+
+    spec turn = worked.size
+    spec waiting = @orders[at]
+    spec ahead = @orders[..at]
+    spec shelf = @stock
+    spec earlier = worked
+    spec sent = shipped
+    prove waiting == (old @orders)[turn]
+    prove every order in ahead { order.due > day }
+    prove waiting.due > day or at == 0
+    prove every order in worked {
+      order.due <= day or order.made == order.quantity or ahead.has(order)
+    }
+
+    @fill(at)
+    spec order = @orders[at]
+    spec worked = worked + [order]
+    prove @orders[..at] == ahead
+    prove (old @orders)[..turn + 1] == (old @orders)[..turn] + [waiting]
+    prove every shape: Shape {
+      parts_owed(worked, shape) == parts_owed(earlier, shape) + order.owes(shape)
+    }
+
+    prove every shape: Shape {
+      parts_owed((old @orders)[..turn + 1], shape)
+        == parts_owed((old @orders)[..turn], shape) + waiting.owes(shape)
+    }
+
+    prove every shape: Shape {
+      @stock.count(shape) - parts_owed(worked, shape)
+        == old @stock.count(shape) - parts_owed((old @orders)[..turn + 1], shape)
+    }
+
+    prove order.due > day
+      or order.made == order.quantity
+      or any shape: Shape { @stock.count(shape) < order.product.uses(shape) }
+    prove workday.accounts_for_castings(old @stock, @stock, shipped)
+    prove workday.sends_all_it_can(shipped, @stock)
+    proof workday.takes_its_turn(
+      (old @orders)[..turn + 1],
+      earlier,
+      order,
+      ahead,
+      shelf,
+      @stock,
+      day,
+    )
+    spec joined = @stock
+    if @orders[at].leaves_on(day) {
+      shipped.push(@send_off(at, day))
+      prove every shape: Shape { @stock.count(shape) == joined.count(shape) }
+      prove every piece in joined.pieces {
+        @stock.pieces.has(piece) or shipped[sent.size].pieces.has(piece)
+      }
+    } else {
+      at += 1
+    }
+  }
+
+  prove worked.size == old @orders.size
+    and (old @orders)[..worked.size] == old @orders
+    and @orders[..at] == @orders
+  proof workday.counts_from_behind(old @orders, worked, old @stock, @stock, day)
+  prove workday.only_adds_pieces(old @orders, worked)
+  prove workday.fills_by_deadline(old @orders, worked, @stock, day)
+  prove workday.ships_what_is_ready(worked, @orders, shipped, day)
+  shipped
 }
 
-fn Workshop.ship_orders(edit self, day: Int) -> List<Shipment> {
-  claim identical(self, Workshop { ..old self, orders: @orders, stock: @stock })
-  claim @stock.loose == old @stock.loose
-    and workday.accounts_for_castings(old @stock, @stock, result)
-  claim @orders == (old @orders).filter(order => not order.leaves_on(day))
-  claim result.map(shipment => shipment.order)
-    == (old @orders).filter(order => order.leaves_on(day))
-  claim every shipment in result { shipment.day == day and shipment.is_as_ordered() }
-
-  // The last is closed first, so that it can still see what the earlier ones kept from it.
-  var shipped = List<Shipment>()
-  for at in reverse 0..@orders.size {
-    invariant @orders
-      == (old @orders)[..at] + (old @orders)[at..].filter(order => not order.leaves_on(day))
-    invariant shipped.map(shipment => shipment.order)
-      == (old @orders)[at..].filter(order => order.leaves_on(day))
-    invariant workday.accounts_for_castings(old @stock, @stock, shipped)
-
-    if @orders[at].leaves_on(day) { shipped.insert(0, @send_off(at, day)) }
+fn Workshop.fill(edit self, at: Int) {
+  claim @molds == old @molds and @racks == old @racks and @stock.has_kept_all(old @stock)
+  claim @orders == (old @orders).with_item_at(at, @orders[at])
+  claim @orders[at] == Order { ..(old @orders)[at], made: @orders[at].made }
+  claim @orders[at].made >= (old @orders)[at].made
+  claim casting.is_held_up(@orders[at], (old @orders)[..at], @stock)
+  claim every waiting in (old @orders)[..at] {
+    @orders[at].made == (old @orders)[at].made
+      or casting.has_shared_parts(waiting, @orders[at], @stock)
   }
 
-  shipped
+  claim every shape: Shape { @stock.count(shape) <= old @stock.count(shape) }
+  claim every waiting in (old @orders)[..at] {
+    every shape: Shape {
+      @stock.count(shape) >= min(old @stock.count(shape), waiting.needs(shape))
+    }
+  }
+
+  claim every shape: Shape {
+    @stock.count(shape) - @orders[at].owes(shape)
+      == old @stock.count(shape) - (old @orders)[at].owes(shape)
+  }
+
+  var order = copy @orders[at]
+  casting.fill(edit order, @orders[..at], edit @stock)
+  @orders[at] = order
 }
 
 // Sends off whatever has been made for an order. Its loose parts stay for the others.
@@ -225,6 +326,6 @@ fn Workshop.send_off(edit self, at: Int, day: Int) -> Shipment {
   claim @has_sent_off(old self, at, result) and result.day == day
 
   order = @orders.remove(at)
-  scarcest = @stock.scarcest(order.product, shape => demand(@orders[..at], shape))
+  scarcest = @stock.scarcest(order.product)
   Shipment { order, day, pieces: @stock.ship(order.id), scarcest }
 }

@@ -117,6 +117,14 @@ test "an order that goes out short leaves its spare feet to another that's due t
   expect shipped.map(it => it.missing()) == [3, 0] and shipped[0].scarcest == :melon
 }
 
+test "a short order blames the part that it ran out of, and not one that it left to another" {
+  var workshop = Workshop([:melon, :melon, :ring, :ring, :button, :button, :ear])
+  workshop.take_on(order(1, urn, 5, due: 2))
+  workshop.take_on(order(2, jar, 9, due: 3))
+  expect workshop.work(2).map(it => (it.missing(), it.scarcest)) == [(2, :ear)]
+  expect made(workshop) == [(2, 3)] and workshop.stock.count(:melon) == 0
+}
+
 test "a save whose pieces don't match its orders isn't read" {
   var workshop = Workshop(tea_set)
   workshop.take_on(order(1, jar, 5))
