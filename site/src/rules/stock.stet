@@ -137,12 +137,7 @@ pub fn Stock.join(edit self, shapes: [Shape], order_id: Int, set_aside: fn(Shape
   claim @has_kept_all(old self)
 
   var parts = List<Casting>()
-  for done, wanted in shapes {
-    invariant every shape: Shape {
-      @loose.count(casting => casting.shape == shape)
-        == old @count(shape) - shapes[..done].count(it => it == shape)
-    }
-
+  for wanted in shapes {
     invariant is_permutation(@loose + parts, old @loose)
     invariant are_distinct(parts) and are_distinct(@loose) and share_none(parts, @loose)
     invariant every part in parts { (old @loose).has(part) }

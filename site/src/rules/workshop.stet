@@ -210,71 +210,18 @@ fn Workshop.serve_orders(edit self, day: Int) -> List<Shipment> {
         or workday.ran_out(turn, old @orders, worked, old @stock)
     }
 
-    spec turn = worked.size
-    spec waiting = @orders[at]
-    spec ahead = @orders[..at]
     spec shelf = @stock
-    spec earlier = worked
-    spec sent = shipped
-    prove waiting == (old @orders)[turn]
-    prove every order in ahead { order.due > day }
-    prove waiting.due > day or at == 0
-    prove every order in worked {
-      order.due <= day or order.made == order.quantity or ahead.has(order)
-    }
-
+    spec turns = (old @orders)[..worked.size + 1]
+    prove turns == (old @orders)[..worked.size] + [@orders[at]]
     @fill(at)
-    spec order = @orders[at]
-    spec worked = worked + [order]
-    prove @orders[..at] == ahead
-    prove (old @orders)[..turn + 1] == (old @orders)[..turn] + [waiting]
-    prove every shape: Shape {
-      parts_owed(worked, shape) == parts_owed(earlier, shape) + order.owes(shape)
-    }
-
-    prove every shape: Shape {
-      parts_owed((old @orders)[..turn + 1], shape)
-        == parts_owed((old @orders)[..turn], shape) + waiting.owes(shape)
-    }
-
-    prove every shape: Shape {
-      @stock.count(shape) - parts_owed(worked, shape)
-        == old @stock.count(shape) - parts_owed((old @orders)[..turn + 1], shape)
-    }
-
-    prove order.due > day
-      or order.made == order.quantity
-      or any shape: Shape { @stock.count(shape) < order.product.uses(shape) }
+    proof workday.takes_its_turn(turns, worked, @orders[at], @orders[..at], shelf, @stock, day)
+    spec worked = worked + [@orders[at]]
     prove workday.accounts_for_castings(old @stock, @stock, shipped)
     prove workday.sends_all_it_can(shipped, @stock)
-    proof workday.takes_its_turn(
-      (old @orders)[..turn + 1],
-      earlier,
-      order,
-      ahead,
-      shelf,
-      @stock,
-      day,
-    )
-    spec joined = @stock
-    if @orders[at].leaves_on(day) {
-      shipped.push(@send_off(at, day))
-      prove every shape: Shape { @stock.count(shape) == joined.count(shape) }
-      prove every piece in joined.pieces {
-        @stock.pieces.has(piece) or shipped[sent.size].pieces.has(piece)
-      }
-    } else {
-      at += 1
-    }
+    if @orders[at].leaves_on(day) { shipped.push(@send_off(at, day)) } else { at += 1 }
   }
 
-  prove worked.size == old @orders.size
-    and (old @orders)[..worked.size] == old @orders
-    and @orders[..at] == @orders
   proof workday.counts_from_behind(old @orders, worked, old @stock, @stock, day)
-  prove workday.only_adds_pieces(old @orders, worked)
-  prove workday.fills_by_deadline(old @orders, worked, @stock, day)
-  prove workday.ships_what_is_ready(worked, @orders, shipped, day)
   shipped
 }
 

@@ -28,18 +28,6 @@ pub proof fn takes_its_turn(
   }
 
   claim fills_by_deadline(orders, worked + [order], after, day)
-
-  prove every waiting in worked {
-    waiting.due <= day or every shape: Shape {
-      after.count(shape) >= min(before.count(shape), waiting.needs(shape))
-    }
-  }
-
-  prove every waiting in worked {
-    waiting.due <= day
-      or order.made == orders[worked.size].made
-      or has_shared_parts(waiting, order, after)
-  }
 }
 
 // Whether the order at this place lacked a part when its turn ended, if the day began with
