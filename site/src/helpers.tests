@@ -23,8 +23,8 @@ pub fn open(game: Game = game_after([])) -> BrowserTab {
 pub fn day_and_cash(tab: BrowserTab) -> Text { tab.texts(css("#day, #cash")).join(" ") }
 
 // The first evening, as if these molds had come second-hand.
-pub fn game_with_wear(wear: [(Shape, Int)]) -> Game {
-  var saved = json.encode(game_after([]))
+pub fn game_with_wear(wear: [(Shape, Int)], game: Game = game_after([])) -> Game {
+  var saved = json.encode(game)
   for (shape, amount) in wear {
     mold = `"shape":"` + shape.name + `","water":0,"wear":`
     saved = saved.replace("{mold}0", "{mold}{amount}")

@@ -44,6 +44,20 @@ test "an offer warns of the order that it would spoil" {
     == ["Ready in 3 days, for $30", "Leaves Okafor's Apothecary short"]
 }
 
+test "an offer warns that it would leave another order the worn parts" {
+  // The foot has three crisp castings left. The grocer's jars would cut in and take them, so the
+  // apothecary would pay 80% of $33.
+  var game = helpers.game_with_wear([(:ring, 37)], game: Game(2))
+  game.play(:accept(4))
+  game.play(:buy(:mold(:melon)))
+  tab = open(game)
+  expect tab.texts(css(".order p")) == ["Ready tomorrow, for $33"]
+  expect tab.texts(css(".outlook p"))
+    == ["Ready tomorrow, for $30 (2 soft)", "Costs your other orders $7"]
+  tab.click("Take order from Pruitt's Grocery")
+  expect tab.texts(css(".order p"))[1] == "Ready in 2 days, for $26 (3 soft)"
+}
+
 test "an offer is drawn with the wear of its molds" {
   tab = open(helpers.game_with_wear([(:swan, 80)]))
   expect tab.count(css(".offer .blurred")) == 1 and tab.count(css(".offer .swan-part.blurred")) == 1
