@@ -87,6 +87,19 @@ test "after any moves, an offer ends as forecast and spoils just the orders name
   }
 }
 
+// Play that takes offers at random soon has orders that are short, and molds that are worn.
+test "taking an offer adds to the cash just what its forecast says" (seed: u16, whims: [Whim; 60]) {
+  var game = Game(seed)
+  for whim in whims { game.play(whim.move(game)) }
+  for offer in game.offers {
+    found = game.prospect(offer.id) else panic("this is on offer")
+    var busier = copy game
+    busier.play(:accept(offer.id))
+    gain = play_out(busier).sum(it => it.pay()) - play_out(game).sum(it => it.pay())
+    if found.crowded_out.is_empty() { expect gain == found.shipment.pay() }
+  }
+}
+
 fn play_out(take game: Game) -> List<Shipment> {
   var shipped = List<Shipment>()
   while not game.workshop.orders.is_empty() {
