@@ -10,7 +10,8 @@ Each evening, take the orders that you want and press **Next day**. Every castin
 its mold. A wet mold has to dry, and a worn one blurs its part on everything that uses it, which
 lowers the pay. Spend what you earn on new shapes, drying racks, copies of busy molds and remakes of
 worn ones. Every order and offer has a forecast, and one that would go short links to the mold that
-is holding it up. A simple strategy wins in about eight weeks of game time.
+is holding it up. An offer also says what it would cost your other orders. A simple strategy wins in
+about eight weeks of game time.
 
 The **?** button has the numbers and the keys. The game is saved in your browser, and Undo takes
 back your last 50 moves, until you reload or play in another tab.

@@ -15,8 +15,9 @@ pub fn shipments(workshop: Workshop, today: Int) -> List<Shipment> {
   shipped
 }
 
-// How an offer would end, and the orders that would go out short because of it.
-pub data Prospect { shipment: Shipment, crowded_out: List<Order> }
+// How an offer would end, the orders that would go out short because of it, and how much less all
+// the other orders would be paid.
+pub data Prospect { shipment: Shipment, crowded_out: List<Order>, lost_pay: Int }
 
 pub fn prospect(workshop: Workshop, offer: Order, today: Int) -> Prospect {
   proved require offer.product.can_be_made(workshop.shapes) and workshop.is_new(offer)
@@ -24,11 +25,13 @@ pub fn prospect(workshop: Workshop, offer: Order, today: Int) -> Prospect {
   var busier = copy workshop
   busier.take_on(offer)
   after = shipments(busier, today)
-  on_time = shipments(workshop, today).filter(it => it.is_full()).map(it => it.order)
+  before = shipments(workshop, today)
+  on_time = before.filter(it => it.is_full()).map(it => it.order)
 
   Prospect {
     shipment: outcome(after, offer),
     crowded_out: on_time.filter(order => not outcome(after, order).is_full()),
+    lost_pay: before.sum(it => it.pay() - outcome(after, it.order).pay()),
   }
 }
 

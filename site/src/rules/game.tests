@@ -96,7 +96,7 @@ test "taking an offer adds to the cash just what its forecast says" (seed: u16, 
     var busier = copy game
     busier.play(:accept(offer.id))
     gain = play_out(busier).sum(it => it.pay()) - play_out(game).sum(it => it.pay())
-    if found.crowded_out.is_empty() { expect gain == found.shipment.pay() }
+    expect gain == found.shipment.pay() - found.lost_pay
   }
 }
 

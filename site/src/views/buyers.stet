@@ -91,5 +91,8 @@ view Prospect(prospect: forecast.Prospect, today: Int) {
         "Leaves {prospect.crowded_out.map(order => order.buyer.title).join(" and ")} short"
       </p>
     }
+    if prospect.lost_pay > 0 {
+      <p class="caution">"Costs your other orders {words.dollars(prospect.lost_pay)}"</p>
+    }
   </div>
 }

@@ -36,12 +36,15 @@ test "a double click doesn't take the offer that moves up under the pointer" {
 
 test "an offer warns of the order that it would spoil" {
   // Here the apothecary's 3 urns are due on day 6, and the grocer's 5 jars on day 5. The body's
-  // mold casts 7 by day 6.
+  // mold casts 7 by day 6, so two urns would go at half price, for $11 in place of $33.
   var game = Game(2)
   game.play(:accept(4))
   tab = open(game)
-  expect tab.texts(css(".outlook p"))
-    == ["Ready in 3 days, for $30", "Leaves Okafor's Apothecary short"]
+  expect tab.texts(css(".outlook p")) == [
+    "Ready in 3 days, for $30",
+    "Leaves Okafor's Apothecary short",
+    "Costs your other orders $22",
+  ]
 }
 
 test "an offer warns that it would leave another order the worn parts" {
