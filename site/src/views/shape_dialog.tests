@@ -1,5 +1,6 @@
 import test_tabs { css }
 import ../helpers { day_and_cash, game_after, game_with_wear, open }
+import ../rules/player
 
 with test_tabs
 
@@ -24,6 +25,15 @@ test "the dialog shows what a purchase does to the orders and offers that use th
   tab.click("Close")
   tab.click(css(".shelves li:has(.swan-part) button"))
   expect tab.texts(css(".effects dt")) == ["4 Melon teapots (on offer)"]
+}
+
+test "the dialog shows an order that a copy leaves short, though it doesn't use the shape" {
+  // The copy takes a place in the racks from the Onion body.
+  tab = open(player.played(30, 12))
+  tab.click(css(".shelves li:first-child button"))
+  tab.click("Buy a copy $40")
+  expect tab.texts(css(".effects dt")).has("7 Onion urns")
+  expect tab.texts(css(".effects dd")).has("1 short, for $32: too few Onion bodies")
 }
 
 test "a worn mold blurs everything that uses it, until it's remade" {
