@@ -36,6 +36,18 @@ test "the dialog shows an order that a copy leaves short, though it doesn't use 
   expect tab.texts(css(".effects dd")).has("1 short, for $32: too few Onion bodies")
 }
 
+test "every mold's dialog repeats the forecast of each order that it covers up" {
+  game = player.played(each(1, 2), each(10, 20))
+  tab = open(game)
+  on_boards = tab.texts(css(".open > p"))
+  expect not on_boards.is_empty()
+  for at in 0..game.workshop.molds.size {
+    tab.click(css(".shelves li:nth-child({at + 1}) button"))
+    expect tab.texts(css(".effects div:not(:has(small)) dd")) == on_boards
+    tab.click("Close")
+  }
+}
+
 test "a worn mold blurs everything that uses it, until it's remade" {
   tab = open(game_with_wear([(:swan, 85)]))
   expect tab.texts(css(".outlook"))
