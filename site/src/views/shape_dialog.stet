@@ -51,14 +51,16 @@ view Copies(shape: Shape, game: Game) {
   </Sheet>
 }
 
-// The forecasts that a copy or a remake may change, since the dialog hides those on the page.
+// The forecasts that a copy or a remake may change, since the dialog hides those on the page. Any
+// open order may change, because all the molds share the racks.
 view Effects(shape: Shape, game: Game) {
   live taken = forecast.shipments(game.workshop, game.day)
-  live offered = game.offers.filter_map(offer => game.prospect(offer.id)?.shipment)
+  live offered = game.offers
+    .filter(offer => offer.product.uses(shape) > 0)
+    .filter_map(offer => game.prospect(offer.id)?.shipment)
 
   <dl class="effects">
     for at, shipment in @taken + @offered key shipment.order.id {
-      if shipment.order.product.uses(shape) == 0 { continue }
       <div>
         <dt>
           {words.goods(shipment.order)} if at >= @taken.size { <small>" (on offer)"</small> }

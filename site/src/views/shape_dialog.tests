@@ -16,13 +16,19 @@ test "a copy of the scarce mold rescues an order" {
   expect tab.texts(css(".order p")) == ["Ready tomorrow, for $36", "Ready in 2 days, for $72"]
 }
 
-test "the dialog shows what a purchase does to the orders and offers that use the shape" {
+test "the dialog shows what a purchase does to the orders, and to the offers that use the shape" {
   tab = open(game_after([:accept(4)]))
   tab.click("Melon bodies")
   expect tab.texts(css(".effects dt")) == ["4 Melon jars", "4 Melon teapots (on offer)"]
   tab.click("Buy a copy $40")
   expect tab.texts(css(".effects dd")) == ["Ready tomorrow, for $36", "Ready in 2 days, for $72"]
   tab.click("Close")
+  tab.click(css(".shelves li:has(.swan-part) button"))
+  expect tab.texts(css(".effects dt")) == ["4 Melon jars", "4 Melon teapots (on offer)"]
+}
+
+test "the dialog leaves out an offer that doesn't use the shape" {
+  tab = open()
   tab.click(css(".shelves li:has(.swan-part) button"))
   expect tab.texts(css(".effects dt")) == ["4 Melon teapots (on offer)"]
 }
