@@ -1,5 +1,6 @@
 import test_tabs { css, wait }
 import ../helpers { open, take_jars, take_teapots }
+import ../rules/player
 
 with test_tabs
 
@@ -45,6 +46,12 @@ test "an offer warns of the order that it would spoil" {
     "Leaves Okafor's Apothecary short",
     "Costs your other orders $22",
   ]
+}
+
+test "an offer that would spoil two of a buyer's orders names the buyer once" {
+  tab = open(player.played(46, 9))
+  warnings = tab.texts(css(".outlook p")).filter(it => it.starts_with("Leaves"))
+  expect warnings == List.filled(2, "Leaves Lindqvist's Emporium short")
 }
 
 test "an offer warns that it would leave another order the worn parts" {
