@@ -87,9 +87,8 @@ view Prospect(prospect: forecast.Prospect, today: Int) {
   <div class="outlook">
     <Outlook shipment={prospect.shipment} today={today}/>
     if not prospect.crowded_out.is_empty() {
-      <p class="bad">
-        "Leaves {prospect.crowded_out.map(order => order.buyer.title).join(" and ")} short"
-      </p>
+      buyers = Set.of(prospect.crowded_out.map(order => order.buyer)).keys()
+      <p class="bad">"Leaves {buyers.map(buyer => buyer.title).join(" and ")} short"</p>
     }
     if prospect.lost_pay > 0 {
       <p class="caution">"Costs your other orders {words.dollars(prospect.lost_pay)}"</p>
