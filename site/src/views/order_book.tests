@@ -1,3 +1,4 @@
+import json
 import test_tabs { css, role }
 import ../helpers { day_and_cash, game_after, open, take_jars, take_teapots }
 
@@ -38,6 +39,16 @@ test "giving up asks first, and then sells what's made at half price" {
   tab.click("Give up 4 Melon teapots")
   tab.click(role(:button, "Give up"))
   expect tab.count(css(".open")) == 0 and day_and_cash(tab) == "2 $157"
+}
+
+test "giving up one order doesn't close another that a second tab has put in its place" {
+  tab = open(game_after([:accept(5)]))
+  tab.click("Give up 4 Melon teapots")
+  var other = Game(2)
+  other.play(:accept(5))
+  tab.store(:local, "game", json.encode(other))
+  tab.click(role(:button, "Give up"))
+  expect tab.texts(css(".open h3")) == ["5 Melon jars"]
 }
 
 test "a piece stands on its own order's board, and on no other" {
