@@ -1,6 +1,6 @@
 // What's saved, however this tab's moves are mixed with another's.
 import json
-import test_tabs { BrowserTab }
+import test_tabs { BrowserTab, role }
 import ./helpers { game_after, open }
 
 with test_tabs
@@ -11,6 +11,24 @@ type Step = next_day | undo | start_over | play_elsewhere(is_heard: Bool)
 fn saved_game(tab: BrowserTab) -> Game {
   text = tab.stored(:local, "game") else panic("the test began with a save")
   json.try_decode<Game>(text) else panic("every save can be read")
+}
+
+test "a move that was chosen in one game is never made in another" {
+  tab = open(game_after([:accept(4)]))
+  newer = game_after([:accept(4), :buy(:mold(:ring))])
+  ways: List<List<Text>> = [
+    ["Next day"],
+    [helpers.take_teapots],
+    ["Buy a drying rack $70"],
+    ["Melon bodies", "Buy a copy $40"],
+    ["Give up 4 Melon jars", role(:button, "Give up")],
+  ]
+
+  way = ways[each(0..ways.size)]
+  for button in way[..way.size - 1] { tab.click(button) }
+  tab.store(:local, "game", json.encode(newer), is_heard: false)
+  tab.click(way[way.size - 1])
+  expect saved_game(tab) == newer and helpers.day_and_cash(tab) == "1 $110"
 }
 
 test "Undo takes back just this tab's own steps, since another tab last played" (steps: [Step; 8]) {
