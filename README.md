@@ -14,7 +14,8 @@ is holding it up. An offer also says what it would cost your other orders. A sim
 about eight weeks of game time.
 
 The **?** button has the numbers and the keys. The game is saved in your browser, and Undo takes
-back your last 50 moves, until you reload or play in another tab.
+back your last 50 moves, until you reload or play in another tab. If another tab has moved on since
+you chose a move, the move isn't made, and the page catches up.
 
 ## The rules that it keeps
 

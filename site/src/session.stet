@@ -23,8 +23,12 @@ fn newest_game() -> Game {
   @game
 }
 
+pub fn is_still(seen: Game) -> Bool { newest_game() == seen }
+
+// A move is meant for the game that's showing. If another tab has moved on, this only catches up.
 pub fn play(move: Move) {
-  before = newest_game()
+  before = copy @game
+  if not is_still(before) { return }
   @saved.change(it => it.play(move))
   if @game != before { @history.record(before) }
   @is_celebrating = @game.rank != before.rank

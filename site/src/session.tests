@@ -35,11 +35,15 @@ test "Undo takes back just this tab's own steps, since another tab last played" 
   tab = open()
   var expected = game_after([])
   var own_steps = List<Game>()
+  var is_behind = false
   for step in steps {
     match step {
       :next_day => {
-        own_steps.push(expected)
-        expected.play(:next_day)
+        if not is_behind {
+          own_steps.push(expected)
+          expected.play(:next_day)
+        }
+
         tab.press("n")
       }
       :undo => {
@@ -58,6 +62,7 @@ test "Undo takes back just this tab's own steps, since another tab last played" 
       }
     }
 
+    is_behind = step == :play_elsewhere(false)
     expect saved_game(tab) == expected
   }
 }

@@ -11,6 +11,7 @@ pub view BuyButton(purchase: Purchase, game: Game, on.buy, children: view()) {
     class="small"
     disabled={not game.can_buy(purchase)}
     on.click={
+      if not session.is_still(game) { return }
       on.buy()
       session.play(:buy(purchase))
     }

@@ -1,3 +1,4 @@
+import json
 import test_tabs { css }
 import ../helpers { day_and_cash, open }
 
@@ -33,6 +34,17 @@ test "a mold that fits nothing says why, and adds nothing" {
   expect tab.count(css("#sell-pagoda .matched")) == 0
   tab.click("Catalog")
   expect tab.count(css(".product")) == 4
+}
+
+test "a tab that has fallen behind doesn't announce a mold that it didn't buy" {
+  tab = open()
+  tab.click("Mold maker")
+  tab.store(:local, "game", json.encode(helpers.game_after([:next_day])), is_heard: false)
+  news = "The Trumpet neck adds 3 products to your catalog."
+  tab.click(css("#sell-trumpet button"))
+  expect day_and_cash(tab) == "2 $130" and not tab.is_visible(news)
+  tab.click(css("#sell-trumpet button"))
+  expect day_and_cash(tab) == "2 $70" and tab.is_visible(news)
 }
 
 test "a second click doesn't buy a second mold" {

@@ -60,6 +60,7 @@ view Open(order: Order, game: Game, expected: Shipment) {
 action give_up(order: Order) {
   skip if running
 
+  seen = copy session.game
   detail = "The buyer takes any that are made at half price, and you lose up to {order.quantity - order.made} renown."
   if await dialog.confirm(
     "Give up {words.goods(order)}?",
@@ -68,7 +69,7 @@ action give_up(order: Order) {
     decline: "Keep the order",
     is_destructive: true,
   ) {
-    session.play(:give_up(order.id))
+    if session.is_still(seen) { session.play(:give_up(order.id)) }
   }
 }
 
