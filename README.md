@@ -4,6 +4,23 @@ Grow a cast pottery works from a garden shed into a world-famous manufactory. Yo
 plaster molds and four products. There are 28 molds to own, and their parts combine into 512
 teapots, jugs, vases, jars, urns, ewers and amphoras, each drawn from the molds that make it.
 
+## Questions for the owner
+
+The brief says only that the earliest deadline is filled first, which leaves these open. The
+forecasts allow for all three.
+
+1. **Should an urgent order take what was made for a later one?** Today, work that's done stays
+   done. An urgent order cuts into the line, but it and those it passes may wait for molds that a
+   later order has already wetted. It can go short while the very same pieces stand on a later
+   order's board. It could take those instead, and the later order would lose them.
+2. **May buying a copy or a rack leave an order short?** Today it can. The racks go to the molds of
+   the earliest order even if it has time to spare, so a new copy can take the place that a later
+   order was counting on. The racks could go first to the orders that would be late without them,
+   which is kinder but harder to foresee.
+3. **Should an order that can't be finished keep its place?** Today it does. It wets and wears molds
+   for parts that it won't use, and keeps those from the orders behind it until its last day, or
+   until you give it up. It could be given only the parts that it can use.
+
 ## How to play
 
 Each evening, take the orders that you want and press **Next day**. Every casting dampens and wears
@@ -19,8 +36,9 @@ you chose a move, the move isn't made, and the page catches up.
 
 ## The rules that it keeps
 
-Every move on the page goes through `Game.play`. What's proved below about a day or a move is proved
-of that function, and rules/workday.stet says what a day's work is.
+Every move on the page goes through `Game.play`, apart from Undo and starting over, which replace
+the whole game. What's proved below about a day or a move is proved of that function, and
+rules/workday.stet says what a day's work is.
 
 **A product is offered only when you own molds for all its parts and their joints match.** This is
 proved of the catalog, of every buyer's offer and of every open order. It's also proved that the
@@ -32,21 +50,25 @@ its molds' wear, is only tested.
 none is in two pieces, twice in one, or both in a piece and loose, and that none is lost, comes back
 once shipped or is sent to two buyers. It's also proved that each piece has just the parts of its
 order's product, that those left the loose stock, and that an order's count of pieces made is the
-number that it has in stock, or is sent. Which castings a piece gets is only tested.
+number that it has in stock, or is sent. Which castings a piece gets, and that they keep their
+grades while they're loose, are only tested.
 
 **The workshop fills the earliest deadline first.** It's proved that orders stand in line by
 deadline, with a tie going to the one taken first, and that on every day:
 
-- if an order gets a piece, each one ahead that stays open is left all it needs of that piece's parts;
-- an order that's due couldn't have had another piece, even with the parts that went to those behind;
-- no piece is left unjoined while there are parts to spare for it, and no order goes out short at its
-  deadline while the parts for another piece are left on the shelf;
+- if an order gets a piece, each one ahead that stays open is left all that it needs of that
+  piece's parts;
+- an order that's due couldn't have had another piece, even with the parts that went to those
+  behind it;
+- no piece is left unjoined while there are parts to spare for it, and no order goes out short at
+  its deadline while the parts for another piece are left on the shelf;
 - no mold that needs a rack is left out for an empty place, or for a mold that's wanted later;
 - just the orders that are finished or due are shipped.
 
 It's only tested that, from any evening on, no order is delayed or paid less for those behind it,
 until a new one cuts in ahead. That test takes orders on different days, among wet and worn molds,
-copies, remakes and orders given up. Work that was done before that evening *can* delay an order, as the next section says.
+copies, remakes and orders given up. Work that was done before that evening *can* delay an order, as
+the first question says.
 
 **The workshop never pours into a wet mold.** This is proved of every day, as is that each casting
 dampens and wears a mold of its shape, at the stated rates of wetting and drying. So is that a shape
@@ -60,22 +82,20 @@ its agreed price, and any full one at least a quarter, rounded down. Cash change
 and by purchases, and is never negative. A purchase takes just its price and delivers what was
 bought, or changes nothing if it can't be had.
 
-The rest is only tested: the prices and the buyers' percentages, renown and promotions, the ledger,
-the forecasts, that the game can be won, saving and undo, and what the page shows. A saved game is
-checked as it's read, and is set aside if its molds, orders and pieces disagree. The proofs take the
-tables of shapes and forms as given. They cover calls that return, so they don't rule out a panic.
+The rest is only tested: what's for sale, the prices and the buyers' percentages, renown and
+promotions, the ledger, the forecasts, that the game can be won, saving and undo, and what the page
+shows. A saved game is checked as it's read, and is set aside if its molds, orders and pieces
+disagree. The proofs take the tables of shapes and forms as given. They cover calls that return, so
+they don't rule out a panic.
 
 ## Where the brief was silent
 
 - A mold is *wet* at six drops. A *damp* one is still poured, and wears twice as fast.
-- An order keeps its place in line even when it can't be finished. The parts that it can't use are
-  freed on its last day, or when you give it up.
-- A later order may finish first, if it needs nothing that an earlier one is waiting for.
-- Work that's done stays done. An urgent order cuts into the line, but it and those it passes may
-  wait for molds that a later order has already wetted, and no piece is taken apart for it.
+- A later order may finish first, if it needs nothing that an earlier one is waiting for. It can
+  have the parts that an earlier one leaves, on the very day when that one goes out short.
 - The oldest loose castings go to the earliest order, whatever their grade.
 - The catalog draws each shape from its most worn mold. An order's board draws each piece from its
-  own castings.
+  own castings, with a pair of handles at the worse one's grade.
 - Molds never break, and there's no debt, so a game can't be lost.
 
 ## Running it
