@@ -2,6 +2,7 @@ import json
 import test_tabs { BrowserTab, css, open_tab }
 import ./rules/game { Game, Move }
 import ./rules/shapes { Shape }
+import ./rules/workshop { Workshop }
 
 // On this game's first evening, the fairground wants 4 jars at $9 and the tea rooms want 4 teapots
 // at $18, both by day 5.
@@ -33,7 +34,14 @@ pub fn game_with_wear(wear: [(Shape, Int)], game: Game = game_after([])) -> Game
   json.try_decode<Game>(saved) else panic("wear breaks no rule")
 }
 
-pub fn game_with_money(money: Int) -> Game {
-  saved = json.encode(game_after([])).replace(`"money":130`, `"money":` + "{money}")
+pub fn game_with_money(money: Int, game: Game = game_after([])) -> Game {
+  saved = json.encode(game).replace(`"money":` + "{game.money}", `"money":` + "{money}")
   json.try_decode<Game>(saved) else panic("money breaks no rule")
+}
+
+// The first evening, in this workshop. Its orders need ids under 4, which no offer has.
+pub fn game_in(workshop: Workshop) -> Game {
+  game = game_after([])
+  saved = json.encode(game).replace(json.encode(game.workshop), json.encode(workshop))
+  json.try_decode<Game>(saved) else panic("the workshop doesn't suit the first evening")
 }
