@@ -1,3 +1,5 @@
+import ./player { play_out }
+
 test "a first mold costs its price, a copy half, and what can't be afforded isn't bought" {
   var game = Game(1)
   game.play(:buy(:mold(:trumpet)))
@@ -98,16 +100,6 @@ test "taking an offer adds to the cash just what its forecast says" (seed: u16, 
     gain = play_out(busier).sum(it => it.pay()) - play_out(game).sum(it => it.pay())
     expect gain == found.shipment.pay() - found.lost_pay
   }
-}
-
-fn play_out(take game: Game) -> List<Shipment> {
-  var shipped = List<Shipment>()
-  while not game.workshop.orders.is_empty() {
-    game.play(:next_day)
-    shipped.extend(game.shipped_today)
-  }
-
-  shipped
 }
 
 test "after any moves, the ledger explains the renown, and the game reads back" (

@@ -3,6 +3,7 @@ import json
 import ./forecast
 import ./game { Game, Move, Purchase }
 import ./molds { soft_at }
+import ./orders { Shipment }
 import ./products { added_by }
 import ./shapes { Shape }
 
@@ -43,6 +44,17 @@ pub fn played(seed: Int, last_day: Int) -> Game {
   var game = Game(seed)
   while game.day < last_day and game.rank != :manufactory { game.play(next_move(game)) }
   game
+}
+
+// What really becomes of the open orders, if the player only lets the days pass.
+pub fn play_out(take game: Game) -> List<Shipment> {
+  var shipped = List<Shipment>()
+  while not game.workshop.orders.is_empty() {
+    game.play(:next_day)
+    shipped.extend(game.shipped_today)
+  }
+
+  shipped
 }
 
 test "a player who trusts the forecasts is never late, and wins in six to ten weeks" {
