@@ -4,31 +4,14 @@ Grow a cast pottery works from a garden shed into a world-famous manufactory. Yo
 plaster molds and four products. There are 28 molds to own, and their parts combine into 512
 teapots, jugs, vases, jars, urns, ewers and amphoras, each drawn from the molds that make it.
 
-## Questions for the owner
-
-The brief says only that the earliest deadline is filled first, which leaves these open. The
-forecasts allow for all three.
-
-1. **Should an urgent order take what was made for a later one?** Today, work that's done stays
-   done. An urgent order cuts into the line, but it and those it passes may wait for molds that a
-   later order has already wetted. It can go short while the very same pieces stand on a later
-   order's board. It could take those instead, and the later order would lose them.
-2. **May buying a copy or a rack leave an order short?** Today it can. The racks go to the molds of
-   the earliest order even if it has time to spare, so a new copy can take the place that a later
-   order was counting on. The racks could go first to the orders that would be late without them,
-   which is kinder but harder to foresee.
-3. **Should an order that can't be finished keep its place?** Today it does. It wets and wears molds
-   for parts that it won't use, and keeps those from the orders behind it until its last day, or
-   until you give it up. It could be given only the parts that it can use.
-
 ## How to play
 
 Each evening, take the orders that you want and press **Next day**. Every casting dampens and wears
 its mold. A wet mold has to dry, and a worn one blurs its part on everything that uses it, which
 lowers the pay. Spend what you earn on new shapes, drying racks, copies of busy molds and remakes of
 worn ones. Every order and offer has a forecast, and one that would go short links to the mold that
-is holding it up. An offer also says what it would cost your other orders. A simple strategy wins in
-about eight weeks of game time.
+is holding it up. An offer also says what it would cost your other orders, and a copy, a rack or a
+remake says what it would do to them. A simple strategy wins in about eight weeks of game time.
 
 The **?** button has the numbers and the keys. The game is saved in your browser, and Undo takes
 back your last 50 moves, until you reload or play in another tab. If another tab has moved on since
@@ -67,8 +50,8 @@ deadline, with a tie going to the one taken first, and that on every day:
 
 It's only tested that, from any evening on, no order is delayed or paid less for those behind it,
 until a new one cuts in ahead. That test takes orders on different days, among wet and worn molds,
-copies, remakes and orders given up. Work that was done before that evening *can* delay an order, as
-the first question says.
+copies, remakes and orders given up. Work that was done before that evening *can* delay an order,
+since work that's done stays done.
 
 **The workshop never pours into a wet mold.** This is proved of every day, as is that each casting
 dampens and wears a mold of its shape, at the stated rates of wetting and drying. So is that a shape
@@ -82,6 +65,11 @@ its agreed price, and any full one at least a quarter, rounded down. Cash change
 and by purchases, and is never negative. A purchase takes just its price and delivers what was
 bought, or changes nothing if it can't be had.
 
+**What's said beside a purchase is what then happens,** if you make it and only let the days pass.
+It's proved that a purchase leaves the orders with just the forecast that was worked out for it
+beforehand. That there is such a forecast, that it comes true and that the lines report it rightly
+are only tested, on generated games that are played to the end with and without the purchase.
+
 The rest is only tested: what's for sale, the prices and the buyers' percentages, renown and
 promotions, the ledger, the forecasts, that the game can be won, saving and undo, and what the page
 shows. A saved game is checked as it's read, and is set aside if its molds, orders and pieces
@@ -90,6 +78,15 @@ they don't rule out a panic.
 
 ## Where the brief was silent
 
+- Work that's done stays done. An urgent order cuts into the line, but takes no finished piece from
+  another, and may wait for molds that were wetted before it came.
+- An order that can't be finished keeps its place, since you may still rescue it. It goes on wetting
+  molds and holding parts until its last day, or until you give it up.
+- A copy, a rack or a remake may leave an order short, and you're told first. The racks serve the
+  earliest order even if it has time to spare, so a purchase can take the place that a later one was
+  counting on. While any order is open, each of those buttons says whom it would leave short, whom
+  it would rescue and how it would change the orders' total pay, even if you can't afford it. Its own
+  price isn't counted, and nor are offers that you haven't taken.
 - A mold is *wet* at six drops. A *damp* one is still poured, and wears twice as fast.
 - A later order may finish first, if it needs nothing that an earlier one is waiting for. It can
   have the parts that an earlier one leaves, on the very day when that one goes out short.

@@ -1,6 +1,7 @@
 // The game that's being played. It's saved after every move, and is the same in every tab.
 import storage
 import extra/undo
+import ./rules/forecast
 import ./rules/game { Game, Move }
 
 var first_seed = new_seed()
@@ -11,6 +12,7 @@ live saved = storage.slot("game", Game(@first_seed), on.outside_change: @history
 
 pub live game = @saved.value
 pub live catalog = @game.catalog()
+pub live forecasts = forecast.shipments(@game.workshop, @game.day)
 pub live can_undo = @history.can_undo()
 pub live is_unreadable = @saved.is_unreadable
 

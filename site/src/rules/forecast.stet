@@ -15,6 +15,20 @@ pub fn shipments(workshop: Workshop, today: Int) -> List<Shipment> {
   shipped
 }
 
+// What a move would do to the orders that are already open. `gain` is the change in their pay.
+pub data Effect { left_short: List<Order>, rescued: List<Order>, gain: Int }
+
+// Compares the forecasts without the move and with it.
+pub fn effect(before: [Shipment], after: [Shipment]) -> Effect {
+  spoiled = before.filter(it => it.is_full() and not outcome(after, it.order).is_full())
+  rescued = before.filter(it => not it.is_full() and outcome(after, it.order).is_full())
+  Effect {
+    left_short: spoiled.map(it => it.order),
+    rescued: rescued.map(it => it.order),
+    gain: before.sum(it => outcome(after, it.order).pay() - it.pay()),
+  }
+}
+
 // How an offer would end, the orders that would go out short because of it, and how much less all
 // the other orders would be paid.
 pub data Prospect { shipment: Shipment, crowded_out: List<Order>, lost_pay: Int }
@@ -25,13 +39,11 @@ pub fn prospect(workshop: Workshop, offer: Order, today: Int) -> Prospect {
   var busier = copy workshop
   busier.take_on(offer)
   after = shipments(busier, today)
-  before = shipments(workshop, today)
-  on_time = before.filter(it => it.is_full()).map(it => it.order)
-
+  others = effect(shipments(workshop, today), after)
   Prospect {
     shipment: outcome(after, offer),
-    crowded_out: on_time.filter(order => not outcome(after, order).is_full()),
-    lost_pay: before.sum(it => it.pay() - outcome(after, it.order).pay()),
+    crowded_out: others.left_short,
+    lost_pay: -others.gain,
   }
 }
 

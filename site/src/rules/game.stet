@@ -82,6 +82,11 @@ pub fn Game.play(edit self, move: Move) {
     :next_day => @has_passed_a_day(old self)
   }
 
+  // A purchase leaves the orders with just the forecast that was given for it.
+  claim if move is :buy(purchase) and old @can_buy(purchase) {
+    if old @forecast_with(purchase) is some(told) { told == forecast.shipments(@workshop, @day) }
+  }
+
   match move {
     :accept(order_id) => @accept(order_id)
     :give_up(order_id) => @give_up(order_id)
@@ -171,12 +176,27 @@ fn Game.buy(edit self, purchase: Purchase) {
   cost = @cost(purchase) else return
   if cost > @money { return }
   @money -= cost
+  deliver(purchase, edit @workshop)
+}
+
+fn deliver(purchase: Purchase, edit workshop: Workshop) {
   match purchase {
-    :mold(shape) => @workshop.add_mold(shape)
-    :remake(at) => @workshop.remake_mold(at)
-    :remake_worn => @workshop.remake_worn_molds()
-    :rack => @workshop.add_rack()
+    :mold(shape) => workshop.add_mold(shape)
+    :remake(at) => workshop.remake_mold(at)
+    :remake_worn => workshop.remake_worn_molds()
+    :rack => workshop.add_rack()
   }
+}
+
+// How the open orders would end after just this purchase, whether or not there's the cash for it.
+// It's none if no order is open, or the thing isn't for sale, or is a shape that no order can use.
+pub fn Game.forecast_with(self, purchase: Purchase) -> List<Shipment>? {
+  if @workshop.orders.is_empty() or @cost(purchase) is none { return none }
+  if purchase is :mold(shape) and @workshop.copies(shape) == 0 { return none }
+
+  var equipped = copy @workshop
+  deliver(purchase, edit equipped)
+  forecast.shipments(equipped, @day)
 }
 
 spec fn Game.has_passed_a_day(self, before: Game) -> Bool {

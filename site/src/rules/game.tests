@@ -102,6 +102,27 @@ test "taking an offer adds to the cash just what its forecast says" (seed: u16, 
   }
 }
 
+test "after any moves, the orders end as they were forecast to with a purchase" (
+  seed: u16,
+  whims: [Whim; 60],
+  pick: Pick,
+) {
+  var game = Game(seed)
+  for whim in whims { game.play(whim.move(game)) }
+  shape = game.workshop.molds[pick].shape
+  for purchase in [
+    Purchase.mold(shape),
+    Purchase.remake(pick),
+    Purchase.remake_worn,
+    Purchase.rack,
+  ] {
+    var buying = Game { ..game, money: 9000 }
+    has_forecast = buying.can_buy(purchase) and not game.workshop.orders.is_empty()
+    buying.play(:buy(purchase))
+    expect game.forecast_with(purchase) == if has_forecast { some(play_out(buying)) } else { none }
+  }
+}
+
 test "after any moves, the ledger explains the renown, and the game reads back" (
   seed: u16,
   whims: [Whim; 60],

@@ -1,5 +1,6 @@
 section { outline: none }
 .heading { margin-bottom: 0.1rem }
+.heading > :global(.explained) { align-self: stretch; margin-bottom: 0.25rem }
 .racks { margin-bottom: 0.75rem; color: var(--faint-ink); font-size: 0.82rem }
 
 /* The planks are a background, so that they run the whole width however few molds there are. */

@@ -1,21 +1,55 @@
+import ../rules/forecast { Effect }
 import ../rules/game { Game, Purchase }
 import ../session
 import ./words
 
-// Shows the price after its label. Nothing is drawn if the thing isn't for sale.
+// Shows the price after its label, and below it what the purchase would do to the open orders.
+// Nothing is drawn if the thing isn't for sale.
 pub view BuyButton(purchase: Purchase, game: Game, on.buy, children: view()) {
-  cost = game.cost(purchase) else return
+  live effect = game.forecast_with(purchase).map(after => forecast.effect(session.forecasts, after))
 
-  <button
-    type="button"
-    class="small"
-    disabled={not game.can_buy(purchase)}
-    on.click={
-      if not session.is_still(game) { return }
-      on.buy()
-      session.play(:buy(purchase))
+  cost = game.cost(purchase) else return
+  id = id_of(purchase)
+
+  <div class="purchase" class.explained={@effect is not none}>
+    <button
+      type="button"
+      class="small"
+      disabled={not game.can_buy(purchase)}
+      aria-describedby={@effect.map(_ => id)}
+      on.click={
+        if not session.is_still(game) { return }
+        on.buy()
+        session.play(:buy(purchase))
+      }
+    >
+      children() " " <b>{words.dollars(cost)}</b>
+    </button>
+    if @effect is some(effect) {
+      <div id={id} class="remark"><Lines effect={effect}/></div>
     }
-  >
-    children() " " <b>{words.dollars(cost)}</b>
-  </button>
+  </div>
+}
+
+view Lines(effect: Effect) {
+  if not effect.left_short.is_empty() {
+    <p class="bad">"Leaves {words.buyers(effect.left_short)} short"</p>
+  }
+  if not effect.rescued.is_empty() { <p class="good">"Rescues {words.buyers(effect.rescued)}"</p> }
+  if effect.gain < 0 {
+    <p class="caution">"Costs your orders {words.dollars(-effect.gain)}"</p>
+  } else if effect.gain > 0 {
+    <p class="good">"Earns your orders {words.dollars(effect.gain)}"</p>
+  } else if effect.left_short.is_empty() and effect.rescued.is_empty() {
+    <p class="neutral">"No change to your orders' pay"</p>
+  }
+}
+
+fn id_of(purchase: Purchase) -> HtmlName {
+  match purchase {
+    :mold(shape) => "effect-of-{shape.name}"
+    :remake(at) => "effect-of-remake-{at}"
+    :remake_worn => "effect-of-remake-worn"
+    :rack => "effect-of-rack"
+  }
 }

@@ -1,7 +1,9 @@
 import test_tabs { BrowserTab, css }
-import ../helpers { game_in, game_with_money, open }
+import ../helpers { game_after, game_in, game_with_money, game_with_wear, open }
 import ../rules/evenings { Pick }
+import ../rules/orders { Buyer }
 import ../rules/player { play_out }
+import ../rules/products { Product }
 import ../rules/samples { jar, onion_jar, order, tea_set }
 import ../rules/shapes { Shape }
 import ../rules/workshop { Workshop }
@@ -33,6 +35,106 @@ test "a copy that would take another order's place in the racks says so before i
     == ["Leaves Okafor's Apothecary short", "Costs your orders $70"]
   tab.click("Buy a copy $40")
   expect tab.texts(css(".open > p"))[1] == "2 short, for $50: too few Onion bodies"
+}
+
+test "a rack that rescues one order and leaves another short says both" {
+  teapot = Product { ..onion_jar, form: :teapot, spout: :swan, handle: :ear }
+  var workshop = Workshop(tea_set + [Shape.onion])
+  workshop.take_on(order(1, jar, 6, due: 3))
+  workshop.take_on(order(2, teapot, 3, due: 3, buyer: :hotel))
+  tab = open(game_in(workshop))
+  expect tab.texts(css(".open > p"))
+    == ["2 short, for $20: too few Melon bodies", "Ready in 2 days, for $30"]
+  expect lines_beside(tab, "Buy a drying rack $70")
+    == ["Leaves The Grand Hotel short", "Rescues Willow Tea Rooms", "Earns your orders $20"]
+  tab.click("Buy a drying rack $70")
+  for _ in 0..2 { tab.click("Next day") }
+  expect tab.texts(css(".stamp, .order p"))
+    == ["Shipped", "Paid $60 · +6 renown", "1 short", "Paid $10 · −1 renown"]
+}
+
+const rescue: List<Text> = ["Rescues Willow Tea Rooms", "Earns your orders $54"]
+
+test "the lines are the same with no cash" {
+  cash = each(130, 0)
+  tab = open(game_with_money(cash, game: game_after([:accept(4), :accept(5)])))
+  expect lines_beside(tab, "Buy a drying rack $70") == rescue
+  inspect(tab, :melon)
+  expect lines_beside(tab, "Buy a copy $40") == rescue
+  expect tab.is_disabled("Buy a copy $40") == (cash == 0)
+}
+
+test "the lines follow a purchase, and its Undo" {
+  tab = open(game_after([:accept(4), :accept(5)]))
+  inspect(tab, :melon)
+  tab.click("Buy a copy $40")
+  tab.click("Close")
+  expect lines_beside(tab, "Buy a drying rack $70") == ["No change to your orders' pay"]
+  tab.click("Undo")
+  expect lines_beside(tab, "Buy a drying rack $70") == rescue
+}
+
+fn jars_from_a_soft_body(due: Int) -> Game {
+  var workshop = Workshop(tea_set)
+  workshop.take_on(order(1, jar, 4, due: due))
+  game_with_wear([(:melon, 40)], game: game_in(workshop))
+}
+
+test "a remake that would come back too wet says so" {
+  tab = open(jars_from_a_soft_body(3))
+  warning: List<Text> = ["Leaves Willow Tea Rooms short", "Costs your orders $22"]
+  expect tab.texts(css(".open > p")) == ["Ready in 2 days, for $32 (4 soft)"]
+  expect lines_beside(tab, "Remake 1 worn mold $20") == warning
+  inspect(tab, :melon)
+  expect lines_beside(tab, "Remake $20") == warning
+  expect lines_beside(tab, "Buy a copy $40") == ["Earns your orders $4"]
+}
+
+test "a remake that has time to dry says what it earns" {
+  tab = open(jars_from_a_soft_body(5))
+  expect lines_beside(tab, "Remake 1 worn mold $20") == ["Earns your orders $8"]
+  inspect(tab, :melon)
+  expect lines_beside(tab, "Remake $20") == ["Earns your orders $8"]
+}
+
+test "a line names each buyer once" {
+  var workshop = Workshop(tea_set)
+  for id, buyer in [Buyer.florist, Buyer.tea_room, Buyer.grocer, Buyer.tea_room] {
+    workshop.take_on(order(id, jar, 1, due: 2, buyer: buyer))
+  }
+
+  // The body's mold comes back wet, and casts only for the florist.
+  workshop.remake_mold(0)
+  tab = open(game_in(workshop))
+  inspect(tab, :melon)
+  expect lines_beside(tab, "Buy a copy $40")
+    == ["Rescues Willow Tea Rooms and Pruitt's Grocery", "Earns your orders $30"]
+}
+
+test "nothing is said until an order is open, and never of a new shape" {
+  tab = open(game_with_wear([(:melon, 40)]))
+  inspect(tab, :melon)
+  expect tab.count(css(".purchase")) == 4 and tab.count(css(".purchase p")) == 0
+  tab.click("Close")
+  tab.click(helpers.take_jars)
+  expect tab.count(css(".purchase p")) == 2
+  tab.click("Mold maker")
+  expect tab.count(css(".purchase")) == 23 and tab.count(css(".purchase p")) == 0
+}
+
+test "on any screen, each button's lines are right below it, clear of the other buttons" {
+  tab = open(jars_from_a_soft_body(3))
+  tab.resize(each(360, 700, 1280), 800)
+  place = each(".bench", "dialog")
+  if place == "dialog" { inspect(tab, :melon) }
+  buttons = tab.bounding_boxes(css("{place} .purchase button"))
+  frames = tab.bounding_boxes(css("{place} .purchase"))
+  for at, lines in tab.bounding_boxes(css("{place} .purchase .remark")) {
+    expect lines.x == buttons[at].x and 0.0 <= lines.y - buttons[at].y - buttons[at].height < 8.0
+    expect frames.count(frame => frame.overlaps(lines)) == 1
+  }
+
+  expect not tab.overflows_horizontally(css("html, {place}"))
 }
 
 // Buys the thing, however little cash there is, and tells what then really happens to the orders.

@@ -87,8 +87,7 @@ view Prospect(prospect: forecast.Prospect, today: Int) {
   <div class="outlook">
     <Outlook shipment={prospect.shipment} today={today}/>
     if not prospect.crowded_out.is_empty() {
-      buyers = Set.of(prospect.crowded_out.map(order => order.buyer)).keys()
-      <p class="bad">"Leaves {buyers.map(buyer => buyer.title).join(" and ")} short"</p>
+      <p class="bad">"Leaves {words.buyers(prospect.crowded_out)} short"</p>
     }
     if prospect.lost_pay > 0 {
       <p class="caution">"Costs your other orders {words.dollars(prospect.lost_pay)}"</p>

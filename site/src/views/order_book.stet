@@ -13,8 +13,6 @@ import ./pot { Pot, Silhouette }
 import ./words
 
 pub view OrderBook(game: Game) {
-  live expected = forecast.shipments(game.workshop, game.day)
-
   <section aria-label="Orders" tabindex="-1">
     <div class="heading">
       <h2>"Orders"</h2><small>"The earliest deadline is filled first."</small>
@@ -27,7 +25,7 @@ pub view OrderBook(game: Game) {
     <ul class="bare boards">
       for shipment in game.shipped_today key shipment.order.id { <Shipped shipment={shipment}/> }
       for order in game.workshop.orders {
-        <Open order={order} game={game} expected={forecast.outcome(@expected, order)}/>
+        <Open order={order} game={game} expected={forecast.outcome(session.forecasts, order)}/>
       }
     </ul>
   </section>

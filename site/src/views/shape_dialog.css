@@ -1,5 +1,6 @@
 ul { display: grid; gap: 0.5rem; outline: none }
 .copy { display: grid; grid-template-columns: minmax(4rem, 5rem) minmax(6rem, 1fr) auto; align-items: center; gap: 0.75rem; margin: 0; padding: 0.25rem 0.75rem 0.25rem 0.25rem; background: var(--paper); border-radius: var(--radius) }
+.copy > :global(.explained) { margin: 0.25rem 0 0.25rem 0.5rem }
 .state { display: grid; gap: 0.3rem; max-width: 9.5rem }
 .duplicate { display: grid; grid-template-columns: 1fr auto; align-items: center; gap: 1rem; padding-inline-end: 0.75rem }
 

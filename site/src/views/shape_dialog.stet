@@ -1,5 +1,4 @@
 // A close look at the molds of one shape, where they can be remade or copied.
-import ../rules/forecast
 import ../rules/game { Game }
 import ../rules/molds { Mold, blurred_at, drops_per_casting, soft_at }
 import ../rules/products { using }
@@ -54,7 +53,7 @@ view Copies(shape: Shape, game: Game) {
 // The forecasts that a copy or a remake may change, since the dialog hides those on the page. Any
 // open order may change, because all the molds share the racks.
 view Effects(shape: Shape, game: Game) {
-  live taken = forecast.shipments(game.workshop, game.day)
+  live taken = session.forecasts
   live offered = game.offers
     .filter(offer => offer.product.uses(shape) > 0)
     .filter_map(offer => game.prospect(offer.id)?.shipment)

@@ -20,6 +20,11 @@ pub fn goods(order: Order) -> Text {
   "{order.quantity} {order.product.body.word} {order.product.form.plural.lower_ascii()}"
 }
 
+// Names each of these orders' buyers once.
+pub fn buyers(orders: [Order]) -> Text {
+  Set.of(orders.map(order => order.buyer)).keys().map(buyer => buyer.title).join(" and ")
+}
+
 pub fn plural(shape: Shape) -> Text { "{shape.word} {shape.role.plural.lower_ascii()}" }
 
 pub fn when(day: Int, today: Int) -> Text {
