@@ -9,6 +9,7 @@ pub const jar = Product { form: :jar, body: :melon, foot: :ring, top: :button }
 pub const onion_jar = Product { ..jar, body: :onion }
 pub const urn = Product { ..jar, form: :urn, handle: :ear }
 pub const jug = Product { form: :jug, body: :melon, foot: :ring, spout: :swan, handle: :ear }
+pub const amphora = Product { ..urn, form: :amphora, top: :trumpet }
 
 pub fn order(
   id: Int,

@@ -1,6 +1,9 @@
 import json
-import test_tabs { css, role }
-import ../helpers { day_and_cash, game_after, open, take_jars, take_teapots }
+import test_tabs { BoundingBox, css, role, wait }
+import ../helpers { day_and_cash, game_after, game_in, open, take_jars, take_teapots }
+import ../rules/samples { amphora, order, tea_set }
+import ../rules/shapes { Shape }
+import ../rules/workshop { Workshop }
 
 with test_tabs
 
@@ -56,4 +59,22 @@ test "a piece stands on its own order's board, and on no other" {
   expect tab.count(css(".open:first-child .piece")) == 3
   expect tab.count(css(".open:last-child .piece")) == 0
     and tab.count(css(".open:last-child .gap")) == 4
+}
+
+fn are_apart(boxes: [BoundingBox]) -> Bool {
+  boxes.all(box => boxes.count(other => other.overlaps(box)) == 1)
+}
+
+test "on a phone, no pot of a large order covers another" {
+  // The molds cast for three amphoras on the first day, and then for one a day.
+  var workshop = Workshop(tea_set + [Shape.trumpet])
+  workshop.take_on(order(1, amphora, 20, due: 20))
+  var game = game_in(workshop)
+  for _ in 0..8 { game.play(:next_day) }
+  tab = open(game)
+  tab.resize(390, 800)
+  wait(1s)
+  expect tab.count(css(".piece")) == 10 and tab.count(css(".gap")) == 10
+  expect are_apart(tab.bounding_boxes(css(".board svg")))
+  expect not tab.overflows_horizontally(css("html"))
 }
