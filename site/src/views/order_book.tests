@@ -1,7 +1,7 @@
 import json
 import test_tabs { BoundingBox, css, role, wait }
 import ../helpers { day_and_cash, game_after, game_in, open, take_jars, take_teapots }
-import ../rules/samples { amphora, order, tea_set }
+import ../rules/samples { amphora, jug, order, tea_set }
 import ../rules/shapes { Shape }
 import ../rules/workshop { Workshop }
 
@@ -77,4 +77,34 @@ test "on a phone, no pot of a large order covers another" {
   expect tab.count(css(".piece")) == 10 and tab.count(css(".gap")) == 10
   expect are_apart(tab.bounding_boxes(css(".board svg")))
   expect not tab.overflows_horizontally(css("html"))
+}
+
+fn is_inside(box: BoundingBox, outer: BoundingBox) -> Bool {
+  outer.x <= box.x <= outer.x + outer.width - box.width
+    and outer.y <= box.y <= outer.y + outer.height - box.height
+}
+
+test "at any width, every board shows each of its pots whole, and at least 44 pixels wide" {
+  set_time_limit(120s)
+
+  // There's an order of each size. A third of them have just been shipped.
+  var workshop = Workshop(tea_set + [Shape.trumpet])
+  for size in 1..=24 {
+    workshop.take_on(order(-size, [amphora, jug][size % 2], size, due: 2 + size % 3))
+  }
+
+  var game = game_in(workshop)
+  game.play(:next_day)
+  sizes =
+    game.shipped_today.map(it => it.order.quantity) + game.workshop.orders.map(it => it.quantity)
+  tab = open(game)
+  wait(1s)
+  for width in [360, 375, 390, 480, 640, 768, 959, 960, 1100, 1280, 1920] {
+    tab.resize(width, 800)
+    pots = tab.bounding_boxes(css(".board svg"))
+    boards = tab.bounding_boxes(css(".board"))
+    expect are_apart(pots) and pots.all(pot => pot.width >= 44.0 and pot.height >= 44.0)
+    expect boards.map(board => pots.count(pot => is_inside(pot, board))) == sizes
+    expect not tab.overflows_horizontally(css("html"))
+  }
 }
