@@ -93,6 +93,7 @@ they don't rule out a panic.
 - The oldest loose castings go to the earliest order, whatever their grade.
 - The catalog draws each shape from its most worn mold. An order's board draws each piece from its
   own castings, with a pair of handles at the worse one's grade.
+- A board shows every pot whole, and at least 44 pixels wide, on as many shelves as that takes.
 - Molds never break, and there's no debt, so a game can't be lost.
 
 ## Running it
