@@ -30,6 +30,21 @@ test "a rack goes to a shape's only mold before copies that share their work" {
   expect workshop.racked().map(at => workshop.molds[at].shape) == [:ring, :button]
 }
 
+test "of molds that are wanted equally, the wettest get the rack" {
+  var saved =
+    json.encode(Workshop([:melon, :melon, :melon, :ring, :ring, :button, :button, :swan, :ear]))
+  for drops in [4, 6, 6] {
+    (before, after) = saved.cut_text(`"water":0`)
+    saved = before + `"water":` + "{drops}" + (after else panic("there are dry molds left"))
+  }
+
+  var workshop = json.try_decode<Workshop>(saved) else panic("water breaks no rule")
+  workshop.add_rack()
+  workshop.take_on(order(1, jar, 8, due: 2))
+  expect workshop.racked() == [1, 2]
+  expect workshop.work(2).map(it => (it.missing(), it.pay())) == [(0, 80)]
+}
+
 test "a second copy doubles what a shape can cast" {
   var workshop = Workshop(tea_set + [Shape.melon])
   workshop.take_on(order(1, jar, 9))
