@@ -45,7 +45,8 @@ deadline, with a tie going to the one taken first, and that on every day:
   behind it;
 - no piece is left unjoined while there are parts to spare for it, and no order goes out short at
   its deadline while the parts for another piece are left on the shelf;
-- no mold that needs a rack is left out for an empty place, or for a mold that's wanted later;
+- no mold that needs a rack is left out for an empty place, for a mold that's wanted later, or for
+  a drier one that's wanted equally;
 - just the orders that are finished or due are shipped.
 
 It's only tested that, from any evening on, no order is delayed or paid less for those behind it,
@@ -70,11 +71,11 @@ It's proved that a purchase leaves the orders with just the forecast that was wo
 beforehand. That there is such a forecast, that it comes true and that the lines report it rightly
 are only tested, on generated games that are played to the end with and without the purchase.
 
-The rest is only tested: what's for sale, the prices and the buyers' percentages, renown and
-promotions, the ledger, the forecasts, that the game can be won, saving and undo, and what the page
-shows. A saved game is checked as it's read, and is set aside if its molds, orders and pieces
-disagree. The proofs take the tables of shapes and forms as given. They cover calls that return, so
-they don't rule out a panic.
+The rest is only tested: the other choices between molds for the racks, what's for sale, the prices
+and the buyers' percentages, renown and promotions, the ledger, the forecasts, that the game can be
+won, saving and undo, and what the page shows. A saved game is checked as it's read, and is set
+aside if its molds, orders and pieces disagree. The proofs take the tables of shapes and forms as
+given. They cover calls that return, so they don't rule out a panic.
 
 ## Where the brief was silent
 
@@ -85,9 +86,13 @@ they don't rule out a panic.
 - A copy, a rack or a remake may leave an order short, and you're told first. The racks serve the
   earliest order even if it has time to spare, so a purchase can take the place that a later one was
   counting on. While any order is open, each of those buttons says whom it would leave short, whom
-  it would rescue and how it would change the orders' total pay, even if you can't afford it. Its own
-  price isn't counted, and nor are offers that you haven't taken.
+  it would rescue and how it would change the orders' total pay, even if you can't afford it. Its
+  own price isn't counted, and nor are offers that you haven't taken.
 - A mold is *wet* at six drops. A *damp* one is still poured, and wears twice as fast.
+- The racks take molds that have more than two drops. Those that the earliest order is short of go
+  first, starting with the one that has the most water to soak up for it, in whole drops for each
+  copy. Molds that are alike in both ways are wanted equally, as are those that no order is short
+  of. Of molds that are wanted equally, the wettest goes into the rack first, and then the oldest.
 - A later order may finish first, if it needs nothing that an earlier one is waiting for. It can
   have the parts that an earlier one leaves, on the very day when that one goes out short.
 - The oldest loose castings go to the earliest order, whatever their grade.

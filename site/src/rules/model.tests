@@ -1,5 +1,6 @@
 // A slow, plain workshop, written from the rules that the player is told. It checks what the claims
-// leave open: which copy is poured, just how much it wears, and which castings each piece gets.
+// leave open: which molds are racked, which copy is poured, just how much it wears, and which
+// castings each piece gets.
 import ./evenings { Evening, first_workshop }
 import ./molds { Grade }
 import ./orders { Order }
@@ -66,12 +67,34 @@ fn Model.take_spare(edit self, shape: Shape, front: Int) -> Part {
   @loose.remove(at)
 }
 
-// Returns the jobs that were shipped.
-fn Model.work(edit self, day: Int, racked: [Int]) -> List<Job> {
+// The racks take the molds that the bench wouldn't dry, for one job after another and then for
+// none. The mold with the most to soak up for that job goes first, and then the wettest.
+fn Model.dry(edit self, racks: Int) {
+  var racked = List<Int>()
+  for front in 1..=@jobs.size + 1 {
+    while racked.size < 2 * racks {
+      var choices = List<(Int, Int, Int)>()
+      for at, mold in @molds {
+        if mold.water <= 2 or racked.has(at) { continue }
+        short = if front <= @jobs.size { -@spare(mold.shape, front) } else { 0 }
+        drops = short * if mold.shape.role == :body { 2 } else { 1 }
+        copies = @molds.count(it => it.shape == mold.shape)
+        if short > 0 or front > @jobs.size { choices.push((drops / copies, mold.water, -at)) }
+      }
+
+      best = choices.max() else break
+      racked.push(-best.2)
+    }
+  }
+
   for at in 0..@molds.size {
     @molds[at].water = if racked.has(at) { 0 } else { max(0, @molds[at].water - 2) }
   }
+}
 
+// Returns the jobs that were shipped.
+fn Model.work(edit self, day: Int, racks: Int) -> List<Job> {
+  @dry(racks)
   for shape in Shape.all { @pour(shape) }
   var shipped = List<Job>()
   for id in @jobs.map(job => job.order.id) {
@@ -95,7 +118,7 @@ test "each day of play goes as it does in a plain workshop" (play: [Evening; 30]
   for day, evening in play {
     _ = evening.spend(edit workshop, day)
     var model = model_of(workshop)
-    expected = model.work(day + 1, workshop.racked())
+    expected = model.work(day + 1, workshop.racks)
     expect workshop.work(day + 1).map(it => job_of(it.order, it.pieces)) == expected
     expect model_of(workshop) == model
   }

@@ -1,7 +1,7 @@
 // What a day's work has to do, said by comparing the workshop on one evening and the next.
 // Workshop.work and Game.play are proved to do it.
 import ./casting { has_shared_parts, is_held_up }
-import ./drying { is_wanted_as_soon }
+import ./drying { are_wanted_equally, is_wanted_as_soon }
 import ./molds { Mold, pours_today }
 import ./orders { Order, Shipment, parts_owed }
 import ./shapes { Shape }
@@ -28,7 +28,8 @@ pub spec fn is_days_work(before: Workshop, after: Workshop, shipped: [Shipment],
 }
 
 // The racks hold two molds each. A mold that the bench wouldn't dry is left out only if they're
-// full of ones that the line of orders wants as soon.
+// full of ones that the line of orders wants as soon, and never for a drier one that's wanted
+// equally.
 pub spec fn racks_by_deadline(workshop: Workshop, racked: [Int]) -> Bool {
   racked.size <= 2 * workshop.racks
     and racked.all_distinct(at => at)
@@ -36,7 +37,13 @@ pub spec fn racks_by_deadline(workshop: Workshop, racked: [Int]) -> Bool {
     and every at, mold in workshop.molds {
       if mold.water > 2 and not racked.has(at) {
         racked.size == 2 * workshop.racks and every chosen in racked {
-          is_wanted_as_soon(workshop.molds[chosen], mold, workshop.orders, workshop.stock)
+          rival = workshop.molds[chosen]
+          is_wanted_as_soon(rival, mold, workshop.orders, workshop.stock)
+            and if are_wanted_equally(
+              rival, mold, workshop.molds, workshop.orders, workshop.stock,
+            ) {
+              rival.water >= mold.water
+            }
         }
       }
     }
