@@ -92,7 +92,8 @@ given. They cover calls that return, so they don't rule out a panic.
 - The racks take molds that have more than two drops. Those that the earliest order is short of go
   first, starting with the one that has the most water to soak up for it, in whole drops for each
   copy. Molds that are alike in both ways are wanted equally, as are those that no order is short
-  of. Of molds that are wanted equally, the wettest goes into the rack first, and then the oldest.
+  of. Of molds that are wanted equally, the wettest goes into the rack first, and a tie
+  goes to the one that was bought first.
 - A later order may finish first, if it needs nothing that an earlier one is waiting for. It can
   have the parts that an earlier one leaves, on the very day when that one goes out short.
 - The oldest loose castings go to the earliest order, whatever their grade.
