@@ -13,6 +13,10 @@ worn ones. Every order and offer has a forecast, and one that would go short lin
 is holding it up. An offer also says what it would cost your other orders, and a copy, a rack or a
 remake says what it would do to them. A simple strategy wins in about eight weeks of game time.
 
+To cast ahead, open a shape on the bench and set its *level*, which is how many spares to keep. The
+levels together must fit in your cupboards. The same dialog draws the spares, and throws out the
+worn ones.
+
 The **?** button has the numbers and the keys. The game is saved in your browser, and Undo takes
 back your last 50 moves, until you reload or play in another tab. If another tab has moved on since
 you chose a move, the move isn't made, and the page catches up.
@@ -76,6 +80,25 @@ and the buyers' percentages, renown and promotions, the ledger, the forecasts, t
 won, saving and undo, and what the page shows. A saved game is checked as it's read, and is set
 aside if its molds, orders and pieces disagree. The proofs take the tables of shapes and forms as
 given. They cover calls that return, so they don't rule out a panic.
+
+## Spares
+
+- A shape's *spares* are its newest loose castings, beyond all that the open orders still need.
+  Leftovers count too. Orders use the oldest first, and none ships on the evening that it's taken.
+- Each shape that you own has a *level*, which starts at 0. Setting it is one move, and lowering it
+  throws nothing out. One that doesn't fit, or isn't a whole number from 0 up, changes nothing, and
+  you're told why.
+- A cupboard holds 24. Only levels take up room, so leftovers always fit. You start with one
+  cupboard and may have six, and the next costs $30 times the number that you have.
+- Each day, after the orders have been worked on and shipped, each shape is poured until its spares
+  reach its level or it has no *fit* mold, which is one that's both dry and crisp. Of the fit ones
+  the driest is poured, then the least worn, then the first bought.
+- A level isn't an order, so it gives a mold no claim on the racks.
+- Throwing out a shape's soft and blurred spares is one free move, and removes just those.
+- Spares never cost an open order anything. Whatever levels you set and whatever you throw out, if
+  you then only let the days pass, each order ships the same pieces, grade for grade, on the same
+  day.
+- A game that was saved before there were levels opens with one cupboard and every level at 0.
 
 ## Where the brief was silent
 
