@@ -1,5 +1,6 @@
 // A whole game: the workshop, its money and its name, and the moves that a player can make.
 import json { Json }
+import ./cupboards { most_cupboards }
 import ./forecast { Prospect }
 import ./market
 import ./molds { Mold }
@@ -16,8 +17,14 @@ const first_money = 130
 pub const most_racks = 8
 pub const ledger_length = 100
 
-pub type Purchase = mold(Shape) | remake(at: Int) | remake_worn | rack
-pub type Move = accept(order_id: Int) | give_up(order_id: Int) | buy(Purchase) | next_day
+pub type Purchase = mold(Shape) | remake(at: Int) | remake_worn | rack | cupboard
+
+pub type Move =
+  | accept(order_id: Int)
+  | give_up(order_id: Int)
+  | buy(Purchase)
+  | set_level(shape: Shape, level: Int)
+  | next_day
 
 // The player acts in the evening, so `day` is the day whose work has just been done.
 pub type Game {
@@ -79,6 +86,8 @@ pub fn Game.play(edit self, move: Move) {
     :accept(order_id) => @has_accepted(old self, order_id)
     :give_up(order_id) => @has_given_up(old self, order_id)
     :buy(purchase) => @has_bought(old self, purchase)
+    :set_level(shape, level) =>
+      @has_kept_books(old self) and @workshop.has_set_level(old @workshop, shape, level)
     :next_day => @has_passed_a_day(old self)
   }
 
@@ -91,8 +100,14 @@ pub fn Game.play(edit self, move: Move) {
     :accept(order_id) => @accept(order_id)
     :give_up(order_id) => @give_up(order_id)
     :buy(purchase) => @buy(purchase)
+    :set_level(shape, level) => @workshop.set_level(shape, level)
     :next_day => @next_day()
   }
+}
+
+// Whether nothing has changed outside the workshop.
+spec fn Game.has_kept_books(self, before: Game) -> Bool {
+  identical(self, Game { ..before, workshop: @workshop })
 }
 
 spec fn Game.has_accepted(self, before: Game, order_id: Int) -> Bool {
@@ -136,6 +151,10 @@ pub fn Game.cost(self, purchase: Purchase) -> Int? {
       if worn.is_empty() { none } else { worn.sum(remake_price) }
     }
     :rack => if @workshop.racks < most_racks { 70 * (@workshop.racks + 1) } else { none }
+    :cupboard => {
+      owned = @workshop.cupboards.count
+      if owned < most_cupboards { 30 * owned } else { none }
+    }
   }
 }
 
@@ -156,12 +175,14 @@ spec fn Game.has_bought(self, before: Game, purchase: Purchase) -> Bool {
     and now.stock == was.stock
     and now.orders == was.orders
     and now.racks == was.racks + Int(purchase == :rack)
+    and now.cupboards.count == was.cupboards.count + Int(purchase == :cupboard)
+    and Shape.all.all(shape => now.cupboards.level(shape) == was.cupboards.level(shape))
     and match purchase {
       :mold(shape) => now.molds == was.molds + [Mold(shape)]
       :remake(at) => now.molds == was.molds.with_item_at(at, was.molds[at].remade())
       :remake_worn =>
         now.molds == was.molds.map(mold => if mold.is_worn() { mold.remade() } else { mold })
-      :rack => now.molds == was.molds
+      :rack | :cupboard => now.molds == was.molds
     }
 }
 
@@ -180,18 +201,22 @@ fn Game.buy(edit self, purchase: Purchase) {
 }
 
 fn deliver(purchase: Purchase, edit workshop: Workshop) {
+  proved require purchase != :cupboard or workshop.cupboards.count < most_cupboards
+
   match purchase {
     :mold(shape) => workshop.add_mold(shape)
     :remake(at) => workshop.remake_mold(at)
     :remake_worn => workshop.remake_worn_molds()
     :rack => workshop.add_rack()
+    :cupboard => workshop.add_cupboard()
   }
 }
 
 // How the open orders would end after just this purchase, whether or not there's the cash for it.
-// It's none if no order is open, or the thing isn't for sale, or is a shape that no order can use.
+// It's none if no order is open, or the thing isn't for sale, or is a cupboard or a new shape,
+// which no order can use.
 pub fn Game.forecast_with(self, purchase: Purchase) -> List<Shipment>? {
-  if @workshop.orders.is_empty() or @cost(purchase) is none { return none }
+  if @workshop.orders.is_empty() or @cost(purchase) is none or purchase == :cupboard { return none }
   if purchase is :mold(shape) and @workshop.copies(shape) == 0 { return none }
 
   var equipped = copy @workshop

@@ -1,4 +1,5 @@
 import ./player { play_out }
+import ./samples
 
 test "a first mold costs its price, a copy half, and what can't be afforded isn't bought" {
   var game = Game(1)
@@ -156,4 +157,63 @@ test "each rack costs $70 more than the last, and there's room for eight" {
   var game = Game { ..Game(1), money: 9000 }
   for _ in 0..9 { game.play(:buy(:rack)) }
   expect game.workshop.racks == 8 and game.money == 9000 - 2520 and game.cost(:rack) is none
+}
+
+test "the levels together must fit in the cupboards" {
+  var game = Game(1)
+  game.play(:set_level(:melon, 20))
+  before = copy game
+  game.play(:set_level(:ring, each(5, -1, Int.max_value())))
+  expect game == before
+  game.play(:set_level(:ring, 4))
+  expect game.workshop.cupboards.places_taken() == 24
+  game.play(:buy(:cupboard))
+  game.play(:set_level(:ring, 28))
+  expect game.money == 100 and game.workshop.cupboards.places_taken() == 48
+  expect game.workshop.shapes.map(it => game.workshop.cupboards.level(it)) == [20, 28, 0, 0, 0]
+}
+
+test "only a shape that's owned has a level, and one that's put back to 0 leaves no trace" {
+  var game = Game(1)
+  game.play(:set_level(:onion, 1))
+  game.play(:set_level(:ring, 3))
+  game.play(:set_level(:ring, 0))
+  expect game == Game(1)
+}
+
+test "a cupboard costs $30 for each that you have, and there's room for six" {
+  var game = Game { ..Game(1), money: 9000 }
+  var costs = List<Int?>()
+  for _ in 0..7 {
+    costs.push(game.cost(:cupboard))
+    game.play(:buy(:cupboard))
+  }
+
+  expect costs == [30, 60, 90, 120, 150, none, none]
+  expect game.workshop.cupboards.places() == 144 and game.money == 9000 - 450
+}
+
+test "a save whose levels don't fit its cupboards isn't read" {
+  var game = Game(1)
+  game.play(:set_level(:ring, 24))
+  saved = json.encode(game)
+  expect json.try_decode<Game>(saved) == game
+  for (right, wrong) in [
+    (`"ring",24`, `"ring",25`),
+    (`"ring",24`, `"ring",-1`),
+    (`"count":1`, `"count":7`),
+  ] {
+    expect json.try_decode<Game>(saved.replace(right, wrong)) is none
+  }
+}
+
+// The figures are those that the game gave before it had cupboards.
+test "an old save has one cupboard and no levels, and plays as it did" {
+  var game = json.try_decode<Game>(samples.old_save) else panic("an old save can be read")
+  expect game.workshop.cupboards.places() == 24 and game.workshop.cupboards.places_taken() == 0
+  expect play_out(game).map(it => (it.order.id, it.day, it.pay()))
+    == [(197, 51, 462), (189, 51, 191), (185, 52, 409), (192, 53, 224)]
+  while game.day < 60 { game.play(player.next_move(game)) }
+  expect (game.money, game.renown, game.workshop.stock.cast_count) == (12, 726, 3610)
+  expect game.workshop.molds.sum(mold => mold.wear) == 840
 }

@@ -11,6 +11,9 @@ pub const urn = Product { ..jar, form: :urn, handle: :ear }
 pub const jug = Product { form: :jug, body: :melon, foot: :ring, spout: :swan, handle: :ear }
 pub const amphora = Product { ..urn, form: :amphora, top: :trumpet }
 
+// Saved before there were cupboards, on day 50, with 39 molds of 20 shapes and four offers.
+pub const old_save: Str = embed "golden/before_cupboards.json"
+
 pub fn order(
   id: Int,
   product: Product,

@@ -1,6 +1,7 @@
-// The workshop: its molds, racks, stock and order book, and what it does in a day.
+// The workshop: its molds, racks, cupboards, stock and order book, and what it does in a day.
 import json { Json }
 import ./casting
+import ./cupboards { Cupboards, most_cupboards }
 import ./drying { places_per_rack, queue_for_racks }
 import ./molds { Mold, are_poured_from, pours_today, shapes_of }
 import ./orders { Order, Shipment, demand, have_different_ids, parts_owed }
@@ -14,6 +15,7 @@ pub type Workshop {
   pub readonly molds: List<Mold>,
   pub readonly shapes: List<Shape>,
   pub readonly racks: Size = 0,
+  pub readonly cupboards: Cupboards = Cupboards(),
   pub readonly stock: Stock = Stock(),
   pub readonly orders: List<Order> = [],
 }
@@ -72,6 +74,31 @@ pub fn Workshop.remake_worn_molds(edit self) {
 
 pub fn Workshop.add_rack(edit self) { @racks += 1 }
 
+pub fn Workshop.add_cupboard(edit self) {
+  proved require @cupboards.count < most_cupboards
+
+  @cupboards.add()
+}
+
+// A level that can be had changes just that level, and any other changes nothing.
+pub spec fn Workshop.has_set_level(self, before: Workshop, shape: Shape, level: Int) -> Bool {
+  was = before.cupboards
+  others = was.places_taken() - was.level(shape)
+  if not before.shapes.has(shape) or level < 0 or others + level > 24 * was.count {
+    return identical(self, before)
+  }
+
+  identical(self, Workshop { ..before, cupboards: @cupboards })
+    and @cupboards.count == was.count
+    and every it: Shape { @cupboards.level(it) == if it == shape { level } else { was.level(it) } }
+}
+
+pub fn Workshop.set_level(edit self, shape: Shape, level: Int) {
+  claim @has_set_level(old self, shape, level)
+
+  if @shapes.has(shape) { @cupboards.set_level(shape, level) }
+}
+
 pub fn Workshop.is_new(self, order: Order) -> Bool {
   order.made == 0 and @orders.all(other => other.id != order.id)
 }
@@ -80,6 +107,7 @@ pub fn Workshop.is_new(self, order: Order) -> Bool {
 pub spec fn Workshop.has_taken_on(self, before: Workshop, order: Order) -> Bool {
   @molds == before.molds
     and @racks == before.racks
+    and @cupboards == before.cupboards
     and @stock == before.stock
     and any at in 0..=before.orders.size {
       (ahead, behind) = (before.orders[..at], before.orders[at..])
@@ -262,6 +290,7 @@ pub fn Workshop.close(edit self, order_id: Int, day: Int) -> Shipment? {
 pub spec fn Workshop.has_sent_off(self, before: Workshop, at: Int, shipment: Shipment) -> Bool {
   @molds == before.molds
     and @racks == before.racks
+    and @cupboards == before.cupboards
     and @stock.loose == before.stock.loose
     and before.orders.get(at) == shipment.order
     and @orders == before.orders.without(at)

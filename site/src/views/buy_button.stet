@@ -51,5 +51,6 @@ fn id_of(purchase: Purchase) -> HtmlName {
     :remake(at) => "effect-of-remake-{at}"
     :remake_worn => "effect-of-remake-worn"
     :rack => "effect-of-rack"
+    :cupboard => "effect-of-cupboard"
   }
 }
