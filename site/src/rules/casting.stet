@@ -1,5 +1,6 @@
-// A day's work at the benches: pouring the parts that orders need, and joining them into pieces.
-import ./molds { Mold, are_poured_from, next_to_pour, pours_today }
+// A day's work at the benches: pouring the parts that orders need, joining them into pieces, and
+// casting spares.
+import ./molds { Mold, are_poured_from, next_to_cast_ahead, next_to_pour, pours_today }
 import ./orders { Order, demand, parts_owed }
 import ./shapes { Shape }
 import ./stock { Stock }
@@ -32,6 +33,14 @@ pub fn pour(edit molds: List<Mold>, edit stock: Stock, shape: Shape, wanted: Int
 
   while stock.count(shape) < wanted {
     at = next_to_pour(molds, shape) else break
+    stock.cast(edit molds[at])
+  }
+}
+
+// Casts this shape until there are as many as are wanted, or none of its molds is fit.
+pub fn pour_ahead(edit molds: List<Mold>, edit stock: Stock, shape: Shape, wanted: Int) {
+  while stock.count(shape) < wanted {
+    at = next_to_cast_ahead(molds, shape) else break
     stock.cast(edit molds[at])
   }
 }

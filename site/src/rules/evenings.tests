@@ -13,7 +13,8 @@ pub data Wish { product: Pick, quantity: Quantity, days: Days }
 
 pub type Chore = give_up(Pick) | buy_copy(Pick) | remake(Pick) | buy_rack | rest
 pub type Wishes = List<Wish> where it.size <= 3
-pub data Evening { wishes: Wishes, chore: Chore }
+pub type Level = Int where 0 <= it <= 12
+pub data Evening { wishes: Wishes, chore: Chore, level: (Pick, Level)? }
 
 // Some of these share every part, and some share only a foot.
 const wares: List<Product> = [jar, onion_jar, urn, jug, Product { ..jug, body: :onion }]
@@ -43,9 +44,16 @@ pub fn Evening.shop(self, edit workshop: Workshop) {
   }
 }
 
+pub fn Evening.plan_spares(self, edit workshop: Workshop) {
+  if @level is some((pick, level)) {
+    workshop.set_level(workshop.shapes[pick % workshop.shapes.size], level)
+  }
+}
+
 // Returns what was sent for the order that was given up.
 pub fn Evening.spend(self, edit workshop: Workshop, day: Int) -> Shipment? {
   for taken in @orders(day) { workshop.take_on(taken) }
   @shop(edit workshop)
+  @plan_spares(edit workshop)
   workshop.close(try @given_up(workshop), day)
 }

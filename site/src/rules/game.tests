@@ -58,7 +58,16 @@ test "either of the first evening's offers can be filled without buying anything
 }
 
 type Pick = Int where 0 <= it <= 4
-type Whim = take_offer(Pick) | give_up(Pick) | buy(Shape) | remake(Pick) | buy_rack | wait
+type Level = Int where 0 <= it <= 12
+
+type Whim =
+  | take_offer(Pick)
+  | give_up(Pick)
+  | buy(Shape)
+  | remake(Pick)
+  | buy_rack
+  | set_level(Pick, Level)
+  | wait
 
 fn Whim.move(self, game: Game) -> Move {
   match self {
@@ -67,6 +76,7 @@ fn Whim.move(self, game: Game) -> Move {
     :buy(shape) => :buy(:mold(shape))
     :remake(pick) => :buy(:remake(pick))
     :buy_rack => :buy(:rack)
+    :set_level(pick, level) => :set_level(first_molds[pick], level)
     :wait => :next_day
   }
 }

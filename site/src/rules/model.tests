@@ -11,7 +11,7 @@ import ./workshop { Workshop }
 data PlainMold { shape: Shape, water: Int, wear: Int }
 data Part { shape: Shape, grade: Grade }
 data Job { order: Order, pieces: List<List<Part>> }
-data Model { molds: List<PlainMold>, loose: List<Part>, jobs: List<Job> }
+data Model { molds: List<PlainMold>, loose: List<Part>, jobs: List<Job>, levels: List<Int> }
 
 fn job_of(order: Order, pieces: [Piece]) -> Job {
   parts = pieces.map(piece => piece.parts.map(it => Part { shape: it.shape, grade: it.grade }))
@@ -23,6 +23,7 @@ fn model_of(workshop: Workshop) -> Model {
     molds: workshop.molds.map(it => PlainMold { shape: it.shape, water: it.water, wear: it.wear }),
     loose: workshop.stock.loose.map(it => Part { shape: it.shape, grade: it.grade }),
     jobs: workshop.orders.map(order => job_of(order, workshop.stock.pieces_for(order.id))),
+    levels: Shape.all.map(shape => workshop.cupboards.level(shape)),
   }
 }
 
@@ -47,6 +48,22 @@ fn Model.pour(edit self, shape: Shape) {
     edit mold = @molds[@molds.find(best) else panic("it was just found")]
     mold.wear += if mold.water >= 3 { 2 } else { 1 }
     mold.water += if shape.role == :body { 2 } else { 1 }
+  }
+}
+
+fn Model.cast_ahead(edit self, shape: Shape) {
+  while max(0, @spare(shape, @jobs.size)) < @levels[Int(shape)] {
+    var choices = List<(Int, Int, Int)>()
+    for at, mold in @molds {
+      if mold.shape == shape and mold.water < 3 and mold.wear < 40 {
+        choices.push((mold.water, mold.wear, at))
+      }
+    }
+
+    (_, _, best) = choices.min() else return
+    @loose.push(Part { shape, grade: :crisp })
+    @molds[best].wear += 1
+    @molds[best].water += if shape.role == :body { 2 } else { 1 }
   }
 }
 
@@ -109,6 +126,7 @@ fn Model.work(edit self, day: Int, racks: Int) -> List<Job> {
     }
   }
 
+  for shape in Shape.all { @cast_ahead(shape) }
   shipped
 }
 

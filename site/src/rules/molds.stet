@@ -55,6 +55,13 @@ pub fn Mold.grade(self) -> Grade {
 
 pub fn Mold.is_worn(self) -> Bool { @grade() != :crisp }
 
+// Only a mold that's both dry and crisp is poured for spares.
+pub fn Mold.is_fit(self) -> Bool {
+  claim result == (@water < 3 and @wear < 40)
+
+  @dampness() == :dry and not @is_worn()
+}
+
 // Whether this is that mold after some more castings, or none. Each has dampened and worn it, and
 // even the last was poured before it was wet. The figures are those that the player is told.
 pub spec fn Mold.is_poured_from(self, before: Mold) -> Bool {
@@ -65,6 +72,15 @@ pub spec fn Mold.is_poured_from(self, before: Mold) -> Bool {
     and @water == before.water + castings * drops
     and castings <= @wear - before.wear <= 2 * castings
     and (castings == 0 or @water - drops < 6)
+}
+
+// The same, where even the last casting was poured while the mold was dry and crisp.
+pub spec fn Mold.is_cast_ahead_from(self, before: Mold) -> Bool {
+  castings = @cast_today - before.cast_today
+  drops = if @shape.role == :body { 2 } else { 1 }
+  @is_poured_from(before)
+    and @wear == before.wear + castings
+    and (castings == 0 or (@water - drops < 3 and @wear - 1 < 40))
 }
 
 pub spec fn are_poured_from(molds: [Mold], before: [Mold]) -> Bool {
@@ -125,9 +141,29 @@ pub fn next_to_pour(molds: [Mold], shape: Shape) -> Int? {
     every mold in molds { mold.shape != shape or mold.is_wet() }
   }
 
+  readiest(molds, mold => mold.shape == shape and not mold.is_wet())
+}
+
+// The mold to pour a spare of this shape into next.
+pub fn next_to_cast_ahead(molds: [Mold], shape: Shape) -> Int? {
+  claim if result is some(at) {
+    0 <= at < molds.size and molds[at].shape == shape and molds[at].is_fit()
+  }
+
+  // It's the driest of the fit ones, then the least worn, then the first bought.
+  claim every other, mold in molds {
+    if mold.shape == shape and mold.is_fit() {
+      result is some(at) and (molds[at].water, molds[at].wear, at) <= (mold.water, mold.wear, other)
+    }
+  }
+
+  readiest(molds, mold => mold.shape == shape and mold.is_fit())
+}
+
+fn readiest(molds: [Mold], can_pour: fn(Mold) -> Bool) -> Int? {
   var best: Int? = none
   for at, mold in molds {
-    if mold.shape != shape or mold.is_wet() { continue }
+    if not can_pour(mold) { continue }
     if best is some(other) and not mold.is_readier_than(molds[other]) { continue }
     best = at
   }

@@ -47,3 +47,16 @@ test "the driest copy is poured, and of those the least worn" {
   expect worst_grade(molds, :ring) == :blurred and worst_grade(molds, :ear) == :crisp
   expect shapes_of(molds) == [:melon, :ring, :ear]
 }
+
+test "a spare is poured in the driest fit copy, then the least worn, then the first bought" {
+  molds = [
+    Mold { shape: :ring, wear: 40 },
+    Mold { shape: :ring, water: 2 },
+    Mold { shape: :ring, water: 1, wear: 39 },
+    Mold { shape: :ring, water: 1, wear: 8 },
+    Mold { shape: :ring, water: 1, wear: 8 },
+    Mold { shape: :melon, water: 3 },
+  ]
+  expect next_to_cast_ahead(molds, :ring) == 3 and next_to_cast_ahead(molds[..3], :ring) == 2
+  expect next_to_cast_ahead(molds[..1], :ring) is none and next_to_cast_ahead(molds, :melon) is none
+}

@@ -1,7 +1,9 @@
 // Products and orders that several files' tests use.
+import json
 import ./orders { Buyer, Order }
 import ./products { Product }
 import ./shapes { Shape }
+import ./workshop { Workshop }
 
 pub const tea_set: List<Shape> = [:melon, :ring, :swan, :button, :ear]
 
@@ -22,4 +24,16 @@ pub fn order(
   buyer: Buyer = :tea_room,
 ) -> Order {
   Order { id, buyer, product, quantity, price: 10, due }
+}
+
+// A workshop with no orders, whose molds each have so much water and wear.
+pub fn workshop_with(molds: [(Shape, Int, Int)]) -> Workshop {
+  var saved = json.encode(Workshop(molds.map(mold => mold.0)))
+  for (_, water, wear) in molds {
+    (before, after) = saved.cut_text(`"water":0,"wear":0`)
+    state = `"wear":` + "{wear}" + `,"water":` + "{water}"
+    saved = before + state + (after else panic("there's a mold for each"))
+  }
+
+  json.try_decode<Workshop>(saved) else panic("water and wear break no rule")
 }

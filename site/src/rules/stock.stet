@@ -38,7 +38,7 @@ pub type Stock {
   }
   claim every piece in @pieces { are_distinct(piece.parts) }
   // A casting that's in a piece can't be picked up again.
-  // allow(slow-guard): parts are cast only for open orders.
+  // allow(slow-guard): only the pieces of open orders are kept.
   claim every piece in @pieces { share_none(piece.parts, @loose) }
   claim are_distinct(@loose)
   claim every casting in @loose { casting.serial < @cast_count }

@@ -7,7 +7,7 @@ import ./molds { Mold, are_poured_from, pours_today, shapes_of }
 import ./orders { Order, Shipment, demand, have_different_ids, parts_owed }
 import ./products { Product }
 import ./shapes { Shape }
-import ./stock { Stock }
+import ./stock { Casting, Stock }
 import ./workday { is_days_work }
 
 // `shapes` lists each shape that there's a mold for, once.
@@ -90,7 +90,9 @@ pub spec fn Workshop.has_set_level(self, before: Workshop, shape: Shape, level: 
 
   identical(self, Workshop { ..before, cupboards: @cupboards })
     and @cupboards.count == was.count
-    and every it: Shape { @cupboards.level(it) == if it == shape { level } else { was.level(it) } }
+    and every it: Shape {
+      @cupboards.level(it) == if it == shape { level } else { was.level(it) }
+    }
 }
 
 pub fn Workshop.set_level(edit self, shape: Shape, level: Int) {
@@ -130,6 +132,12 @@ pub fn Workshop.to_cast(self, shape: Shape) -> Int {
   max(0, demand(@orders, shape) - @stock.count(shape))
 }
 
+// The newest loose castings of this shape, beyond all that the open orders still need.
+pub fn Workshop.spares(self, shape: Shape) -> List<Casting> {
+  loose = @stock.loose.filter(casting => casting.shape == shape)
+  loose[min(loose.size, demand(@orders, shape))..]
+}
+
 // The positions of the molds that spend tonight in the racks.
 pub fn Workshop.racked(self) -> List<Int> {
   claim workday.racks_by_deadline(self, result)
@@ -154,6 +162,7 @@ pub fn Workshop.work(edit self, day: Int) -> List<Shipment> {
   @pour_parts()
   shipped = @serve_orders(day)
   prove workday.casts_what_is_wanted(old self, @molds)
+  @cast_ahead()
   shipped
 }
 
@@ -251,6 +260,17 @@ fn Workshop.serve_orders(edit self, day: Int) -> List<Shipment> {
 
   proof workday.counts_from_behind(old @orders, worked, old @stock, @stock, day)
   shipped
+}
+
+// A shape that an order is still short of has only wet molds by now, so this never wets or wears a
+// mold that an open order will need.
+fn Workshop.cast_ahead(edit self) {
+  for shape in @shapes {
+    level = @cupboards.level(shape)
+    if level > 0 {
+      casting.pour_ahead(edit @molds, edit @stock, shape, demand(@orders, shape) + level)
+    }
+  }
 }
 
 fn Workshop.fill(edit self, at: Int) {

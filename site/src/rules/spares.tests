@@ -1,0 +1,135 @@
+// Casting ahead, and what it mustn't do to the orders.
+import ./evenings { Evening, first_workshop }
+import ./forecast
+import ./molds { Grade }
+import ./orders { Order, Shipment }
+import ./samples { jar, order, tea_set, workshop_with }
+import ./shapes { Shape }
+import ./workshop { Workshop }
+
+fn spare_counts(workshop: Workshop) -> List<Int> { tea_set.map(it => workshop.spares(it).size) }
+
+// Returns each evening's spares: bodies, feet, spouts, lids and handles.
+fn pass_days(edit workshop: Workshop, first: Int, last: Int) -> List<List<Int>> {
+  var seen = List<List<Int>>()
+  for day in first..=last {
+    _ = workshop.work(day)
+    seen.push(spare_counts(workshop))
+  }
+
+  seen
+}
+
+fn set_for_jars() -> Workshop {
+  var workshop = Workshop(tea_set)
+  for shape in jar.parts() { workshop.set_level(shape, 6) }
+  workshop
+}
+
+test "each shape is cast up to its level, while its mold is dry" {
+  var workshop = set_for_jars()
+  expect pass_days(edit workshop, 2, 7) == [
+    [2, 3, 0, 3, 0],
+    [3, 5, 0, 5, 0],
+    [4, 6, 0, 6, 0],
+    [5, 6, 0, 6, 0],
+    [6, 6, 0, 6, 0],
+    [6, 6, 0, 6, 0],
+  ]
+  expect workshop.molds.map(mold => mold.wear) == [6, 6, 0, 6, 0]
+}
+
+test "a rack that no order wants speeds up casting ahead" {
+  var workshop = Workshop(tea_set)
+  workshop.add_rack()
+  workshop.set_level(:melon, 6)
+  expect pass_days(edit workshop, 2, 4).map(counts => counts[0]) == [2, 4, 6]
+}
+
+test "spares fill an order that the molds alone couldn't" {
+  var workshop = set_for_jars(), bare = Workshop(tea_set)
+  _ = pass_days(edit workshop, 2, 6)
+  rush = order(1, jar, 8, due: 7)
+  without = forecast.prospect(bare, rush, 6).shipment
+  expect (without.missing(), without.pay()) == (5, 15)
+  told = forecast.prospect(workshop, rush, 6).shipment
+  workshop.take_on(rush)
+  expect spare_counts(workshop) == [0, 0, 0, 0, 0]
+  expect workshop.work(7) == [told] and (told.missing(), told.pay()) == (0, 80)
+  expect spare_counts(workshop) == [0, 1, 0, 1, 0]
+}
+
+test "what a short order leaves over counts toward the level" {
+  var workshop = workshop_with([(:melon, 6, 0), (:ring, 0, 0), (:button, 0, 0)])
+  workshop.set_level(:ring, 1)
+  workshop.take_on(order(1, jar, 2, due: 2))
+  expect workshop.work(2).map(it => (it.pieces.size, it.pay())) == [(1, 5)]
+  expect workshop.molds[1].is_fit() and workshop.molds[1].cast_today == 2
+  expect spare_counts(workshop) == [0, 1, 0, 1, 0]
+}
+
+test "a level gives a mold no claim on the racks" {
+  var workshop = Workshop(tea_set)
+  workshop.add_rack()
+  workshop.take_on(order(1, jar, 9, due: 4))
+  for shape in [Shape.swan, Shape.ear] { workshop.set_level(shape, 9) }
+  expect pass_days(edit workshop, 2, 2) == [[0, 0, 3, 0, 3]]
+  expect workshop.racked().map(at => workshop.molds[at].shape) == [:melon, :ring]
+  expect pass_days(edit workshop, 3, 3) == [[0, 0, 5, 0, 5]]
+  expect workshop.racked().map(at => workshop.molds[at].shape) == [:melon, :button]
+  expect workshop.work(4).map(it => (it.missing(), it.pay())) == [(0, 90)]
+  expect spare_counts(workshop) == [0, 0, 7, 0, 7]
+  expect pass_days(edit workshop, 5, 5) == [[0, 0, 9, 0, 9]]
+}
+
+test "a mold that has gone soft casts no spares, and a copy takes over" {
+  var workshop = workshop_with([(:ring, 0, 38)])
+  workshop.set_level(:ring, 6)
+  expect pass_days(edit workshop, 2, 3).map(counts => counts[1]) == [2, 2]
+  workshop.add_mold(:ring)
+  expect pass_days(edit workshop, 4, 5).map(counts => counts[1]) == [5, 6]
+  expect workshop.molds.map(mold => mold.wear) == [40, 4]
+  expect workshop.spares(:ring).all(it => it.grade == :crisp)
+}
+
+test "lowering a level throws nothing out, and what's left takes no room" {
+  var workshop = set_for_jars()
+  _ = pass_days(edit workshop, 2, 6)
+  for shape in jar.parts() { workshop.set_level(shape, 0) }
+  workshop.set_level(:swan, 24)
+  expect pass_days(edit workshop, 7, 7) == [[6, 6, 3, 6, 0]]
+}
+
+// The serial numbers are left out, since casting ahead moves them on.
+fn delivery(shipment: Shipment) -> (Order, Int, List<List<(Shape, Grade)>>, Shape?) {
+  pieces = shipment.pieces.map(piece => piece.parts.map(part => (part.shape, part.grade)))
+  blamed = if shipment.is_full() { none } else { some(shipment.scarcest) }
+  (shipment.order, shipment.day, pieces, blamed)
+}
+
+type Wear = Int where 0 <= it <= 80
+type Level = Int where 0 <= it <= 24
+
+// Some molds start out worn, so that castings of one shape differ in grade.
+test "from any evening of play, the orders ship the same whatever the levels" (
+  play: [Evening; 10],
+  wear: [Wear; 6],
+  levels: [Level; 6],
+) {
+  shapes = first_workshop().shapes
+  var workshop = workshop_with(List.filled_by(6, at => (shapes[at], 0, wear[at])))
+  for _ in 0..5 { workshop.add_cupboard() }
+  for day, evening in play {
+    _ = evening.spend(edit workshop, day)
+    var plain = copy workshop, stocked = copy workshop
+    for at, shape in shapes {
+      plain.set_level(shape, 0)
+      stocked.set_level(shape, levels[at])
+    }
+
+    expected = forecast.shipments(plain, day).map(delivery)
+    expect forecast.shipments(workshop, day).map(delivery) == expected
+    expect forecast.shipments(stocked, day).map(delivery) == expected
+    _ = workshop.work(day + 1)
+  }
+}
