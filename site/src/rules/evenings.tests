@@ -14,7 +14,7 @@ pub data Wish { product: Pick, quantity: Quantity, days: Days }
 pub type Chore = give_up(Pick) | buy_copy(Pick) | remake(Pick) | buy_rack | rest
 pub type Wishes = List<Wish> where it.size <= 3
 pub type Level = Int where 0 <= it <= 12
-pub data Evening { wishes: Wishes, chore: Chore, level: (Pick, Level)? }
+pub data Evening { wishes: Wishes, chore: Chore, level: (Pick, Level)?, throw_out: Pick? }
 
 // Some of these share every part, and some share only a foot.
 const wares: List<Product> = [jar, onion_jar, urn, jug, Product { ..jug, body: :onion }]
@@ -47,6 +47,10 @@ pub fn Evening.shop(self, edit workshop: Workshop) {
 pub fn Evening.plan_spares(self, edit workshop: Workshop) {
   if @level is some((pick, level)) {
     workshop.set_level(workshop.shapes[pick % workshop.shapes.size], level)
+  }
+
+  if @throw_out is some(pick) {
+    workshop.throw_out_worn_spares(workshop.shapes[pick % workshop.shapes.size])
   }
 }
 

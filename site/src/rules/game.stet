@@ -24,6 +24,7 @@ pub type Move =
   | give_up(order_id: Int)
   | buy(Purchase)
   | set_level(shape: Shape, level: Int)
+  | throw_out(Shape)
   | next_day
 
 // The player acts in the evening, so `day` is the day whose work has just been done.
@@ -88,6 +89,7 @@ pub fn Game.play(edit self, move: Move) {
     :buy(purchase) => @has_bought(old self, purchase)
     :set_level(shape, level) =>
       @has_kept_books(old self) and @workshop.has_set_level(old @workshop, shape, level)
+    :throw_out(_) => @has_kept_books(old self)
     :next_day => @has_passed_a_day(old self)
   }
 
@@ -101,6 +103,7 @@ pub fn Game.play(edit self, move: Move) {
     :give_up(order_id) => @give_up(order_id)
     :buy(purchase) => @buy(purchase)
     :set_level(shape, level) => @workshop.set_level(shape, level)
+    :throw_out(shape) => @workshop.throw_out_worn_spares(shape)
     :next_day => @next_day()
   }
 }

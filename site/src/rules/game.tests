@@ -67,6 +67,7 @@ type Whim =
   | remake(Pick)
   | buy_rack
   | set_level(Pick, Level)
+  | throw_out(Pick)
   | wait
 
 fn Whim.move(self, game: Game) -> Move {
@@ -77,6 +78,7 @@ fn Whim.move(self, game: Game) -> Move {
     :remake(pick) => :buy(:remake(pick))
     :buy_rack => :buy(:rack)
     :set_level(pick, level) => :set_level(first_molds[pick], level)
+    :throw_out(pick) => :throw_out(first_molds[pick])
     :wait => :next_day
   }
 }

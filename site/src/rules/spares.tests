@@ -1,9 +1,9 @@
-// Casting ahead, and what it mustn't do to the orders.
+// Casting ahead and throwing out, and what they mustn't do to the orders.
 import ./evenings { Evening, first_workshop }
 import ./forecast
 import ./molds { Grade }
 import ./orders { Order, Shipment }
-import ./samples { jar, order, tea_set, workshop_with }
+import ./samples { jar, order, tea_set, with_loose, with_mixed_feet, workshop_with }
 import ./shapes { Shape }
 import ./workshop { Workshop }
 
@@ -100,6 +100,26 @@ test "lowering a level throws nothing out, and what's left takes no room" {
   expect pass_days(edit workshop, 7, 7) == [[6, 6, 3, 6, 0]]
 }
 
+test "throwing out removes just the worn spares, and leaves an order its worn foot" {
+  var workshop = with_mixed_feet()
+  expect workshop.worn_spares(:ring).map(it => it.serial) == [2, 4]
+  workshop.throw_out_worn_spares(:ring)
+  expect workshop.stock.loose.map(it => (it.serial, it.grade))
+    == [(0, :soft), (1, :crisp), (3, :crisp)]
+  expect workshop.work(2).map(it => (it.grades(), it.pay())) == [([:soft, :crisp], 18)]
+  expect workshop.stock.loose.map(it => it.serial) == [3]
+}
+
+test "throwing out leaves other shapes alone, and the level is then made up with new castings" {
+  var workshop = with_loose(Workshop(tea_set), [(:ear, :soft), (:ring, :blurred), (:ear, :blurred)])
+  workshop.set_level(:ear, 2)
+  expect pass_days(edit workshop, 2, 2) == [[0, 1, 0, 0, 2]] and workshop.stock.cast_count == 3
+  workshop.throw_out_worn_spares(:ear)
+  _ = workshop.work(3)
+  expect workshop.stock.loose.map(it => (it.serial, it.shape, it.grade))
+    == [(1, :ring, :blurred), (3, :ear, :crisp), (4, :ear, :crisp)]
+}
+
 // The serial numbers are left out, since casting ahead moves them on.
 fn delivery(shipment: Shipment) -> (Order, Int, List<List<(Shape, Grade)>>, Shape?) {
   pieces = shipment.pieces.map(piece => piece.parts.map(part => (part.shape, part.grade)))
@@ -108,16 +128,19 @@ fn delivery(shipment: Shipment) -> (Order, Int, List<List<(Shape, Grade)>>, Shap
 }
 
 type Wear = Int where 0 <= it <= 80
+type Place = Int where 0 <= it <= 5
 type Level = Int where 0 <= it <= 24
 
 // Some molds start out worn, so that castings of one shape differ in grade.
-test "from any evening of play, the orders ship the same whatever the levels" (
+test "from any evening of play, the orders ship the same whatever is kept or thrown out" (
   play: [Evening; 10],
   wear: [Wear; 6],
   levels: [Level; 6],
+  leftovers: List<(Place, Grade)>,
 ) {
   shapes = first_workshop().shapes
   var workshop = workshop_with(List.filled_by(6, at => (shapes[at], 0, wear[at])))
+  workshop = with_loose(workshop, leftovers.map(((at, grade)) => (shapes[at], grade)))
   for _ in 0..5 { workshop.add_cupboard() }
   for day, evening in play {
     _ = evening.spend(edit workshop, day)
@@ -125,6 +148,7 @@ test "from any evening of play, the orders ship the same whatever the levels" (
     for at, shape in shapes {
       plain.set_level(shape, 0)
       stocked.set_level(shape, levels[at])
+      stocked.throw_out_worn_spares(shape)
     }
 
     expected = forecast.shipments(plain, day).map(delivery)

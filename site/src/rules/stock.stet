@@ -162,6 +162,10 @@ fn find_casting(castings: [Casting], shape: Shape, older: Int) -> Int {
   panic("a part hasn't been cast")
 }
 
+pub fn Stock.throw_out(edit self, castings: [Casting]) {
+  @loose.retain(casting => not castings.has(casting))
+}
+
 // Hands over an order's pieces. Their castings leave with them, and never come back.
 pub fn Stock.ship(edit self, order_id: Int) -> List<Piece> {
   claim @loose == old @loose and @cast_count == old @cast_count

@@ -138,6 +138,15 @@ pub fn Workshop.spares(self, shape: Shape) -> List<Casting> {
   loose[min(loose.size, demand(@orders, shape))..]
 }
 
+pub fn Workshop.worn_spares(self, shape: Shape) -> List<Casting> {
+  @spares(shape).filter(casting => casting.grade != :crisp)
+}
+
+pub fn Workshop.throw_out_worn_spares(edit self, shape: Shape) {
+  worn = @worn_spares(shape)
+  @stock.throw_out(worn)
+}
+
 // The positions of the molds that spend tonight in the racks.
 pub fn Workshop.racked(self) -> List<Int> {
   claim workday.racks_by_deadline(self, result)
