@@ -2,7 +2,8 @@
 import icons { Icon }
 import ../rules/drying { places_per_rack }
 import ../rules/game { Game }
-import ../rules/molds { Mold, drops_dried_on_bench }
+import ../rules/molds { drops_dried_on_bench }
+import ../rules/shapes { Shape }
 import ./buy_button { BuyButton }
 import ./mold { Gauges, MoldPicture }
 import ./shape_dialog
@@ -21,15 +22,15 @@ pub view Bench(game: Game) {
         <Icon name={icons.heater}/>"Buy a drying rack"
       </BuyButton>
     </div>
-    <p class="racks">{rack_report(game.workshop.racks, @racked.size)}</p>
+    <p class="racks">
+      if game.workshop.racks > 0 {
+        <span class="racked legend"><Icon name={icons.heater}/></span>
+      }
+      {rack_report(game.workshop.racks, @racked.size)}
+    </p>
     <ul class="bare shelves">
       for shape in game.workshop.shapes {
-        for at, mold in game.workshop.molds key at {
-          if mold.shape != shape { continue }
-          <li>
-            <Tile mold={mold} game={game} is_racked={@racked.has(at)}/>
-          </li>
-        }
+        <li><Tile shape={shape} game={game} racked={@racked}/></li>
       }
     </ul>
   </section>
@@ -43,21 +44,30 @@ fn rack_report(racks: Int, in_use: Int) -> Text {
   "{racks.with_noun("rack", "racks")}, with {in_use} of {racks * places_per_rack} places in use tonight. A mold in a rack is dry by morning."
 }
 
-view Tile(mold: Mold, game: Game, is_racked: Bool) {
-  live copies = game.workshop.copies(mold.shape)
-  live to_cast = game.workshop.to_cast(mold.shape)
+// The picture is of the most worn copy, as in the catalog. Each copy has its own gauges.
+view Tile(shape: Shape, game: Game, racked: [Int]) {
+  live molds = game.workshop.molds
+  live copies = List.filled_by(@molds.size, at => at).filter(at => @molds[at].shape == shape)
+  live to_cast = game.workshop.to_cast(shape)
 
-  <button class="plain mold" data-tip="Copy or remake" on.click={shape_dialog.inspect(mold.shape)}>
-    <MoldPicture mold={mold} is_racked={is_racked} day={game.day}/>
+  pictured = @copies.max_by(at => @molds[at].wear) else return
+
+  <button class="plain mold" data-tip="Copy or remake" on.click={shape_dialog.inspect(shape)}>
+    <span class="stand">
+      <MoldPicture mold={@molds[pictured]} is_racked={racked.has(pictured)} day={game.day}/>
+    </span>
     <span class="label">
-      <b>{mold.shape.title()}</b>
-      <Gauges mold={mold}/>
-      <small class="to-cast">
-        if @to_cast > 0 {
-          if @copies == 1 { "{@to_cast} to cast" } else { "shares {@to_cast} to cast" }
-        }
-      </small>
-      if is_racked { <span class="sr-only">"in a rack"</span> }
+      <b>{shape.title()}</b>
+      if @to_cast > 0 { <small class="to-cast">"{@to_cast} to cast"</small> }
+      for turn, at in @copies key at {
+        <span class="each-copy" class.racked={racked.has(at)}>
+          if @copies.size > 1 { <span class="sr-only">"copy {turn + 1}:"</span> }
+          <Gauges mold={@molds[at]}/>
+          if racked.has(at) {
+            <Icon name={icons.heater}/><span class="sr-only">"in a rack"</span>
+          }
+        </span>
+      }
     </span>
   </button>
 }

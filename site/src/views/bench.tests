@@ -1,5 +1,6 @@
 import test_tabs { BrowserTab, css }
-import ../helpers { day_and_cash, game_after, open }
+import ../helpers { day_and_cash, game_after, game_in, open }
+import ../rules/samples { jar, order, workshop_with }
 
 with test_tabs
 
@@ -28,4 +29,24 @@ test "a rack takes two molds, and rescues an order" {
   expect tab.count(css(".rack")) == 2 and tab.count(css(".shelves li:first-child .rack")) == 1
   expect tab.has_text(css(".racks"), "1 rack, with 2 of 2 places")
   expect tab.texts(css(".order p")) == ["Ready tomorrow, for $36", "Ready in 2 days, for $72"]
+}
+
+test "a shape has one tile, which shows each copy's water and wear, and which are in a rack" {
+  var workshop = workshop_with([
+    (:melon, 1, 0), (:ring, 6, 3), (:swan, 0, 0), (:button, 0, 0), (:ear, 0, 0),
+    (:ring, 3, 85), (:ring, 4, 45),
+  ])
+  workshop.add_rack()
+  workshop.take_on(order(1, jar, 7))
+  tab = open(game_in(workshop))
+  feet = ".shelves li:nth-child(2)"
+  expect tab.count(css(".shelves li")) == 5 and drops(tab) == [1, 13, 0, 0, 0]
+  expect tab.name_of(css("{feet} button"))
+    == "Ring foot 7 to cast copy 1: wet crisp in a rack copy 2: damp blurred copy 3: damp soft in a rack"
+  expect tab.name_of(css(".shelves li:first-child button")) == "Melon body 7 to cast dry crisp"
+  expect List.filled_by(
+    3,
+    at => tab.attribute(css("{feet} .each-copy:nth-of-type({at + 1}) .detail-left"), "width"),
+  ) == ["77", "0", "35"]
+  expect tab.count(css("{feet} .part")) == 1 and tab.count(css("{feet} .part.blurred")) == 1
 }

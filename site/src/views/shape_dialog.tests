@@ -11,8 +11,10 @@ test "a copy of the scarce mold rescues an order" {
   tab.click("Buy a copy $40")
   expect tab.texts(css(".copy small")) == ["Wear 4, soft at 40", "Wear 0, soft at 40"]
   tab.press("escape")
-  expect tab.count(css(".to-cast", text: "shares 5 to cast")) == 2
-  expect day_and_cash(tab) == "2 $90" and tab.count(css(".mold")) == 6
+  expect tab.count(css(".to-cast", text: "5 to cast")) == 1
+  expect day_and_cash(tab) == "2 $90"
+    and tab.count(css(".mold")) == 5
+    and tab.count(css(".mold .gauges")) == 6
   expect tab.texts(css(".order p")) == ["Ready tomorrow, for $36", "Ready in 2 days, for $72"]
 }
 
@@ -47,7 +49,7 @@ test "every mold's dialog repeats the forecast of each order that it covers up" 
   tab = open(game)
   on_boards = tab.texts(css(".open > p"))
   expect not on_boards.is_empty()
-  for at in 0..game.workshop.molds.size {
+  for at in 0..game.workshop.shapes.size {
     tab.click(css(".shelves li:nth-child({at + 1}) button"))
     expect tab.texts(css(".effects div:not(:has(small)) dd")) == on_boards
     tab.click("Close")
