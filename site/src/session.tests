@@ -20,6 +20,7 @@ test "a move that was chosen in one game is never made in another" {
     ["Next day"],
     [helpers.take_teapots],
     ["Buy a drying rack $70"],
+    ["Buy a cupboard $30"],
     ["Melon bodies", "Buy a copy $40"],
     ["Give up 4 Melon jars", role(:button, "Give up")],
   ]

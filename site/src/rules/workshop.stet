@@ -138,6 +138,11 @@ pub fn Workshop.spares(self, shape: Shape) -> List<Casting> {
   loose[min(loose.size, demand(@orders, shape))..]
 }
 
+pub fn Workshop.is_too_worn_to_cast_ahead(self, shape: Shape) -> Bool {
+  @molds.all(mold => mold.shape != shape or mold.is_worn())
+    and @spares(shape).size < @cupboards.level(shape)
+}
+
 pub fn Workshop.worn_spares(self, shape: Shape) -> List<Casting> {
   @spares(shape).filter(casting => casting.grade != :crisp)
 }

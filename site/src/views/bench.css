@@ -1,7 +1,8 @@
 section { outline: none }
 .heading { margin-bottom: 0.1rem }
 .heading > :global(.explained) { align-self: stretch; margin-bottom: 0.25rem }
-.racks { margin-bottom: 0.75rem; color: var(--faint-ink); font-size: 0.82rem }
+.racks, .cupboards p { color: var(--faint-ink); font-size: 0.82rem }
+.cupboards { display: flex; flex-wrap: wrap; align-items: center; gap: 0.25rem 0.75rem; margin-block: 0.35rem 0.75rem }
 
 .shelves { position: relative; isolation: isolate; display: grid; grid-template-columns: repeat(auto-fill, minmax(6.6rem, 1fr)); row-gap: 0.9rem }
 .shelves li { margin: 0 }

@@ -1,4 +1,4 @@
-// The workshop's molds, and the racks that dry them.
+// The workshop's molds, the racks that dry them, and the cupboards for their spares.
 import icons { Icon }
 import ../rules/drying { places_per_rack }
 import ../rules/game { Game }
@@ -7,6 +7,8 @@ import ../rules/shapes { Shape }
 import ./buy_button { BuyButton }
 import ./mold { Gauges, MoldPicture }
 import ./shape_dialog
+import ./spares { SpareCount }
+import ./words
 
 pub view Bench(game: Game) {
   live worn = game.workshop.molds.count(mold => mold.is_worn())
@@ -28,6 +30,12 @@ pub view Bench(game: Game) {
       }
       {rack_report(game.workshop.racks, @racked.size)}
     </p>
+    <div class="cupboards">
+      <p aria-live="polite">{words.room_taken(game.workshop.cupboards)}</p>
+      <BuyButton purchase={:cupboard} game={game}>
+        <Icon name={icons.archive}/>"Buy a cupboard"
+      </BuyButton>
+    </div>
     <ul class="bare shelves">
       for shape in game.workshop.shapes {
         <li><Tile shape={shape} game={game} racked={@racked}/></li>
@@ -52,13 +60,18 @@ view Tile(shape: Shape, game: Game, racked: [Int]) {
 
   pictured = @copies.max_by(at => @molds[at].wear) else return
 
-  <button class="plain mold" data-tip="Copy or remake" on.click={shape_dialog.inspect(shape)}>
+  <button
+    class="plain mold"
+    data-tip="Keep spares, copy or remake"
+    on.click={shape_dialog.inspect(shape)}
+  >
     <span class="stand">
       <MoldPicture mold={@molds[pictured]} is_racked={racked.has(pictured)} day={game.day}/>
     </span>
     <span class="label">
       <b>{shape.title()}</b>
       if @to_cast > 0 { <small class="to-cast">"{@to_cast} to cast"</small> }
+      <SpareCount shape={shape} workshop={game.workshop}/>
       for turn, at in @copies key at {
         <span class="each-copy" class.racked={racked.has(at)}>
           if @copies.size > 1 { <span class="sr-only">"copy {turn + 1}:"</span> }

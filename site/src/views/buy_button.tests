@@ -114,7 +114,7 @@ test "a line names each buyer once" {
 test "nothing is said until an order is open, and never of a new shape" {
   tab = open(game_with_wear([(:melon, 40)]))
   inspect(tab, :melon)
-  expect tab.count(css(".purchase")) == 4 and tab.count(css(".purchase p")) == 0
+  expect tab.count(css(".purchase")) == 5 and tab.count(css(".purchase p")) == 0
   tab.click("Close")
   tab.click(helpers.take_jars)
   expect tab.count(css(".purchase p")) == 2

@@ -1,4 +1,4 @@
-// A close look at the molds of one shape, where they can be remade or copied.
+// A close look at the molds of one shape, where they can be remade or copied, and at its spares.
 import ../rules/game { Game }
 import ../rules/molds { Mold, blurred_at, drops_per_casting, soft_at }
 import ../rules/products { using }
@@ -9,6 +9,7 @@ import ./mold { Gauges, MoldPicture }
 import ./outlook { Outlook }
 import ./pot { PotRow }
 import ./sheet { Sheet }
+import ./spares { Spares }
 import ./words
 
 var inspected: Shape? = none
@@ -44,6 +45,7 @@ view Copies(shape: Shape, game: Game) {
       </small>
       <BuyButton purchase={:mold(shape)} game={game}>"Buy a copy"</BuyButton>
     </div>
+    <Spares shape={shape} game={game}/>
     <Effects shape={shape} game={game}/>
     <h3>"Used in {@products.size} of your {session.catalog.size} products"</h3>
     <PotRow products={@products} molds={@workshop.molds} most={6}/>

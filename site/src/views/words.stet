@@ -1,4 +1,5 @@
 // The phrases that several views share.
+import ../rules/cupboards { Cupboards }
 import ../rules/molds { Grade }
 import ../rules/orders { Order, Shipment }
 import ../rules/products { Product }
@@ -26,6 +27,10 @@ pub fn buyers(orders: [Order]) -> Text {
 }
 
 pub fn plural(shape: Shape) -> Text { "{shape.word} {shape.role.plural.lower_ascii()}" }
+
+pub fn room_taken(cupboards: Cupboards) -> Text {
+  "{cupboards.places_taken()} of {cupboards.places()} cupboard places"
+}
 
 pub fn when(day: Int, today: Int) -> Text {
   if day == today + 1 { "tomorrow" } else { "in {day - today} days" }

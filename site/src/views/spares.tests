@@ -1,0 +1,143 @@
+import json
+import test_tabs { BrowserTab, css, role }
+import ../helpers { day_and_cash, game_after, game_in, game_with_money, game_with_wear, open }
+import ../rules/samples { jar, order, tea_set, workshop_with }
+
+with test_tabs
+
+fn tile(shape: Shape) -> Text { ".shelves li:has(.{shape.name}-part)" }
+
+fn said_on(tab: BrowserTab, shape: Shape) -> List<Text> {
+  tab.texts(css("{tile(shape)} :is(.spare, .too-worn)"))
+}
+
+fn room(tab: BrowserTab) -> Text { tab.texts(css(".cupboards p"))[0] }
+
+// Returns what the player is told, which is empty if the level was set.
+fn set_level(tab: BrowserTab, shape: Shape, typed: Str) -> Text {
+  tab.click(css("{tile(shape)} button"))
+  tab.type("Level to keep", typed)
+  tab.click("Set level")
+  told = tab.texts(css("dialog [role=alert]")).join("")
+  tab.click("Close")
+  told
+}
+
+test "the tiles count the spares as they're cast, and an order takes them at once" {
+  tab = open()
+  expect room(tab) == "0 of 24 cupboard places" and tab.count(css(".spare")) == 0
+  for shape in jar.parts() { expect set_level(tab, shape, "6") == "" }
+  expect room(tab) == "18 of 24 cupboard places"
+  tab.click("Next day")
+  expect tab.texts(css(".spare")) == ["2 of 6 spare", "3 of 6 spare", "3 of 6 spare"]
+  for _ in 3..=6 { tab.click("Next day") }
+  expect tab.texts(css(".spare")) == List.filled(3, "6 of 6 spare")
+
+  // Day 6's first offer has the id 24.
+  saved = tab.stored(:local, "game") else panic("every move is saved")
+  game = json.try_decode<Game>(saved) else panic("every save can be read")
+  tab.store(
+    :local,
+    "game",
+    saved.replace(json.encode(game.offers[0]), json.encode(order(24, jar, 8, due: 7))),
+  )
+  expect tab.texts(css(".offer:first-child .outlook p")) == ["Ready tomorrow, for $80"]
+  tab.click(css(".offer:first-child footer > button"))
+  expect tab.texts(css(".spare")) == List.filled(3, "0 of 6 spare")
+  tab.click("Next day")
+  expect day_and_cash(tab) == "7 $210"
+  expect tab.texts(css(".spare")) == ["0 of 6 spare", "1 of 6 spare", "1 of 6 spare"]
+}
+
+test "a leftover is a spare, with a level or without" {
+  var workshop =
+    workshop_with(tea_set.map(shape => (shape, if shape == :melon { 6 } else { 0 }, 0)))
+  workshop.take_on(order(1, jar, 2, due: 2))
+  tab = open(game_in(workshop))
+  _ = set_level(tab, :ring, "1")
+  tab.click("Next day")
+  expect tea_set.map(shape => said_on(tab, shape)) == [[], ["1 of 1 spare"], [], ["1 spare"], []]
+}
+
+test "a shape that's under its level with no crisp mold says so, until it has one" {
+  tab = open(game_with_wear([(:ring, 38), (:ear, 40)]))
+  _ = set_level(tab, :ring, "6")
+  for _ in 2..=3 { tab.click("Next day") }
+  expect said_on(tab, :ring) == ["2 of 6 spare", "too worn to cast ahead"]
+  expect said_on(tab, :ear).is_empty()
+  _ = set_level(tab, :ring, "2")
+  expect said_on(tab, :ring) == ["2 of 2 spare"]
+  tab.click("Undo")
+  tab.click(css("{tile(:ring)} button"))
+  tab.click("Buy a copy $20")
+  tab.click("Close")
+  expect said_on(tab, :ring) == ["2 of 6 spare"]
+  tab.click("Next day")
+  expect said_on(tab, :ring) == ["5 of 6 spare"]
+  tab.click("Next day")
+  expect said_on(tab, :ring) == ["6 of 6 spare"] and tab.count(css(".shelves li")) == 5
+  expect tab.texts(css("{tile(:ring)} .gauges > span:last-of-type")) == ["soft", "crisp"]
+}
+
+test "a cupboard makes room for higher levels, and each is one move that's saved" {
+  tab = open()
+  expect set_level(tab, :melon, "20") == ""
+  expect set_level(tab, :ring, "5")
+    == "That doesn't fit. Your cupboards have room for 4 of this shape. Buy a cupboard for more."
+  expect room(tab) == "20 of 24 cupboard places" and set_level(tab, :ring, "4") == ""
+  tab.click("Buy a cupboard $30")
+  expect set_level(tab, :ring, "28") == "" and room(tab) == "48 of 48 cupboard places"
+  expect tab.is_visible("Buy a cupboard $60") and day_and_cash(tab) == "1 $100"
+  for _ in 0..2 { tab.click("Undo") }
+  tab.reload()
+  expect day_and_cash(tab) == "1 $130" and room(tab) == "24 of 24 cupboard places"
+  expect tab.texts(css(".spare")) == ["0 of 20 spare", "0 of 4 spare"]
+}
+
+test "a level that isn't a whole number from 0 up changes nothing, and says why" {
+  tab = open(game_after([:set_level(:ring, 3)]))
+  expect set_level(tab, :ring, each("-1", "−1", "2.5", "six", "1e1", ""))
+    == "A level has to be a whole number, from 0 up."
+  expect said_on(tab, :ring) == ["0 of 3 spare"] and tab.is_disabled("Undo")
+}
+
+test "with six cupboards no other is for sale, and none says anything about the orders" {
+  tab = open(game_with_money(9000, game: game_after([:accept(4)])))
+  for price in 1..=5 {
+    expect tab.count(css(".cupboards .remark")) == 0
+    tab.click("Buy a cupboard ${30 * price}")
+  }
+
+  expect room(tab) == "0 of 144 cupboard places" and tab.count(css(".cupboards button")) == 0
+  expect set_level(tab, :ring, each("145", "99999999999999999999"))
+    == "That doesn't fit. Your cupboards have room for 144 of this shape."
+  expect set_level(tab, :ring, " 144 ") == "" and room(tab) == "144 of 144 cupboard places"
+}
+
+test "a level can be set by keyboard, and its digits aren't shortcuts" {
+  tab = open()
+  tab.press_in(css("{tile(:ring)} button"), "enter")
+  expect tab.value("Level to keep") == "0"
+  tab.type("Level to keep", "1")
+  tab.press_in("Level to keep", "2")
+  tab.type("Level to keep", "12")
+  tab.press("enter")
+  expect tab.texts(css("dialog [role=status]")) == ["0 of 12 spare"]
+  expect tab.is_focused("Level to keep")
+  tab.press("escape")
+  expect tab.is_focused(css("{tile(:ring)} button"))
+  tab.press("u")
+  expect room(tab) == "0 of 24 cupboard places" and tab.is_disabled("Undo")
+}
+
+test "the field follows a level that another tab sets, and sets none in a game that wasn't seen" {
+  tab = open()
+  tab.click(css("{tile(:ring)} button"))
+  tab.store(:local, "game", json.encode(game_after([:set_level(:ring, 5)])))
+  expect tab.value("Level to keep") == "5"
+  tab.type("Level to keep", "9")
+  newer = json.encode(game_after([:set_level(:ring, 7)]))
+  tab.store(:local, "game", newer, is_heard: false)
+  tab.click("Set level")
+  expect tab.stored(:local, "game") == newer and said_on(tab, :ring) == ["0 of 7 spare"]
+}
