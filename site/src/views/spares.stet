@@ -1,9 +1,11 @@
 // A shape's spares, and the level that they're kept at.
 import ../rules/cupboards { most_cupboards }
 import ../rules/game { Game }
+import ../rules/molds { Grade }
 import ../rules/shapes { Shape }
 import ../rules/workshop { Workshop }
 import ../session
+import ./pot { PartPicture }
 import ./words
 
 // Nothing is drawn if the shape has no spares and no level.
@@ -22,12 +24,34 @@ pub view SpareCount(shape: Shape, workshop: Workshop) {
 }
 
 pub view Spares(shape: Shape, game: Game) {
-  <section class="spares" aria-label="Spares">
+  live spares = game.workshop.spares(shape)
+  live worn = game.workshop.worn_spares(shape).size
+  live tally = words.tally(@spares.map(it => it.grade), Grade.all)
+
+  <section class="spares" aria-label="Spares" tabindex="-1">
     <div class="title">
       <h3>"Spares"</h3>
       <p role="status"><SpareCount shape={shape} workshop={game.workshop}/></p>
     </div>
     <LevelForm key={shape} shape={shape} game={game}/>
+    if not @spares.is_empty() {
+      <div class="shelf" aria-hidden="true">
+        for spare in @spares key spare.serial {
+          <div class="casting is-{spare.grade.name}">
+            <PartPicture shape={shape} grade={spare.grade}/>
+            if spare.grade != :crisp { {spare.grade.name} }
+          </div>
+        }
+      </div>
+      <div class="grades">
+        <small>{@tally}</small>
+        if @worn > 0 {
+          <button type="button" class="small" on.click={session.play(:throw_out(shape))}>
+            "Throw out {@worn.with_noun("worn spare", "worn spares")}"
+          </button>
+        }
+      </div>
+    }
   </section>
 }
 

@@ -1,7 +1,7 @@
 import json
-import test_tabs { BrowserTab, css, role }
+import test_tabs { BrowserTab, css }
 import ../helpers { day_and_cash, game_after, game_in, game_with_money, game_with_wear, open }
-import ../rules/samples { jar, order, tea_set, workshop_with }
+import ../rules/samples { jar, order, tea_set, with_loose, with_mixed_feet, workshop_with }
 
 with test_tabs
 
@@ -140,4 +140,49 @@ test "the field follows a level that another tab sets, and sets none in a game t
   tab.store(:local, "game", newer, is_heard: false)
   tab.click("Set level")
   expect tab.stored(:local, "game") == newer and said_on(tab, :ring) == ["0 of 7 spare"]
+}
+
+test "the dialog draws each spare at its own grade, and throws out just the worn ones" {
+  tab = open(game_in(with_mixed_feet()))
+  tab.click(css("{tile(:ring)} button"))
+  expect tab.count(css(".casting")) == 3
+  for at, grade in ["soft", "crisp", "blurred"] {
+    expect tab.count(css(".casting:nth-child({at + 1}) .ring-part.{grade}")) == 1
+  }
+
+  expect tab.texts(css(".grades small")) == ["1 crisp, 1 soft, 1 blurred"]
+  tab.press_in("Throw out 2 worn spares", "enter")
+  expect tab.count(css(".grades button")) == 0 and tab.is_focused(css(".spares"))
+  expect tab.count(css(".casting")) == 1 and tab.count(css(".casting .ring-part.crisp")) == 1
+  expect tab.has_text(css(".summary"), "You have 3 cast and waiting")
+  tab.click("Close")
+  tab.reload()
+  expect day_and_cash(tab) == "1 $130" and said_on(tab, :ring) == ["1 spare"]
+  tab.click("Next day")
+  expect tab.texts(css(".order p")) == ["Paid $18 (1 soft) · +2 renown"]
+  expect said_on(tab, :ring) == ["1 spare"]
+}
+
+test "throwing out mends an offer's forecast, and can be undone" {
+  tab = open(game_in(with_loose(Workshop(tea_set), [(:swan, :blurred)])))
+  tab.click(css("{tile(:swan)} button"))
+  expect tab.texts(css(".effects dd")) == ["Ready in 2 days, for $63 (1 blurred)"]
+  tab.click("Throw out 1 worn spare")
+  expect tab.texts(css(".effects dd")) == ["Ready in 2 days, for $72"]
+  expect tab.count(css(".casting")) == 0
+  tab.click("Close")
+  tab.click("Undo")
+  expect said_on(tab, :swan) == ["1 spare"] and tab.is_disabled("Undo")
+}
+
+test "a dialog that's full of spares fits a phone" {
+  feet = List.filled_by(144, at => (Shape.ring, Grade.all[at % 3]))
+  tab = open(game_in(with_loose(Workshop(tea_set), feet)))
+  tab.resize(360, 740)
+  tab.click(css("{tile(:ring)} button"))
+  tab.type("Level to keep", "144")
+  tab.click("Set level")
+  expect tab.count(css(".casting")) == 144 and not tab.overflows_horizontally(css("html, dialog"))
+  tab.click("Throw out 96 worn spares")
+  expect tab.count(css(".casting")) == 48
 }

@@ -36,14 +36,20 @@ pub fn when(day: Int, today: Int) -> Text {
   if day == today + 1 { "tomorrow" } else { "in {day - today} days" }
 }
 
-// Counts the worn pieces, as in " (2 soft, 1 blurred)". It's empty if there are none.
-pub fn flaws(shipment: Shipment) -> Text {
-  counts = [Grade.soft, Grade.blurred].filter_map(grade => {
-    count = shipment.grades().count(it => it == grade)
+// Counts those of the grades that are named, as in "2 soft, 1 blurred".
+pub fn tally(grades: [Grade], named: [Grade]) -> Text {
+  counts = named.filter_map(grade => {
+    count = grades.count(it => it == grade)
     if count > 0 { some("{count} {grade.name}") } else { none }
   })
 
-  if counts.is_empty() { "" } else { " ({counts.join(", ")})" }
+  counts.join(", ")
+}
+
+// Counts the worn pieces, as in " (2 soft, 1 blurred)". It's empty if there are none.
+pub fn flaws(shipment: Shipment) -> Text {
+  counts = tally(shipment.grades(), [:soft, :blurred])
+  if counts.is_empty() { "" } else { " ({counts})" }
 }
 
 // The class that colors a remark about this shipment.
