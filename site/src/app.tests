@@ -2,6 +2,7 @@ import json
 import test_tabs { css, open_tab }
 import ./helpers { day_and_cash, open, take_teapots }
 import ./rules/player
+import ./rules/samples
 
 with test_tabs
 
@@ -103,6 +104,42 @@ test "every room fits a phone" {
     tab.click(each_room.title)
     expect not tab.overflows_horizontally(css("html"))
   }
+}
+
+// The forecasts are those that the page gave before it had cupboards.
+test "an old save opens with a tile for each shape, the same forecasts and both fashions in sight" {
+  set_time_limit(120s)
+  tab = open_tab("/")
+  tab.store(:local, "game", samples.old_save)
+  tab.reload()
+  tab.resize(1280, 800)
+  expect tab.count(css(".mold")) == 20 and tab.count(css(".mold .gauges")) == 39
+  expect tab.is_visible("0 of 24 cupboard places")
+  expect tab.texts(css(".open > p")) == [
+    "Ready tomorrow, for $462 (1 soft)",
+    "Ready in 2 days, for $409 (4 soft)",
+    "Ready tomorrow, for $191 (8 soft)",
+    "Ready in 3 days, for $224 (7 soft)",
+  ]
+  expect tab.texts(css(".outlook p")) == [
+    "14 short, for $69: too few Tulip bodies",
+    "Costs your other orders $9",
+    "Ready in 3 days, for $192 (15 soft)",
+    "Ready in 3 days, for $298 (17 soft)",
+    "Leaves The Grand Hotel short",
+    "Costs your other orders $167",
+    "Ready in 3 days, for $204 (5 soft)",
+  ]
+
+  fashions = tab.bounding_boxes(css(".fashion"))
+  column = tab.bounding_box(css("aside"))
+  expect fashions.size == 2 and tab.count(css(".offer")) == 4
+  expect fashions.all(
+    box => box.y >= column.y and box.y + box.height <= min(800.0, column.y + column.height)
+  )
+
+  tab.resize(360, 740)
+  expect not tab.overflows_horizontally(css("html"))
 }
 
 test "nothing that's clicked at random breaks the page" {

@@ -9,7 +9,8 @@ h3 { display: flex; justify-content: space-between; gap: 0.5rem }
 footer { grid-column: 1 / -1; display: flex; align-items: center; gap: 0.5rem; padding-top: 0.45rem; border-top: 1px dashed var(--rule) }
 .outlook { flex: 1; font-size: 0.82rem; line-height: 1.3 }
 
-.fashions { display: grid; grid-template-columns: 1fr 1fr; gap: 0.5rem; margin-top: 0.75rem; padding: 0.75rem; background: #ecdfc8; border-radius: var(--radius); font-size: 0.85rem }
+/* These come first, so that no number of offers pushes them off the screen. */
+.fashions { display: grid; grid-template-columns: 1fr 1fr; gap: 0.2rem 0.5rem; margin-bottom: 0.4rem; padding: 0.5rem 0.75rem; background: #ecdfc8; border-radius: var(--radius); font-size: 0.85rem }
 .fashions > p { grid-column: 1 / -1 }
 .fashion { display: grid; grid-template-columns: 2.5rem 1fr; align-items: center; gap: 0.5rem; line-height: 1.2 }
 .fashion small { display: block }

@@ -1,4 +1,4 @@
-// This evening's offers, each with a forecast of how it would go.
+// The fashions, and this evening's offers, each with a forecast of how it would go.
 import icons { Icon }
 import ../art/glazes
 import ../rules/forecast
@@ -13,13 +13,6 @@ import ./words
 
 pub view Buyers(game: Game) {
   <aside aria-label="Buyers" tabindex="-1">
-    <div class="heading"><h2>"At the door"</h2><small>"They leave tonight."</small></div>
-    if game.offers.is_empty() {
-      <p class="nobody">"No one else is waiting. More buyers call tomorrow."</p>
-    }
-    <ul class="bare offers">
-      for offer in game.offers { <Offer offer={offer} game={game}/> }
-    </ul>
     <section class="fashions" aria-label="Fashion">
       <p>
         "Buyers pay "
@@ -32,6 +25,13 @@ pub view Buyers(game: Game) {
         when="From day {market.week_of(game.day) * market.days_per_week + 1}"
       />
     </section>
+    <div class="heading"><h2>"At the door"</h2><small>"They leave tonight."</small></div>
+    if game.offers.is_empty() {
+      <p class="nobody">"No one else is waiting. More buyers call tomorrow."</p>
+    }
+    <ul class="bare offers">
+      for offer in game.offers { <Offer offer={offer} game={game}/> }
+    </ul>
   </aside>
 }
 
