@@ -1,5 +1,6 @@
 // The welcome that a new game starts with, and the full rules.
 import widgets/dialog
+import ../rules/cupboards { most_cupboards, places_per_cupboard }
 import ../rules/drying { places_per_rack }
 import ../rules/molds { blurred_at, damp_at, drops_dried_on_bench, soft_at, wet_at }
 import ../rules/products { Product }
@@ -70,6 +71,14 @@ pub view Help(on.close, children: view()) {
     <p>
       <b>"Orders."</b>
       " Parts go to the earliest deadline first. A full order earns one renown for each piece that isn't blurred. A short one is paid at half price, and costs one renown for each missing piece. Forecasts are exact, until you change something."
+    </p>
+    <p>
+      <b>"Spares"</b>
+      " are a shape's newest loose castings, beyond all that your orders need, and the next order that you take can use them. Open a shape on the bench to set its level, which is how many to keep. Each day, after the orders, it's cast up to that level in molds that are both dry and crisp. Spares never cost an open order anything, and a level gives a mold no claim on the racks. Throwing out soft and blurred spares is free."
+    </p>
+    <p>
+      <b>"Cupboards."</b>
+      " Your levels together must fit in your cupboards. Each holds {places_per_cupboard}, and you may have {most_cupboards}. Only levels take up room, so leftovers always fit, and lowering a level throws nothing out."
     </p>
     children()
     <button class="ghost danger" on.click={start_over()}>"Start over…"</button>

@@ -186,3 +186,10 @@ test "a dialog that's full of spares fits a phone" {
   tab.click("Throw out 96 worn spares")
   expect tab.count(css(".casting")) == 48
 }
+
+test "the help explains spares and cupboards" {
+  tab = open()
+  tab.click("How to play")
+  expect tab.has_text(css("dialog"), "Spares are a shape's newest loose castings")
+  expect tab.has_text(css("dialog"), "Each holds 24, and you may have 6.")
+}
