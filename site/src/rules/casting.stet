@@ -1,6 +1,8 @@
 // A day's work at the benches: pouring the parts that orders need, joining them into pieces, and
 // casting spares.
-import ./molds { Mold, are_poured_from, next_to_cast_ahead, next_to_pour, pours_today }
+import ./molds {
+  Mold, are_cast_ahead_from, are_poured_from, next_to_cast_ahead, next_to_pour, pours_today,
+}
 import ./orders { Order, demand, parts_owed }
 import ./shapes { Shape }
 import ./stock { Stock }
@@ -39,6 +41,19 @@ pub fn pour(edit molds: List<Mold>, edit stock: Stock, shape: Shape, wanted: Int
 
 // Casts this shape until there are as many as are wanted, or none of its molds is fit.
 pub fn pour_ahead(edit molds: List<Mold>, edit stock: Stock, shape: Shape, wanted: Int) {
+  claim stock.has_gained_crisp(old stock) and are_cast_ahead_from(molds, old molds)
+  claim every it: Shape {
+    stock.count(it) - old stock.count(it) == pours_today(molds, it) - pours_today(old molds, it)
+  }
+
+  claim old stock.count(shape) <= stock.count(shape) <= max(wanted, old stock.count(shape))
+  claim every other: Shape {
+    other == shape or stock.count(other) == old stock.count(other)
+  }
+
+  claim stock.count(shape) >= wanted
+    or every mold in molds { mold.shape != shape or not mold.is_fit() }
+
   while stock.count(shape) < wanted {
     at = next_to_cast_ahead(molds, shape) else break
     stock.cast(edit molds[at])

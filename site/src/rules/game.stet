@@ -89,7 +89,8 @@ pub fn Game.play(edit self, move: Move) {
     :buy(purchase) => @has_bought(old self, purchase)
     :set_level(shape, level) =>
       @has_kept_books(old self) and @workshop.has_set_level(old @workshop, shape, level)
-    :throw_out(_) => @has_kept_books(old self)
+    :throw_out(shape) =>
+      @has_kept_books(old self) and @workshop.has_thrown_out(old @workshop, shape)
     :next_day => @has_passed_a_day(old self)
   }
 

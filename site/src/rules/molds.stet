@@ -87,6 +87,10 @@ pub spec fn are_poured_from(molds: [Mold], before: [Mold]) -> Bool {
   molds.size == before.size and every at, mold in molds { mold.is_poured_from(before[at]) }
 }
 
+pub spec fn are_cast_ahead_from(molds: [Mold], before: [Mold]) -> Bool {
+  molds.size == before.size and every at, mold in molds { mold.is_cast_ahead_from(before[at]) }
+}
+
 // How many times the molds of this shape have been poured since last night.
 pub spec fn pours_today(molds: [Mold], shape: Shape) -> Int {
   molds.sum(mold => if mold.shape == shape { mold.cast_today } else { 0 })

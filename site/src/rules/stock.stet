@@ -67,11 +67,12 @@ pub spec fn Stock.times_held(self, serial: Int) -> Int {
   @loose.count(part => part.serial == serial) + times_joined(@pieces, serial)
 }
 
-pub spec fn Stock.has_shipped(self, serial: Int) -> Bool {
+// Whether it has been cast, and then shipped or thrown out.
+pub spec fn Stock.is_gone(self, serial: Int) -> Bool {
   serial < @cast_count and @times_held(serial) == 0
 }
 
-// Casting a part or joining it leaves this as it was. Only shipping it changes this.
+// Casting a part or joining it doesn't change this. Only shipping it or throwing it out does.
 pub spec fn Stock.balance(self, serial: Int) -> Int {
   @times_held(serial) - Int(serial < @cast_count)
 }
@@ -81,6 +82,16 @@ pub spec fn Stock.has_kept_all(self, before: Stock) -> Bool {
   @cast_count >= before.cast_count
     and before.pieces.all(piece => @pieces.has(piece))
     and every serial: Int { @balance(serial) == before.balance(serial) }
+}
+
+// Whether the only change since then is some new, crisp castings, behind the loose ones.
+pub spec fn Stock.has_gained_crisp(self, before: Stock) -> Bool {
+  @has_kept_all(before)
+    and @pieces == before.pieces
+    and @loose.size >= before.loose.size
+    and every at, casting in @loose {
+      if at < before.loose.size { casting == before.loose[at] } else { casting.grade == :crisp }
+    }
 }
 
 pub fn Stock.new() -> Stock { Stock {} }
@@ -163,6 +174,13 @@ fn find_casting(castings: [Casting], shape: Shape, older: Int) -> Int {
 }
 
 pub fn Stock.throw_out(edit self, castings: [Casting]) {
+  claim @pieces == old @pieces and @cast_count == old @cast_count
+  claim @loose == old @loose.filter(casting => not castings.has(casting))
+  claim every casting in old @loose { @is_gone(casting.serial) == castings.has(casting) }
+  claim every serial: Int {
+    if (old self).is_gone(serial) { @is_gone(serial) }
+  }
+
   @loose.retain(casting => not castings.has(casting))
 }
 

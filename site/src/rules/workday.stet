@@ -2,7 +2,7 @@
 // Workshop.work and Game.play are proved to do it.
 import ./casting { has_shared_parts, is_held_up }
 import ./drying { are_wanted_equally, is_wanted_as_soon }
-import ./molds { Mold, pours_today }
+import ./molds { Mold, are_cast_ahead_from, pours_today }
 import ./orders { Order, Shipment, parts_owed }
 import ./shapes { Shape }
 import ./stock { Stock, times_joined }
@@ -10,14 +10,34 @@ import ./workshop { Workshop }
 
 part proofs/workday
 
-// `worked` is the order book with the day's pieces counted, including the orders that were shipped.
+// `served` is the workshop once the orders have shipped, and before anything is cast ahead.
 pub spec fn is_days_work(before: Workshop, after: Workshop, shipped: [Shipment], day: Int) -> Bool {
+  keeps_house_rules(before, after, shipped) and any served: Workshop {
+    works_on_orders(before, served, shipped, day)
+      and casts_ahead(served, after)
+      and takes_no_needed_mold(served, after.molds)
+  }
+}
+
+// These hold both before the spares are cast and at the end of the day.
+pub spec fn keeps_house_rules(before: Workshop, after: Workshop, shipped: [Shipment]) -> Bool {
   after.racks == before.racks
+    and after.cupboards == before.cupboards
     and cares_for_molds(before, after.molds)
-    and casts_what_is_wanted(before, after.molds)
     and accounts_for_castings(before.stock, after.stock, shipped)
     and joins_all_it_can(after.orders, after.stock)
     and sends_all_it_can(shipped, after.stock)
+}
+
+// `worked` is the order book with the day's pieces counted, including the orders that were shipped.
+pub spec fn works_on_orders(
+  before: Workshop,
+  after: Workshop,
+  shipped: [Shipment],
+  day: Int,
+) -> Bool {
+  keeps_house_rules(before, after, shipped)
+    and casts_what_is_wanted(before, after.molds)
     and any worked: List<Order> {
       only_adds_pieces(before.orders, worked)
         and accounts_for_parts(before, worked, after)
@@ -25,6 +45,36 @@ pub spec fn is_days_work(before: Workshop, after: Workshop, shipped: [Shipment],
         and serves_due_orders_first(before.orders, worked, after.stock, day)
         and ships_what_is_ready(worked, after.orders, shipped, day)
     }
+}
+
+// Casting ahead only adds crisp castings, as the newest, from molds that are dry and crisp. Each
+// shape is poured until its spares reach its level or it has no such mold, and no further.
+pub spec fn casts_ahead(before: Workshop, after: Workshop) -> Bool {
+  after.orders == before.orders
+    and after.stock.has_gained_crisp(before.stock)
+    and are_cast_ahead_from(after.molds, before.molds)
+    and every shape: Shape {
+      after.stock.count(shape) - before.stock.count(shape)
+        == pours_today(after.molds, shape) - pours_today(before.molds, shape)
+    }
+    and every shape: Shape {
+      after.stock.count(shape) == before.stock.count(shape)
+        or spare_count(after, shape) <= before.cupboards.level(shape)
+    }
+    and every mold in after.molds {
+      spare_count(after, mold.shape) >= before.cupboards.level(mold.shape) or not mold.is_fit()
+    }
+}
+
+pub spec fn spare_count(workshop: Workshop, shape: Shape) -> Int {
+  max(0, workshop.stock.count(shape) - parts_owed(workshop.orders, shape))
+}
+
+// No mold is wetted or worn for a spare while an open order is short of its part.
+pub spec fn takes_no_needed_mold(before: Workshop, molds: [Mold]) -> Bool {
+  molds.size == before.molds.size and every at, mold in before.molds {
+    before.stock.count(mold.shape) >= parts_owed(before.orders, mold.shape) or molds[at] == mold
+  }
 }
 
 // The racks hold two molds each. A mold that the bench wouldn't dry is left out only if they're
@@ -73,7 +123,7 @@ pub spec fn accounts_for_parts(before: Workshop, worked: [Order], after: Worksho
 }
 
 // Each casting that was in the stock or was made today is in the stock or in a shipment, once, and
-// no other is. So one that was shipped before never comes back. No piece is taken apart.
+// no other is. So one that was shipped or thrown out never comes back. No piece is taken apart.
 pub spec fn accounts_for_castings(before: Stock, after: Stock, shipped: [Shipment]) -> Bool {
   after.cast_count >= before.cast_count
     and before.pieces.all(
@@ -85,20 +135,22 @@ pub spec fn accounts_for_castings(before: Stock, after: Stock, shipped: [Shipmen
     }
 }
 
-// No two buyers are sent the same casting, whether on one day or on different ones.
+// No two buyers are sent the same casting, whether on one day or on different ones, and none is
+// sent one that was thrown out.
 pub proof fn nothing_is_sent_twice(before: Stock, after: Stock, shipped: [Shipment], serial: Int) {
   require accounts_for_castings(before, after, shipped)
 
   spec times_sent = shipped.sum(it => times_joined(it.pieces, serial))
   claim times_sent <= 1
-  claim if before.has_shipped(serial) { times_sent == 0 }
-  claim after.has_shipped(serial) == (before.has_shipped(serial) or times_sent == 1)
+  claim if before.is_gone(serial) { times_sent == 0 }
+  claim after.is_gone(serial) == (before.is_gone(serial) or times_sent == 1)
 
   stock.holds_once_at_most(before, serial)
   stock.holds_once_at_most(after, serial)
 }
 
-// A shape is cast until the orders have enough or all of its molds are wet, and no further.
+// For the orders, a shape is cast until they have enough or all of its molds are wet, and no
+// further.
 pub spec fn casts_what_is_wanted(before: Workshop, molds: [Mold]) -> Bool {
   every mold in molds {
     wanted = max(0, parts_owed(before.orders, mold.shape) - before.stock.count(mold.shape))

@@ -134,6 +134,8 @@ pub fn Workshop.to_cast(self, shape: Shape) -> Int {
 
 // The newest loose castings of this shape, beyond all that the open orders still need.
 pub fn Workshop.spares(self, shape: Shape) -> List<Casting> {
+  claim result.size == workday.spare_count(self, shape)
+
   loose = @stock.loose.filter(casting => casting.shape == shape)
   loose[min(loose.size, demand(@orders, shape))..]
 }
@@ -147,8 +149,44 @@ pub fn Workshop.worn_spares(self, shape: Shape) -> List<Casting> {
   @spares(shape).filter(casting => casting.grade != :crisp)
 }
 
+// Just the soft and blurred spares of this shape have gone, for good. The oldest castings, which
+// are those that the open orders still need, are all there, whatever their grade.
+pub spec fn Workshop.has_thrown_out(self, before: Workshop, shape: Shape) -> Bool {
+  loose = before.stock.loose.filter(casting => casting.shape == shape)
+  needed = min(loose.size, parts_owed(before.orders, shape))
+  identical(self, Workshop { ..before, stock: @stock })
+    and @stock.pieces == before.stock.pieces
+    and @stock.cast_count == before.stock.cast_count
+    and @stock.loose == before.stock.loose.filter(
+      casting => casting.grade == :crisp or not loose[needed..].has(casting)
+    )
+    and every casting in loose[..needed] { @stock.loose.has(casting) }
+    and every casting in before.stock.loose {
+      @stock.loose.has(casting) or @stock.is_gone(casting.serial)
+    }
+    and every serial: Int {
+      if before.stock.is_gone(serial) { @stock.is_gone(serial) }
+    }
+}
+
 pub fn Workshop.throw_out_worn_spares(edit self, shape: Shape) {
+  claim @has_thrown_out(old self, shape)
+
   worn = @worn_spares(shape)
+  spec loose = @stock.loose.filter(casting => casting.shape == shape)
+  spec needed = min(loose.size, parts_owed(@orders, shape))
+  prove @spares(shape) == loose[needed..]
+  prove every casting: Casting {
+    worn.has(casting) == (casting.grade != :crisp and loose[needed..].has(casting))
+  }
+
+  proof filter_same(
+    @stock.loose,
+    casting => not worn.has(casting),
+    casting => casting.grade == :crisp or not loose[needed..].has(casting),
+  )
+  prove loose.all_distinct(casting => casting.serial)
+  prove every casting in loose[..needed] { @stock.loose.has(casting) and not worn.has(casting) }
   @stock.throw_out(worn)
 }
 
@@ -169,6 +207,20 @@ pub fn Workshop.work(edit self, day: Int) -> List<Shipment> {
 
   claim is_days_work(old self, self, result, day)
 
+  shipped = @work_on_orders(day)
+  spec served = self
+  @cast_ahead()
+  proof workday.casts_nothing_that_is_lacking(old self, served, self, shipped, day)
+  shipped
+}
+
+fn Workshop.work_on_orders(edit self, day: Int) -> List<Shipment> {
+  claim every order in @orders {
+    order.due > day and any before in old @orders { before.id == order.id }
+  }
+
+  claim workday.works_on_orders(old self, self, result, day)
+
   racked = @racked()
   @dry_molds(racked)
   spec dried = @molds
@@ -176,7 +228,6 @@ pub fn Workshop.work(edit self, day: Int) -> List<Shipment> {
   @pour_parts()
   shipped = @serve_orders(day)
   prove workday.casts_what_is_wanted(old self, @molds)
-  @cast_ahead()
   shipped
 }
 
@@ -279,7 +330,16 @@ fn Workshop.serve_orders(edit self, day: Int) -> List<Shipment> {
 // A shape that an order is still short of has only wet molds by now, so this never wets or wears a
 // mold that an open order will need.
 fn Workshop.cast_ahead(edit self) {
-  for shape in @shapes {
+  claim @racks == old @racks and identical(@cupboards, old @cupboards)
+  claim workday.casts_ahead(old self, self)
+
+  for done, shape in @shapes {
+    invariant every mold in @molds {
+      if @shapes[..done].has(mold.shape) {
+        workday.spare_count(self, mold.shape) >= @cupboards.level(mold.shape) or not mold.is_fit()
+      }
+    }
+
     level = @cupboards.level(shape)
     if level > 0 {
       casting.pour_ahead(edit @molds, edit @stock, shape, demand(@orders, shape) + level)
