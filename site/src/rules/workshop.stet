@@ -175,16 +175,10 @@ pub fn Workshop.throw_out_worn_spares(edit self, shape: Shape) {
   worn = @worn_spares(shape)
   spec loose = @stock.loose.filter(casting => casting.shape == shape)
   spec needed = min(loose.size, parts_owed(@orders, shape))
-  prove @spares(shape) == loose[needed..]
   prove every casting: Casting {
     worn.has(casting) == (casting.grade != :crisp and loose[needed..].has(casting))
   }
 
-  proof filter_same(
-    @stock.loose,
-    casting => not worn.has(casting),
-    casting => casting.grade == :crisp or not loose[needed..].has(casting),
-  )
   prove loose.all_distinct(casting => casting.serial)
   prove every casting in loose[..needed] { @stock.loose.has(casting) and not worn.has(casting) }
   @stock.throw_out(worn)

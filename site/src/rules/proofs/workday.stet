@@ -103,14 +103,8 @@ proof fn owes_what_is_lacking(
   require is_lacking(shape, served, shipped)
   claim served.stock.count(shape) < parts_owed(worked, shape)
 
-  prove parts_owed(served.orders, shape) <= parts_owed(worked, shape)
   prove every at, shipment in shipped {
     shipped.map(it => it.order)[at] == shipment.order and worked.has(shipment.order)
-  }
-
-  prove every shipment in shipped {
-    shipment.pieces.size == shipment.order.quantity
-      or shipment.order.product.uses(shape) <= shipment.order.owes(shape)
   }
 }
 
@@ -148,10 +142,6 @@ proof fn owes_another_piece(orders: [Order], at: Int, shape: Shape) {
   require 0 <= at < orders.size
   claim orders[at].made == orders[at].quantity
     or parts_owed(orders[..at], shape) + orders[at].product.uses(shape) <= parts_owed(orders, shape)
-
-  prove parts_owed(orders, shape)
-    == parts_owed(orders[..at], shape) + parts_owed(orders[at..], shape)
-  prove orders[at..][0].owes(shape) <= parts_owed(orders[at..], shape)
 }
 
 proof fn pours_nothing_when_wet(before: [Mold], after: [Mold], shape: Shape) {
