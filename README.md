@@ -34,11 +34,12 @@ and that a product's picture is laid out from just its parts. That the page draw
 its molds' wear, is only tested.
 
 **Each cast part goes into one piece at most.** Every casting has a serial number. It's proved that
-none is in two pieces, twice in one, or both in a piece and loose, and that none is lost, comes back
-once shipped or is sent to two buyers. It's also proved that each piece has just the parts of its
-order's product, that those left the loose stock, and that an order's count of pieces made is the
-number that it has in stock, or is sent. Which castings a piece gets, and that they keep their
-grades while they're loose, are only tested.
+none is in two pieces, twice in one, or both in a piece and loose, that none is lost unless you
+throw it out, and that none comes back once it's shipped or thrown out, or is sent to two buyers.
+It's also proved that each piece has just the parts of its order's product, that those left the
+loose stock, and that an order's count of pieces made is the number that it has in stock, or is
+sent. Which castings a piece gets, and that they keep their grades while they're loose, are only
+tested.
 
 **The workshop fills the earliest deadline first.** It's proved that orders stand in line by
 deadline, with a tie going to the one taken first, and that on every day:
@@ -55,14 +56,29 @@ deadline, with a tie going to the one taken first, and that on every day:
 
 It's only tested that, from any evening on, no order is delayed or paid less for those behind it,
 until a new one cuts in ahead. That test takes orders on different days, among wet and worn molds,
-copies, remakes and orders given up. Work that was done before that evening *can* delay an order,
-since work that's done stays done.
+copies, remakes, spares and orders given up. Work that was done before that evening *can* delay an
+order, since work that's done stays done.
 
 **The workshop never pours into a wet mold.** This is proved of every day, as is that each casting
 dampens and wears a mold of its shape, at the stated rates of wetting and drying. So is that a shape
-is poured until there's enough or all its molds are wet, and no further. Two things are proved of
-one casting, and only tested over a day: that it takes its mold's grade, and that it wears a damp
-mold double. Which copy is poured, and where *damp*, *soft* and *blurred* begin, are only tested.
+is poured for the orders until there's enough or all its molds are wet, and no further. Two things
+are proved of one casting, and only tested over a day: that it takes its mold's grade, and that it
+wears a damp mold double. Which copy is poured for an order, and where *damp*, *soft* and *blurred*
+begin, are only tested.
+
+**Nothing is cast ahead in a mold that's damp, wet or worn, or past its shape's level.** This is
+proved of every day, as is that each shape is poured until its spares reach its level or it has no
+fit mold. Which fit copy is poured is proved of one casting, and only tested over a day. It's also
+proved that the levels always fit in the cupboards, of which there are one to six, and that setting
+a level changes just that level if it fits, and otherwise nothing. Reading what you type, and what
+you're told of it, are only tested.
+
+**Spares never cost an open order anything.** It's proved that casting ahead leaves alone every mold
+whose part an open order is short of, changes no order or piece, and only adds crisp castings, as
+the newest. It's proved that throwing out is free, removes just that shape's soft and blurred
+spares, and leaves the oldest castings, which the orders need. That each order then ships the same
+pieces, grade for grade, on the same day, is only tested, on generated games that are played out
+from each evening with and without levels and throwing out.
 
 **Money.** It's proved that a piece is graded by its worst part, and that a shipment is paid by its
 pieces' grades and its buyer's standard, at half price if it's short. A full, crisp order gets just
@@ -78,8 +94,8 @@ are only tested, on generated games that are played to the end with and without 
 The rest is only tested: the other choices between molds for the racks, what's for sale, the prices
 and the buyers' percentages, renown and promotions, the ledger, the forecasts, that the game can be
 won, saving and undo, and what the page shows. A saved game is checked as it's read, and is set
-aside if its molds, orders and pieces disagree. The proofs take the tables of shapes and forms as
-given. They cover calls that return, so they don't rule out a panic.
+aside if its molds, orders and pieces disagree, or its levels don't fit. The proofs take the tables
+of shapes and forms as given. They cover calls that return, so they don't rule out a panic.
 
 ## Spares
 
@@ -97,7 +113,7 @@ given. They cover calls that return, so they don't rule out a panic.
 - Throwing out a shape's soft and blurred spares is one free move, and removes just those.
 - Spares never cost an open order anything. Whatever levels you set and whatever you throw out, if
   you then only let the days pass, each order ships the same pieces, grade for grade, on the same
-  day.
+  day. An order that you take later finds the molds as wet and worn as casting ahead has left them.
 - A game that was saved before there were levels opens with one cupboard and every level at 0.
 
 ## Where the brief was silent
@@ -122,6 +138,11 @@ given. They cover calls that return, so they don't rule out a panic.
 - The oldest loose castings go to the earliest order, whatever their grade.
 - The catalog draws each shape from its most worn mold. An order's board draws each piece from its
   own castings, with a pair of handles at the worse one's grade.
+- A shape's tile draws its most worn copy too. Below that are the gauges of each copy, in the order
+  that they were bought, with those that are in a rack framed and marked.
+- A level is typed in digits, and is set when you press Enter or **Set level**. Undo brings back
+  spares that were thrown out, since it brings back the whole game.
+- The fashions stand above the offers, so on a short screen it's the last offer that you scroll to.
 - A board shows every pot whole, and at least 44 pixels wide, on as many shelves as that takes.
 - Molds never break, and there's no debt, so a game can't be lost.
 
