@@ -45,7 +45,8 @@ view Copies(shape: Shape, game: Game) {
       </small>
       <BuyButton purchase={:mold(shape)} game={game}>"Buy a copy"</BuyButton>
     </div>
-    <Spares shape={shape} game={game}/>
+    // Another tab may have undone the purchase of this shape.
+    if @workshop.shapes.has(shape) { <Spares shape={shape} game={game}/> }
     <Effects shape={shape} game={game}/>
     <h3>"Used in {@products.size} of your {session.catalog.size} products"</h3>
     <PotRow products={@products} molds={@workshop.molds} most={6}/>

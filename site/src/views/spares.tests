@@ -193,3 +193,11 @@ test "the help explains spares and cupboards" {
   expect tab.has_text(css("dialog"), "Spares are a shape's newest loose castings")
   expect tab.has_text(css("dialog"), "Each holds 24, and you may have 6.")
 }
+
+test "a shape that another tab has taken back has no level to set" {
+  tab = open(game_after([:buy(:mold(:trumpet))]))
+  tab.click(css("{tile(:trumpet)} button"))
+  expect tab.is_visible("Set level")
+  tab.store(:local, "game", json.encode(game_after([])))
+  expect not tab.is_visible("Set level")
+}
