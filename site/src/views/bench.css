@@ -23,6 +23,7 @@ section { outline: none }
 .label { position: relative; display: grid; gap: 0.15rem; font-size: 0.78rem; line-height: 1.2; white-space: nowrap }
 .each-copy { position: relative; display: grid; padding: 0.1rem 0.2rem; border: 1px solid var(--rule); border-radius: 4px }
 .racked { background: #fff3d9; border: 1px solid; color: #8a4b21 }
+.each-copy.racked { padding-inline-end: 0.45rem }
 .each-copy > :global(svg) { position: absolute; inset: 0.12rem 0.05rem auto auto; width: 0.75rem; height: 0.75rem }
 .legend { display: inline-flex; margin-inline-end: 0.35rem; padding: 0.1rem; border-radius: 4px; vertical-align: middle }
 .to-cast { color: var(--primary-text); font-size: 0.75rem }
