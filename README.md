@@ -15,7 +15,7 @@ remake says what it would do to them. A simple strategy wins in about eight week
 
 To cast ahead, open a shape on the bench and set its *level*, which is how many spares to keep. The
 levels together must fit in your cupboards. The same dialog draws the spares, and throws out the
-worn ones.
+worn ones. It's also where you sell a mold back.
 
 The **?** button has the numbers and the keys. The game is saved in your browser, and Undo takes
 back your last 50 moves, until you reload or play in another tab. If another tab has moved on since
@@ -115,6 +115,27 @@ of shapes and forms as given. They cover calls that return, so they don't rule o
   you then only let the days pass, each order ships the same pieces, grade for grade, on the same
   day. An order that you take later finds the molds as wet and worn as casting ahead has left them.
 - A game that was saved before there were levels opens with one cupboard and every level at 0.
+
+## Selling a mold
+
+- The mold maker pays a fifth of the shape's full price for a crisp mold, and a tenth for a soft or
+  blurred one. Water makes no difference, nor does whether it was bought as a copy.
+- A sale is one move. It pays just what its button says, and takes just that mold, at once. The
+  other molds keep their water, wear and order. Your castings, pieces, renown and rank all stay.
+- While an order is open, the button says what the sale would do to the orders, in the same lines as
+  a remake's. Its own price isn't counted.
+- Selling a shape's only mold closes its dialog, takes its tile away and puts its level back to 0.
+  It's then a new shape again, at the full price, and its loose castings wait until you own it.
+- A sale that would leave the catalog empty can't be made. A mold that can't be sold has its button
+  disabled, with the reason beside it.
+
+Nothing is ever offered or on order without a mold for each of its parts. The request for selling
+didn't say what that means for a shape's only mold, so these two rules are open to the owner:
+
+- It can't be sold while an open order uses its shape, even if all of those parts have been cast.
+  You can wait for the order to ship, or give it up.
+- It can be sold while an offer uses its shape, and that offer is then withdrawn. The button says
+  whose it is beforehand. Undo brings it back, and buying the shape again doesn't.
 
 ## Where the brief was silent
 
