@@ -11,7 +11,7 @@ pub type Quantity = Int where 1 <= it <= 24
 pub type Days = Int where 1 <= it <= 6
 pub data Wish { product: Pick, quantity: Quantity, days: Days }
 
-pub type Chore = give_up(Pick) | buy_copy(Pick) | remake(Pick) | buy_rack | rest
+pub type Chore = give_up(Pick) | buy_copy(Pick) | sell_copy(Pick) | remake(Pick) | buy_rack | rest
 pub type Wishes = List<Wish> where it.size <= 3
 pub type Level = Int where 0 <= it <= 12
 pub data Evening { wishes: Wishes, chore: Chore, level: (Pick, Level)?, throw_out: Pick? }
@@ -38,6 +38,10 @@ pub fn Evening.given_up(self, workshop: Workshop) -> Int? {
 pub fn Evening.shop(self, edit workshop: Workshop) {
   match @chore {
     :buy_copy(pick) => workshop.add_mold(workshop.shapes[pick % workshop.shapes.size])
+    :sell_copy(pick) => {
+      at = pick % workshop.molds.size
+      if workshop.copies(workshop.molds[at].shape) > 1 { workshop.remove_mold(at) }
+    }
     :remake(pick) => workshop.remake_mold(pick % workshop.molds.size)
     :buy_rack => workshop.add_rack()
     :give_up(_) | :rest => {}

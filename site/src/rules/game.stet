@@ -19,10 +19,14 @@ pub const ledger_length = 100
 
 pub type Purchase = mold(Shape) | remake(at: Int) | remake_worn | rack | cupboard
 
+// Why a mold can't be sold.
+pub type Obstacle = empties_catalog | needed_for(List<Order>)
+
 pub type Move =
   | accept(order_id: Int)
   | give_up(order_id: Int)
   | buy(Purchase)
+  | sell(at: Int)
   | set_level(shape: Shape, level: Int)
   | throw_out(Shape)
   | next_day
@@ -87,6 +91,7 @@ pub fn Game.play(edit self, move: Move) {
     :accept(order_id) => @has_accepted(old self, order_id)
     :give_up(order_id) => @has_given_up(old self, order_id)
     :buy(purchase) => @has_bought(old self, purchase)
+    :sell(at) => @has_sold(old self, at)
     :set_level(shape, level) =>
       @has_kept_books(old self) and @workshop.has_set_level(old @workshop, shape, level)
     :throw_out(shape) =>
@@ -103,6 +108,7 @@ pub fn Game.play(edit self, move: Move) {
     :accept(order_id) => @accept(order_id)
     :give_up(order_id) => @give_up(order_id)
     :buy(purchase) => @buy(purchase)
+    :sell(at) => @sell(at)
     :set_level(shape, level) => @workshop.set_level(shape, level)
     :throw_out(shape) => @workshop.throw_out_worn_spares(shape)
     :next_day => @next_day()
@@ -226,6 +232,42 @@ pub fn Game.forecast_with(self, purchase: Purchase) -> List<Shipment>? {
   var equipped = copy @workshop
   deliver(purchase, edit equipped)
   forecast.shipments(equipped, @day)
+}
+
+// An empty catalog is named first, since waiting for the orders wouldn't mend that.
+pub fn Game.obstacle_to_selling(self, at: Int) -> Obstacle? {
+  if @workshop.copies(@workshop.molds[at].shape) > 1 { return none }
+  if products.catalog(@workshop.shapes_without(at)).is_empty() { return :empties_catalog }
+  waiting = @workshop.orders_relying_on(at)
+  if waiting.is_empty() { none } else { :needed_for(waiting) }
+}
+
+pub fn Game.can_sell(self, at: Int) -> Bool {
+  0 <= at < @workshop.molds.size and @obstacle_to_selling(at) is none
+}
+
+// The offers that selling this mold would withdraw.
+pub fn Game.offers_relying_on(self, at: Int) -> List<Order> {
+  left = @workshop.shapes_without(at)
+  @offers.filter(offer => not offer.product.can_be_made(left))
+}
+
+// A sale pays the mold's price and takes just that mold, or else changes nothing.
+spec fn Game.has_sold(self, before: Game, at: Int) -> Bool {
+  if not before.can_sell(at) { return identical(self, before) }
+  identical(self, Game { ..before, money: @money, workshop: @workshop, offers: @offers })
+    and @money == before.money + before.workshop.molds[at].resale_price()
+    and @workshop.molds == before.workshop.molds.without(at)
+}
+
+fn Game.sell(edit self, at: Int) {
+  claim @has_sold(old self, at)
+
+  if not @can_sell(at) { return }
+  withdrawn = @offers_relying_on(at)
+  @offers.retain(offer => not withdrawn.has(offer))
+  @money += @workshop.molds[at].resale_price()
+  @workshop.remove_mold(at)
 }
 
 spec fn Game.has_passed_a_day(self, before: Game) -> Bool {

@@ -65,6 +65,7 @@ type Whim =
   | give_up(Pick)
   | buy(Shape)
   | remake(Pick)
+  | sell(Pick)
   | buy_rack
   | set_level(Pick, Level)
   | throw_out(Pick)
@@ -76,6 +77,7 @@ fn Whim.move(self, game: Game) -> Move {
     :give_up(pick) => :give_up(game.workshop.orders.get(pick)?.id else return :next_day)
     :buy(shape) => :buy(:mold(shape))
     :remake(pick) => :buy(:remake(pick))
+    :sell(pick) => :sell(game.workshop.molds.size - 1 - pick)
     :buy_rack => :buy(:rack)
     :set_level(pick, level) => :set_level(first_molds[pick], level)
     :throw_out(pick) => :throw_out(first_molds[pick])
@@ -122,13 +124,9 @@ test "after any moves, the orders end as they were forecast to with a purchase" 
 ) {
   var game = Game(seed)
   for whim in whims { game.play(whim.move(game)) }
-  shape = game.workshop.molds[pick].shape
-  for purchase in [
-    Purchase.mold(shape),
-    Purchase.remake(pick),
-    Purchase.remake_worn,
-    Purchase.rack,
-  ] {
+  at = pick % game.workshop.molds.size
+  shape = game.workshop.molds[at].shape
+  for purchase in [Purchase.mold(shape), Purchase.remake(at), Purchase.remake_worn, Purchase.rack] {
     var buying = Game { ..game, money: 9000 }
     has_forecast = buying.can_buy(purchase) and not game.workshop.orders.is_empty()
     buying.play(:buy(purchase))

@@ -64,6 +64,26 @@ pub fn Workshop.add_mold(edit self, shape: Shape) {
   }
 }
 
+// The shapes that there would still be a mold for, without this one.
+pub fn Workshop.shapes_without(self, at: Int) -> List<Shape> {
+  shapes_of(@molds[..at] + @molds[at + 1..])
+}
+
+// The open orders that couldn't be made without this mold.
+pub fn Workshop.orders_relying_on(self, at: Int) -> List<Order> {
+  left = @shapes_without(at)
+  @orders.filter(order => not order.product.can_be_made(left))
+}
+
+// A shape's level goes with its last mold, but its loose castings stay.
+pub fn Workshop.remove_mold(edit self, at: Int) {
+  proved require 0 <= at < @molds.size and @orders_relying_on(at).is_empty()
+
+  @shapes = @shapes_without(at)
+  shape = @molds.remove(at).shape
+  if not @shapes.has(shape) { @cupboards.set_level(shape, 0) }
+}
+
 pub fn Workshop.remake_mold(edit self, at: Int) { @molds[at].remake() }
 
 pub fn Workshop.remake_worn_molds(edit self) {
