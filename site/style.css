@@ -40,6 +40,17 @@ small { color: var(--faint-ink) }
 .caution { color: var(--caution) }
 .bad { color: var(--bad) }
 
+/* A frame ties a button to its lines. */
+.purchase, .sale { display: grid; align-content: start; gap: 0.3rem }
+.explained { width: 15.5rem; padding: 0.35rem; background: var(--sheet); border: 1px solid var(--rule); border-radius: var(--radius) }
+.explained .remark { padding-inline: 0.2rem; line-height: 1.3 }
+.neutral { color: var(--faint-ink) }
+
+/* On a phone it has a row to itself. */
+@media (width < 40rem) {
+  .explained { grid-column: 1 / -1; flex-basis: 100%; width: auto }
+}
+
 /* A heading, with a remark or some controls at its far end. */
 .heading { display: flex; flex-wrap: wrap; align-items: center; gap: 0.4rem 0.75rem; min-height: 2.25rem; margin-bottom: 0.5rem }
 .heading > :first-child { margin-inline-end: auto }

@@ -23,6 +23,17 @@ pub fn open(game: Game = game_after([])) -> BrowserTab {
 
 pub fn day_and_cash(tab: BrowserTab) -> Text { tab.texts(css("#day, #cash")).join(" ") }
 
+// The lines that describe this button to a screen reader, if they also show.
+pub fn lines_beside(tab: BrowserTab, button: Str) -> List<Text> {
+  id = tab.attribute(button, "aria-describedby") else return []
+  tab.texts(css("#{id} p"))
+}
+
+pub fn inspect(tab: BrowserTab, shape: Shape) {
+  if tab.count(css("dialog")) > 0 { tab.click("Close") }
+  tab.click(css(".shelves li:nth-child(1 of :has(.{shape.name}-part)) button"))
+}
+
 // The first evening, as if these molds had come second-hand.
 pub fn game_with_wear(wear: [(Shape, Int)], game: Game = game_after([])) -> Game {
   var saved = json.encode(game)
@@ -37,6 +48,11 @@ pub fn game_with_wear(wear: [(Shape, Int)], game: Game = game_after([])) -> Game
 pub fn game_with_money(money: Int, game: Game = game_after([])) -> Game {
   saved = json.encode(game).replace(`"money":` + "{game.money}", `"money":` + "{money}")
   json.try_decode<Game>(saved) else panic("money breaks no rule")
+}
+
+pub fn without_offers(game: Game) -> Game {
+  saved = json.encode(game).replace(`"offers":` + json.encode(game.offers), `"offers":[]`)
+  json.try_decode<Game>(saved) else panic("an evening needs no offers")
 }
 
 // The first evening, in this workshop. Its orders need ids under 4, which no offer has.

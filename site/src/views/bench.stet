@@ -62,7 +62,7 @@ view Tile(shape: Shape, game: Game, racked: [Int]) {
 
   <button
     class="plain mold"
-    data-tip="Keep spares, copy or remake"
+    data-tip="Keep spares, copy, remake or sell"
     on.click={shape_dialog.inspect(shape)}
   >
     <span class="stand">

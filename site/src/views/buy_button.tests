@@ -1,5 +1,7 @@
 import test_tabs { BrowserTab, css }
-import ../helpers { game_after, game_in, game_with_money, game_with_wear, open }
+import ../helpers {
+  game_after, game_in, game_with_money, game_with_wear, inspect, lines_beside, open,
+}
 import ../rules/evenings { Pick }
 import ../rules/orders { Buyer }
 import ../rules/player { play_out }
@@ -9,17 +11,6 @@ import ../rules/shapes { Shape }
 import ../rules/workshop { Workshop }
 
 with test_tabs
-
-// The lines that describe this button to a screen reader, if they also show.
-fn lines_beside(tab: BrowserTab, button: Str) -> List<Text> {
-  id = tab.attribute(button, "aria-describedby") else return []
-  tab.texts(css("#{id} p"))
-}
-
-fn inspect(tab: BrowserTab, shape: Shape) {
-  if tab.count(css("dialog")) > 0 { tab.click("Close") }
-  tab.click(css(".shelves li:nth-child(1 of :has(.{shape.name}-part)) button"))
-}
 
 test "a copy that would take another order's place in the racks says so before it's bought" {
   var workshop = Workshop(tea_set + [Shape.onion])
@@ -204,6 +195,6 @@ test "in any game, what's said beside a purchase is what then happens to the ord
   for at, mold in molds {
     if mold.shape != shape { continue }
     row += 1
-    check_lines(tab, css(".copy:nth-child({row}) button"), game, :remake(at))
+    check_lines(tab, css(".copy:nth-child({row}) .purchase button"), game, :remake(at))
   }
 }

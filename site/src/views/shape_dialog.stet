@@ -1,4 +1,5 @@
-// A close look at the molds of one shape, where they can be remade or copied, and at its spares.
+// A close look at the molds of one shape, where they can be remade, copied or sold, and at its
+// spares.
 import ../rules/game { Game }
 import ../rules/molds { Mold, blurred_at, drops_per_casting, soft_at }
 import ../rules/products { using }
@@ -8,6 +9,7 @@ import ./buy_button { BuyButton }
 import ./mold { Gauges, MoldPicture }
 import ./outlook { Outlook }
 import ./pot { PotRow }
+import ./sell_button { SellButton }
 import ./sheet { Sheet }
 import ./spares { Spares }
 import ./words
@@ -17,7 +19,16 @@ var inspected: Shape? = none
 pub fn inspect(shape: Shape) { @inspected = shape }
 
 pub view ShapeDialog(game: Game) {
-  if @inspected is some(shape) { <Copies shape={shape} game={game}/> }
+  live shown = game.workshop.shapes.first_where(shape => @inspected == shape)
+
+  // The dialog goes with its shape's last mold, in any tab, and Undo doesn't open it again.
+  task close_when_gone {
+    run while @inspected != @shown
+
+    @inspected = none
+  }
+
+  if @shown is some(shape) { <Copies shape={shape} game={game}/> }
 }
 
 view Copies(shape: Shape, game: Game) {
@@ -32,10 +43,15 @@ view Copies(shape: Shape, game: Game) {
     <ul class="bare" tabindex="-1">
       for at, mold in @workshop.molds key at {
         if mold.shape != shape { continue }
+        turn = @workshop.molds[..=at].count(it => it.shape == shape)
         <li class="copy">
           <MoldPicture mold={mold}/>
           <div class="state"><Gauges mold={mold}/><small>{wear_report(mold)}</small></div>
-          <BuyButton purchase={:remake(at)} game={game}>"Remake"</BuyButton>
+          <div class="deals" role="group" aria-label="Copy {turn}, {mold.grade().name}">
+            <BuyButton purchase={:remake(at)} game={game}>"Remake"</BuyButton>
+            // A sale moves the next mold into this place, where a second press mustn't sell it too.
+            <SellButton key={@workshop.molds.size} at={at} game={game}/>
+          </div>
         </li>
       }
     </ul>
@@ -45,16 +61,15 @@ view Copies(shape: Shape, game: Game) {
       </small>
       <BuyButton purchase={:mold(shape)} game={game}>"Buy a copy"</BuyButton>
     </div>
-    // Another tab may have undone the purchase of this shape.
-    if @workshop.shapes.has(shape) { <Spares shape={shape} game={game}/> }
+    <Spares shape={shape} game={game}/>
     <Effects shape={shape} game={game}/>
     <h3>"Used in {@products.size} of your {session.catalog.size} products"</h3>
     <PotRow products={@products} molds={@workshop.molds} most={6}/>
   </Sheet>
 }
 
-// The forecasts that a copy or a remake may change, since the dialog hides those on the page. Any
-// open order may change, because all the molds share the racks.
+// The forecasts that a copy, a remake or a sale may change, since the dialog hides those on the
+// page. Any open order may change, because all the molds share the racks.
 view Effects(shape: Shape, game: Game) {
   live taken = session.forecasts
   live offered = game.offers

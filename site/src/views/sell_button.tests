@@ -1,0 +1,174 @@
+import json
+import test_tabs { BrowserTab, css, open_tab }
+import ../helpers { day_and_cash, game_after, game_in, inspect, lines_beside, open, without_offers }
+import ../rules/molds { Grade }
+import ../rules/samples { jar, order, tea_set, urn, with_loose, workshop_with }
+import ../rules/shapes { Shape }
+import ../rules/workshop { Workshop }
+
+with test_tabs
+
+fn sell(row: Int) -> Text { css(".copy:nth-child({row}) .sale button") }
+
+fn prices(tab: BrowserTab) -> List<Text> { tab.texts(css(".sale button")) }
+
+fn goals(tab: BrowserTab) -> List<Text> { tab.texts(css(".goal")) }
+
+fn quiet_evening(workshop: Workshop) -> Game { without_offers(game_in(workshop)) }
+
+// The starting molds, with these Ring feet in place of the one. Each has so much water and wear.
+fn with_feet(feet: [(Int, Int)]) -> Workshop {
+  others = tea_set.filter(shape => shape != :ring).map(shape => (shape, 0, 0))
+  workshop_with(feet.map(((water, wear)) => (Shape.ring, water, wear)) + others)
+}
+
+test "a copy sells for a fifth of the full price, in one move that's saved and can be undone" {
+  tab = open(quiet_evening(Workshop(tea_set)))
+  inspect(tab, :melon)
+  tab.click("Buy a copy $40")
+  expect prices(tab) == ["Sell $16", "Sell $16"] and tab.count(css(".sale p")) == 0
+  tab.click(sell(2))
+  expect tab.is_visible("Sold the Melon body for $16.")
+  expect day_and_cash(tab) == "1 $106" and tab.count(css(".copy")) == 1
+  expect goals(tab)[1] == "Products 4 of 12"
+  tab.click("Close")
+  tab.click("Undo")
+  inspect(tab, :melon)
+  expect day_and_cash(tab) == "1 $90" and tab.count(css(".copy")) == 2
+  tab.click(sell(2))
+  tab.reload()
+  inspect(tab, :melon)
+  expect day_and_cash(tab) == "1 $106" and tab.count(css(".copy")) == 1
+}
+
+test "a worn mold sells for a tenth, and the others stay as they were" {
+  tab = open(quiet_evening(with_feet([(6, 39), (0, 40), (0, 80)])))
+  inspect(tab, :ring)
+  expect prices(tab) == ["Sell $8", "Sell $4", "Sell $4"]
+  tab.click(sell(2))
+  expect day_and_cash(tab) == "1 $134"
+  expect tab.texts(css(".copy small")) == ["Wear 39, soft at 40", "Wear 80, with no detail left"]
+  expect tab.count(css(".copy:first-child .drop.full")) == 6
+}
+
+test "a shape's only mold takes its dialog, tile and level with it, but not its spares" {
+  necks = List.filled(3, (Shape.trumpet, Grade.crisp))
+  var workshop = with_loose(Workshop(tea_set + [Shape.trumpet]), necks)
+  workshop.set_level(:trumpet, 4)
+  tab = open(quiet_evening(workshop))
+  expect goals(tab)[1] == "Products 7 of 12" and tab.is_visible("4 of 24 cupboard places")
+  inspect(tab, :trumpet)
+  tab.click("Sell $12")
+  expect tab.count(css("dialog")) == 0 and tab.count(css(".mold")) == 5
+  expect goals(tab)[1] == "Products 4 of 12" and tab.is_visible("0 of 24 cupboard places")
+  tab.click("Mold maker")
+  tab.click("Buy Trumpet neck $60")
+  expect day_and_cash(tab) == "1 $82" and tab.count(css("dialog")) == 0
+  tab.click("Workshop")
+  expect tab.texts(css(".mold:has(.trumpet-part) .spare")) == ["3 spare"]
+}
+
+fn check_keeps_catalog(tab: BrowserTab, shapes: [Shape]) {
+  for shape in shapes {
+    inspect(tab, shape)
+    expect tab.is_disabled(sell(1))
+    expect lines_beside(tab, sell(1)) == ["Can't be sold: your catalog would be empty"]
+  }
+}
+
+test "a sale that would leave the catalog empty is refused, and says why" {
+  tab = open(quiet_evening(Workshop(tea_set)))
+  check_keeps_catalog(tab, [:melon, :ring])
+  inspect(tab, :button)
+  tab.click("Sell $8")
+  tab.click("Catalog")
+  expect tab.texts(css(".plate h3, .product .name")) == ["Jugs 1", "Melon $10"]
+  tab.click("Workshop")
+  check_keeps_catalog(tab, [:melon, :ring, :swan, :ear])
+}
+
+test "a smaller catalog costs no renown or rank" {
+  saved = json.encode(quiet_evening(Workshop(tea_set + [Shape.onion, Shape.trumpet])))
+  tab = open()
+  tab.store(:local, "game", saved.replace(`"renown":0,"rank":"shed"`, `"renown":20,"rank":"shop"`))
+  expect goals(tab) == ["Renown 20 of 70", "Products 14 of 48"]
+  inspect(tab, :onion)
+  tab.click("Sell $24")
+  tab.click("Next day")
+  expect day_and_cash(tab) == "2 $154" and tab.texts(css("#rank b")) == ["Back-street shop"]
+  expect goals(tab) == ["Renown 20 of 70", "Products 7 of 48"]
+}
+
+test "a shape's only mold names the orders that keep it from being sold" {
+  var workshop = Workshop(tea_set)
+  workshop.take_on(order(1, jar, 1))
+  workshop.take_on(order(2, urn, 1, buyer: :grocer))
+  tab = open(game_in(workshop))
+  inspect(tab, :ear)
+  expect tab.is_disabled("Sell $8")
+  expect lines_beside(tab, "Sell $8")
+    == ["Can't be sold: it's needed for your order from Pruitt's Grocery"]
+  inspect(tab, :button)
+  expect lines_beside(tab, "Sell $8")
+    == ["Can't be sold: it's needed for your orders from Willow Tea Rooms and Pruitt's Grocery"]
+  tab.click("Buy a copy $20")
+  expect not tab.is_disabled(sell(1)) and not tab.is_disabled(sell(2))
+}
+
+test "a sale names the offers that it would lose, and Undo brings them back" {
+  tab = open()
+  inspect(tab, :swan)
+  expect lines_beside(tab, "Sell $12") == ["Loses the offer from Willow Tea Rooms"]
+  tab.click("Sell $12")
+  expect tab.is_visible(helpers.take_jars) and not tab.is_visible(helpers.take_teapots)
+  tab.click("Undo")
+  expect tab.is_visible(helpers.take_teapots) and tab.count(css("dialog")) == 0
+}
+
+test "a double click sells one mold, though the next takes its place" {
+  tab = open(quiet_evening(with_feet([(0, 0), (0, 0), (0, 0)])))
+  inspect(tab, :ring)
+  tab.double_click(sell(1))
+  expect day_and_cash(tab) == "1 $138" and tab.count(css(".copy")) == 2
+}
+
+test "by keyboard, a second Enter sells nothing, and the focus stays close by" {
+  tab = open(quiet_evening(with_feet([(0, 0), (0, 40), (0, 80)])))
+  inspect(tab, :ring)
+  tab.press_in(sell(1), "enter")
+  tab.press("enter")
+  expect day_and_cash(tab) == "1 $138" and tab.is_focused(css("dialog ul:has(.copy)"))
+  expect tab.attribute(css(".copy:last-child [role=group]"), "aria-label") == "Copy 2, blurred"
+  tab.press("escape")
+  tab.press_in(css(".mold:has(.swan-part)"), "enter")
+  tab.press_in("Sell $12", "enter")
+  expect tab.is_focused(css(".bench"))
+  tab.click("Mold maker")
+  tab.press_in(css("#sell-ear button"), "enter")
+  tab.press_in("Sell $8", "enter")
+  expect tab.is_focused(css("section:has(#sell-ear)"))
+  tab.press("u")
+  expect day_and_cash(tab) == "1 $150"
+}
+
+test "a dialog closes when another tab sells its last mold, and stays closed" {
+  first = open()
+  inspect(first, :swan)
+  second = open_tab("/")
+  inspect(second, :swan)
+  second.click("Sell $12")
+  expect first.count(css("dialog")) == 0 and day_and_cash(first) == "1 $142"
+  second.click("Undo")
+  expect first.count(css("dialog")) == 0 and first.count(css(".mold")) == 5
+}
+
+test "a tab that has fallen behind doesn't sell the mold that has moved into that place" {
+  tab = open(game_after([:buy(:mold(:trumpet))]))
+  inspect(tab, :ear)
+  newer = json.encode(game_after([:buy(:mold(:trumpet)), :sell(2)]))
+  tab.store(:local, "game", newer, is_heard: false)
+  tab.click("Sell $8")
+  expect tab.stored(:local, "game") == newer and not tab.is_visible("Sold the Ear handle for $8.")
+  tab.click("Sell $8")
+  expect day_and_cash(tab) == "1 $90" and tab.is_visible("Sold the Ear handle for $8.")
+}
