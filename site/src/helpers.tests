@@ -1,6 +1,7 @@
 import json
 import test_tabs { BrowserTab, css, open_tab }
 import ./rules/game { Game, Move }
+import ./rules/player { play_out }
 import ./rules/shapes { Shape }
 import ./rules/workshop { Workshop }
 
@@ -27,6 +28,34 @@ pub fn day_and_cash(tab: BrowserTab) -> Text { tab.texts(css("#day, #cash")).joi
 pub fn lines_beside(tab: BrowserTab, button: Str) -> List<Text> {
   id = tab.attribute(button, "aria-describedby") else return []
   tab.texts(css("#{id} p"))
+}
+
+// Plays out a game without a move and with it, and tells how the orders really differ.
+pub fn what_then_happens(game: Game, after_move: Game) -> List<Text> {
+  if game.workshop.orders.is_empty() { return [] }
+  shipped = play_out(after_move)
+
+  var spoiled = List<Str>(), rescued = List<Str>(), gain = 0
+  for was in play_out(game) {
+    now = shipped.first_where(it => it.order.id == was.order.id) else panic("it was shipped")
+    (buyer, wanted) = (was.order.buyer.title, was.order.quantity)
+    if now.pieces.size < wanted == was.pieces.size and not spoiled.has(buyer) {
+      spoiled.push(buyer)
+    }
+
+    if was.pieces.size < wanted == now.pieces.size and not rescued.has(buyer) {
+      rescued.push(buyer)
+    }
+
+    gain += now.pay() - was.pay()
+  }
+
+  var lines = List<Text>()
+  if not spoiled.is_empty() { lines.push("Leaves {spoiled.join(" and ")} short") }
+  if not rescued.is_empty() { lines.push("Rescues {rescued.join(" and ")}") }
+  if gain < 0 { lines.push("Costs your orders ${(-gain).with_commas()}") }
+  if gain > 0 { lines.push("Earns your orders ${gain.with_commas()}") }
+  if lines.is_empty() { ["No change to your orders' pay"] } else { lines }
 }
 
 pub fn inspect(tab: BrowserTab, shape: Shape) {

@@ -252,6 +252,16 @@ pub fn Game.offers_relying_on(self, at: Int) -> List<Order> {
   @offers.filter(offer => not offer.product.can_be_made(left))
 }
 
+// How the open orders would end after just this sale. It's none if no order is open, or the mold
+// can't be sold.
+pub fn Game.forecast_without(self, at: Int) -> List<Shipment>? {
+  if @workshop.orders.is_empty() or not @can_sell(at) { return none }
+
+  var smaller = copy @workshop
+  smaller.remove_mold(at)
+  forecast.shipments(smaller, @day)
+}
+
 // A sale pays the mold's price and takes just that mold, or else changes nothing.
 spec fn Game.has_sold(self, before: Game, at: Int) -> Bool {
   if not before.can_sell(at) { return identical(self, before) }

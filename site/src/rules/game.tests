@@ -134,6 +134,20 @@ test "after any moves, the orders end as they were forecast to with a purchase" 
   }
 }
 
+test "after any moves, the orders end as they were forecast to without a mold" (
+  seed: u16,
+  whims: [Whim; 60],
+) {
+  var game = Game { ..Game(seed), money: 9000 }
+  for whim in whims { game.play(whim.move(game)) }
+  for at in 0..game.workshop.molds.size {
+    var selling = copy game
+    selling.play(:sell(at))
+    has_forecast = selling != game and not game.workshop.orders.is_empty()
+    expect game.forecast_without(at) == if has_forecast { some(play_out(selling)) } else { none }
+  }
+}
+
 test "after any moves, the ledger explains the renown, and the game reads back" (
   seed: u16,
   whims: [Whim; 60],

@@ -31,7 +31,7 @@ pub view BuyButton(purchase: Purchase, game: Game, on.buy, children: view()) {
   </div>
 }
 
-view Lines(effect: Effect) {
+pub view Lines(effect: Effect) {
   if not effect.left_short.is_empty() {
     <p class="bad">"Leaves {words.buyers(effect.left_short)} short"</p>
   }

@@ -4,7 +4,7 @@ import ../helpers {
 }
 import ../rules/evenings { Pick }
 import ../rules/orders { Buyer }
-import ../rules/player { play_out }
+import ../rules/player
 import ../rules/products { Product }
 import ../rules/samples { jar, onion_jar, order, tea_set }
 import ../rules/shapes { Shape }
@@ -130,32 +130,9 @@ test "on any screen, each button's lines are right below it, clear of the other 
 
 // Buys the thing, however little cash there is, and tells what then really happens to the orders.
 fn lines_in_hindsight(game: Game, purchase: Purchase) -> List<Text> {
-  if game.workshop.orders.is_empty() { return [] }
   var buying = game_with_money(9000, game: game)
   buying.play(:buy(purchase))
-  bought = play_out(buying)
-
-  var spoiled = List<Str>(), rescued = List<Str>(), gain = 0
-  for was in play_out(game) {
-    now = bought.first_where(it => it.order.id == was.order.id) else panic("it was shipped")
-    (buyer, wanted) = (was.order.buyer.title, was.order.quantity)
-    if now.pieces.size < wanted == was.pieces.size and not spoiled.has(buyer) {
-      spoiled.push(buyer)
-    }
-
-    if was.pieces.size < wanted == now.pieces.size and not rescued.has(buyer) {
-      rescued.push(buyer)
-    }
-
-    gain += now.pay() - was.pay()
-  }
-
-  var lines = List<Text>()
-  if not spoiled.is_empty() { lines.push("Leaves {spoiled.join(" and ")} short") }
-  if not rescued.is_empty() { lines.push("Rescues {rescued.join(" and ")}") }
-  if gain < 0 { lines.push("Costs your orders ${(-gain).with_commas()}") }
-  if gain > 0 { lines.push("Earns your orders ${gain.with_commas()}") }
-  if lines.is_empty() { ["No change to your orders' pay"] } else { lines }
+  helpers.what_then_happens(game, buying)
 }
 
 fn check_lines(tab: BrowserTab, button: Str, game: Game, purchase: Purchase) {

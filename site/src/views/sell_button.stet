@@ -1,16 +1,20 @@
 import widgets/toasts
+import ../rules/forecast
 import ../rules/game { Game, Obstacle }
 import ../session
+import ./buy_button { Lines }
 import ./words
 
-// Shows what the mold at this position would fetch, and below that why it can't be sold, or which
-// offers would go with it.
+// Shows what the mold at this position would fetch, and below that why it can't be sold, or what
+// the sale would do to the orders and the offers.
 pub view SellButton(at: Int, game: Game) {
+  live effect = game.forecast_without(at).map(after => forecast.effect(session.forecasts, after))
+
   mold = game.workshop.molds.get(at) else return
   price = words.dollars(mold.resale_price())
   obstacle = game.obstacle_to_selling(at)
   withdrawn = game.offers_relying_on(at)
-  is_explained = obstacle is not none or not withdrawn.is_empty()
+  is_explained = obstacle is not none or @effect is not none or not withdrawn.is_empty()
 
   <div class="sale" class.explained={is_explained}>
     <button
@@ -31,6 +35,7 @@ pub view SellButton(at: Int, game: Game) {
         if obstacle is some(why) {
           <p class="neutral">{reason(why)}</p>
         } else {
+          if @effect is some(effect) { <Lines effect={effect}/> }
           for offer in withdrawn {
             <p class="caution">"Loses the offer from {offer.buyer.title}"</p>
           }

@@ -2,6 +2,7 @@ import json
 import test_tabs { BrowserTab, css, open_tab }
 import ../helpers { day_and_cash, game_after, game_in, inspect, lines_beside, open, without_offers }
 import ../rules/molds { Grade }
+import ../rules/player
 import ../rules/samples { jar, order, tea_set, urn, with_loose, workshop_with }
 import ../rules/shapes { Shape }
 import ../rules/workshop { Workshop }
@@ -49,6 +50,46 @@ test "a worn mold sells for a tenth, and the others stay as they were" {
   expect day_and_cash(tab) == "1 $134"
   expect tab.texts(css(".copy small")) == ["Wear 39, soft at 40", "Wear 80, with no detail left"]
   expect tab.count(css(".copy:first-child .drop.full")) == 6
+}
+
+test "a sale that would leave an order short says so, without counting its own price" {
+  var workshop = Workshop(tea_set + [Shape.melon])
+  workshop.take_on(order(1, jar, 6, due: 2))
+  tab = open(quiet_evening(workshop))
+  expect tab.texts(css(".open > p")) == ["Ready tomorrow, for $60"]
+  inspect(tab, :melon)
+  for row in 1..=2 {
+    expect lines_beside(tab, sell(row))
+      == ["Leaves Willow Tea Rooms short", "Costs your orders $45"]
+  }
+
+  tab.click(sell(each(1, 2)))
+  expect day_and_cash(tab) == "1 $146"
+  tab.click("Close")
+  tab.click("Next day")
+  expect day_and_cash(tab) == "2 $161" and tab.count(css(".shipped .piece")) == 3
+}
+
+test "selling a blurred copy earns an order what selling the crisp one would cost it" {
+  var workshop = with_feet([(0, 80), (0, 0)])
+  workshop.take_on(order(1, jar, 4, due: 3))
+  tab = open(quiet_evening(workshop))
+  expect tab.texts(css(".open > p")) == ["Ready in 2 days, for $30 (2 blurred)"]
+  inspect(tab, :ring)
+  expect lines_beside(tab, "Sell $4") == ["Earns your orders $10"]
+  expect lines_beside(tab, "Sell $8") == ["Costs your orders $10"]
+  tab.click("Sell $4")
+  tab.click("Close")
+  for _ in 2..=3 { tab.click("Next day") }
+  expect day_and_cash(tab) == "3 $174" and tab.count(css(".shipped .piece")) == 4
+  expect tab.texts(css(".shipped p")) == ["Paid $40 · +4 renown"]
+}
+
+test "a shape that no order uses says so, before the offer that it would lose" {
+  tab = open(game_after([:accept(4)]))
+  inspect(tab, :swan)
+  expect lines_beside(tab, "Sell $12")
+    == ["No change to your orders' pay", "Loses the offer from Willow Tea Rooms"]
 }
 
 test "a shape's only mold takes its dialog, tile and level with it, but not its spares" {
@@ -171,4 +212,55 @@ test "a tab that has fallen behind doesn't sell the mold that has moved into tha
   expect tab.stored(:local, "game") == newer and not tab.is_visible("Sold the Ear handle for $8.")
   tab.click("Sell $8")
   expect day_and_cash(tab) == "1 $90" and tab.is_visible("Sold the Ear handle for $8.")
+}
+
+test "on any screen, a mold's buttons and their lines are clear of each other" {
+  var workshop = with_feet([(0, 80), (0, 0)])
+  if each(true, false) { workshop.take_on(order(1, jar, 4, due: 3)) }
+  tab = open(game_in(workshop))
+  inspect(tab, :ring)
+  for width in [360, 700, 1280] {
+    tab.resize(width, 800)
+    boxes = tab.bounding_boxes(css(".copy :is(.state, button, .remark)"))
+    expect boxes.all(box => boxes.count(other => other.overlaps(box)) == 1)
+    expect not tab.overflows_horizontally(css("html, dialog, .copy"))
+  }
+}
+
+type Day = Int where 1 <= it <= 14
+
+// Careful play gathers racks, shapes and wear. Then the player takes every offer, and buys a copy.
+test "in any game, a sale pays what its button says, and what's said beside it then happens" (
+  seed: u16,
+  day: Day,
+  pick: u8,
+  buys_copy: Bool,
+) {
+  set_time_limit(120s)
+  var game = helpers.game_with_money(900, game: player.played(seed, day))
+  for offer in copy game.offers { game.play(:accept(offer.id)) }
+  at = Int(pick) % game.workshop.molds.size
+  shape = game.workshop.molds[at].shape
+  if buys_copy { game.play(:buy(:mold(shape))) }
+  game.play(:next_day)
+
+  tab = open(game)
+  inspect(tab, shape)
+  button = sell(game.workshop.molds[..=at].count(mold => mold.shape == shape))
+  (label, said) = (tab.texts(button), lines_beside(tab, button))
+  var sold = copy game
+  sold.play(:sell(at))
+  expect tab.is_disabled(button) == (sold == game)
+  if sold == game {
+    expect said.size == 1 and said[0].starts_with("Can't be sold: ")
+    return
+  }
+
+  tab.click(button)
+  expect tab.stored(:local, "game") == json.encode(sold)
+  expect label == ["Sell ${sold.money - game.money}"]
+  lost = game.offers.filter(offer => not sold.offers.has(offer))
+  expect said
+    == helpers.what_then_happens(game, sold)
+      + lost.map(it => "Loses the offer from {it.buyer.title}")
 }
