@@ -80,6 +80,10 @@ pub view Help(on.close, children: view()) {
       <b>"Cupboards."</b>
       " Your levels together must fit in your cupboards. Each holds {places_per_cupboard}, and you may have {most_cupboards}. Only levels take up room, so leftovers always fit, and lowering a level throws nothing out."
     </p>
+    <p>
+      <b>"Selling."</b>
+      " Open a shape to sell one of its molds back. A crisp one fetches a fifth of the shape's full price, and a soft or blurred one a tenth, however wet it is and even if it was bought as a copy. You keep all that it has cast. A shape's only mold takes its level with it, and any offers that use it, and costs the full price to buy again. It can't be sold while an open order uses it, or if your catalog would be empty."
+    </p>
     children()
     <button class="ghost danger" on.click={start_over()}>"Start over…"</button>
   </Sheet>

@@ -214,6 +214,13 @@ test "a tab that has fallen behind doesn't sell the mold that has moved into tha
   expect day_and_cash(tab) == "1 $90" and tab.is_visible("Sold the Ear handle for $8.")
 }
 
+test "the help gives the prices" {
+  tab = open()
+  tab.click("How to play")
+  expect tab.has_text(css("dialog"), "A crisp one fetches a fifth of the shape's full price")
+  expect tab.has_text(css("dialog"), "a soft or blurred one a tenth")
+}
+
 test "on any screen, a mold's buttons and their lines are clear of each other" {
   var workshop = with_feet([(0, 80), (0, 0)])
   if each(true, false) { workshop.take_on(order(1, jar, 4, due: 3)) }
