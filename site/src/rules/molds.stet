@@ -56,7 +56,11 @@ pub fn Mold.grade(self) -> Grade {
 pub fn Mold.is_worn(self) -> Bool { @grade() != :crisp }
 
 // What the mold maker pays to take it back.
-pub fn Mold.resale_price(self) -> Int { @shape.price / if @is_worn() { 10 } else { 5 } }
+pub fn Mold.resale_price(self) -> Int {
+  claim if @wear < 40 { 5 * result == @shape.price } else { 10 * result == @shape.price }
+
+  @shape.price / if @is_worn() { 10 } else { 5 }
+}
 
 // Only a mold that's both dry and crisp is poured for spares.
 pub fn Mold.is_fit(self) -> Bool {
