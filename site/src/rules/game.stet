@@ -251,12 +251,17 @@ pub fn Game.obstacle_to_selling(self, at: Int) -> Obstacle? {
   require 0 <= at < @workshop.molds.size
   claim (result is none) == @may_sell(at)
 
-  prove (@workshop.copies(@workshop.molds[at].shape) > 1) == not @workshop.is_only_mold(at)
-  prove every product: Product { @can_offer(product) == product.can_be_made(@workshop.shapes) }
-  if @workshop.copies(@workshop.molds[at].shape) > 1 { return none }
+  shape = @workshop.molds[at].shape
+  prove (@workshop.copies(shape) > 1) == not @workshop.is_only_mold(at)
+  if @workshop.copies(shape) > 1 { return none }
+
   left = products.catalog(@workshop.shapes_without(at))
+  prove every product: Product { @can_offer(product) == product.can_be_made(@workshop.shapes) }
   if left.is_empty() { return :empties_catalog }
-  prove left.has(left[0]) and @can_offer(left[0]) and left[0].uses(@workshop.molds[at].shape) == 0
+
+  // The first product that's left shows that one does without this shape.
+  prove left.has(left[0]) and @can_offer(left[0]) and left[0].uses(shape) == 0
+
   waiting = @workshop.orders_relying_on(at)
   if waiting.is_empty() { none } else { :needed_for(waiting) }
 }

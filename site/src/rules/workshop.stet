@@ -233,6 +233,8 @@ pub fn Workshop.throw_out_worn_spares(edit self, shape: Shape) {
   }
 
   prove loose.all_distinct(casting => casting.serial)
+
+  // So none of the oldest castings, which the orders need, is thrown out.
   prove every casting in loose[..needed] { @stock.loose.has(casting) and not worn.has(casting) }
   @stock.throw_out(worn)
 }
