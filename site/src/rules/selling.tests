@@ -70,6 +70,17 @@ test "selling a shape's only mold withdraws just the offers that use it" {
   expect game.offers.map(it => it.product.form) == [:jar] and game.workshop.orders.is_empty()
 }
 
+test "a late game can be sold down to one product, and then plays on" {
+  var game = json.try_decode<Game>(samples.old_save) else panic("an old save can be read")
+  while not game.workshop.orders.is_empty() { game.play(:next_day) }
+  before = copy game
+  for at in reverse 0..before.workshop.molds.size { game.play(:sell(at)) }
+  expect game.catalog().size == 1 and game.workshop.stock == before.workshop.stock
+  expect (game.renown, game.rank) == (before.renown, before.rank)
+  game.play(:next_day)
+  expect game.offers.size == 2 and json.try_decode<Game>(json.encode(game)) == game
+}
+
 test "buying a mold and selling it back always loses money" {
   var game = game_with_money(9000)
   game.play(:buy(:mold(Shape.all[each(0..28)])))

@@ -166,11 +166,23 @@ test "a sale names the offers that it would lose, and Undo brings them back" {
   expect tab.is_visible(helpers.take_teapots) and tab.count(css("dialog")) == 0
 }
 
+// In a short window the dialog keeps its height, so nothing else moves under the pointer.
 test "a double click sells one mold, though the next takes its place" {
   tab = open(quiet_evening(with_feet([(0, 0), (0, 0), (0, 0)])))
+  tab.resize(1280, 480)
   inspect(tab, :ring)
   tab.double_click(sell(1))
   expect day_and_cash(tab) == "1 $138" and tab.count(css(".copy")) == 2
+}
+
+test "a double click on Remake doesn't sell the mold, though Sell takes its place" {
+  var workshop = with_feet([(0, 40), (0, 0)])
+  workshop.take_on(order(1, jar, 4))
+  tab = open(quiet_evening(workshop))
+  tab.resize(1280, 480)
+  inspect(tab, :ring)
+  tab.double_click("Remake $10")
+  expect day_and_cash(tab) == "1 $120" and prices(tab) == ["Sell $8", "Sell $8"]
 }
 
 test "by keyboard, a second Enter sells nothing, and the focus stays close by" {
