@@ -10,8 +10,9 @@ Each evening, take the orders that you want and press **Next day**. Every castin
 its mold. A wet mold has to dry, and a worn one blurs its part on everything that uses it, which
 lowers the pay. Spend what you earn on new shapes, drying racks, copies of busy molds and remakes of
 worn ones. Every order and offer has a forecast, and one that would go short links to the mold that
-is holding it up. An offer also says what it would cost your other orders, and a copy, a rack or a
-remake says what it would do to them. A simple strategy wins in about eight weeks of game time.
+is holding it up. An offer also says what it would cost your other orders, and a copy, a rack, a
+remake or a sale says what it would do to them. A simple strategy wins in about eight weeks of game
+time.
 
 To cast ahead, open a shape on the bench and set its *level*, which is how many spares to keep. The
 levels together must fit in your cupboards. The same dialog draws the spares, and throws out the
@@ -82,18 +83,25 @@ from each evening with and without levels and throwing out.
 
 **Money.** It's proved that a piece is graded by its worst part, and that a shipment is paid by its
 pieces' grades and its buyer's standard, at half price if it's short. A full, crisp order gets just
-its agreed price, and any full one at least a quarter, rounded down. Cash changes only by that pay
-and by purchases, and is never negative. A purchase takes just its price and delivers what was
-bought, or changes nothing if it can't be had.
+its agreed price, and any full one at least a quarter, rounded down. Cash changes only by that pay,
+by purchases and by selling molds, and is never negative. A purchase takes just its price and
+delivers what was bought, or changes nothing if it can't be had.
 
-**What's said beside a purchase is what then happens,** if you make it and only let the days pass.
-It's proved that a purchase leaves the orders with just the forecast that was worked out for it
+**A sale pays just what its button says, and takes just that one mold.** It's proved that a sale
+pays a fifth of the full price, or a tenth from 40 wear on, which is less than it costs to buy the
+mold again. It removes just that mold, and if that was its shape's last, the shape's level and the
+offers that use it. Nothing else changes. It's also proved that a sale is refused only for a shape's
+last mold, just when an open order or every product uses it, and that no move empties the catalog.
+That the button shows that price, sells that mold and gives the right reason is only tested.
+
+**What's said beside a purchase or a sale is what then happens,** if you make it and only let the
+days pass. It's proved that each leaves the orders with just the forecast that was worked out for it
 beforehand. That there is such a forecast, that it comes true and that the lines report it rightly
-are only tested, on generated games that are played to the end with and without the purchase.
+are only tested, on generated games that are played to the end with and without the move.
 
-The rest is only tested: the other choices between molds for the racks, what's for sale, the prices
-and the buyers' percentages, renown and promotions, the ledger, the forecasts, that the game can be
-won, saving and undo, and what the page shows. A saved game is checked as it's read, and is set
+The rest is only tested: the other choices between molds for the racks, what's for sale, what it
+costs, the buyers' percentages, renown and promotions, the ledger, the forecasts, that the game can
+be won, saving and undo, and what the page shows. A saved game is checked as it's read, and is set
 aside if its molds, orders and pieces disagree, or its levels don't fit. The proofs take the tables
 of shapes and forms as given. They cover calls that return, so they don't rule out a panic.
 
@@ -163,6 +171,8 @@ didn't say what that means for a shape's only mold, so these two rules are open 
   that they were bought, with those that are in a rack framed and marked.
 - A level is typed in digits, and is set when you press Enter or **Set level**. Undo brings back
   spares that were thrown out, since it brings back the whole game.
+- A sale isn't confirmed first, since it can be undone, and it isn't in the ledger, which lists
+  shipments. A shape's dialog also closes if its last mold goes in another tab.
 - The fashions stand above the offers, so on a short screen it's the last offer that you scroll to.
 - A board shows every pot whole, and at least 44 pixels wide, on as many shelves as that takes.
 - Molds never break, and there's no debt, so a game can't be lost.
