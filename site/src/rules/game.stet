@@ -256,7 +256,10 @@ pub fn Game.obstacle_to_selling(self, at: Int) -> Obstacle? {
   if @workshop.copies(shape) > 1 { return none }
 
   left = products.catalog(@workshop.shapes_without(at))
-  prove every product: Product { @can_offer(product) == product.can_be_made(@workshop.shapes) }
+  prove every product: Product { @can_offer(product) == product.can_be_made(@workshop.shapes) } by {
+    products.nothing_else_is_needed(product, @workshop.shapes)
+  }
+
   if left.is_empty() { return :empties_catalog }
 
   // The first product that's left shows that one does without this shape.
