@@ -24,86 +24,90 @@ you chose a move, the move isn't made, and the page catches up.
 
 ## The rules that it keeps
 
-Every move on the page goes through `Game.play`, apart from Undo and starting over, which replace
-the whole game. What's proved below about a day or a move is proved of that function, and
-rules/workday.stet says what a day's work is.
+The proofs are about the game's moves, which all go through `Game.play`. They don't cover Undo or
+starting over, which replace the whole game. They take the tables of shapes and forms as given, and
+don't rule out a move that stops with an error. What the page shows, and that each button makes the
+right move, are only tested.
 
-**A product is offered only when you own molds for all its parts and their joints match.** This is
-proved of the catalog, of every buyer's offer and of every open order. It's also proved that the
-catalog has *every* such product, once each, that buyers call each new day if there's any to offer,
-and that a product's picture is laid out from just its parts. That the page draws all 512, each with
-its molds' wear, is only tested.
+**A product is offered only when you own molds for all its parts and their joints match.**
 
-**Each cast part goes into one piece at most.** Every casting has a serial number. It's proved that
-none is in two pieces, twice in one, or both in a piece and loose, that none is lost unless you
-throw it out, and that none comes back once it's shipped or thrown out, or is sent to two buyers.
-It's also proved that each piece has just the parts of its order's product, that those left the
-loose stock, and that an order's count of pieces made is the number that it has in stock, or is
-sent. Which castings a piece gets, and that they keep their grades while they're loose, are only
-tested.
+- Proved: this holds for the catalog, every offer and every open order. The catalog has *every* such
+  product, once each, and no move empties it. Buyers call each new day. A product's picture is laid
+  out from just its parts.
+- Only tested: the page draws all 512, each with its molds' wear.
 
-**The workshop fills the earliest deadline first.** It's proved that orders stand in line by
-deadline, with a tie going to the one taken first, and that on every day:
+**Each cast part goes into one piece at most.**
 
-- if an order gets a piece, each one ahead that stays open is left all that it needs of that
-  piece's parts;
-- an order that's due couldn't have had another piece, even with the parts that went to those
-  behind it;
-- no piece is left unjoined while there are parts to spare for it, and no order goes out short at
-  its deadline while the parts for another piece are left on the shelf;
-- no mold that needs a rack is left out for an empty place, for a mold that's wanted later, or for
-  a drier one that's wanted equally;
-- just the orders that are finished or due are shipped.
+- Proved: no casting is used twice, or is both in a piece and loose. None is lost unless you throw
+  it out, and none comes back once it's shipped or thrown out. Each piece has just its product's
+  parts, taken from the loose ones. An order's buyer is sent just the pieces that it counts as made.
+- Only tested: which castings a piece gets, and that a loose casting keeps its grade.
 
-It's only tested that, from any evening on, no order is delayed or paid less for those behind it,
-until a new one cuts in ahead. That test takes orders on different days, among wet and worn molds,
-copies, remakes, spares and orders given up. Work that was done before that evening *can* delay an
-order, since work that's done stays done.
+**The workshop fills the earliest deadline first.**
 
-**The workshop never pours into a wet mold.** This is proved of every day, as is that each casting
-dampens and wears a mold of its shape, at the stated rates of wetting and drying. So is that a shape
-is poured for the orders until there's enough or all its molds are wet, and no further. Two things
-are proved of one casting, and only tested over a day: that it takes its mold's grade, and that it
-wears a damp mold double. Which copy is poured for an order, and where *damp*, *soft* and *blurred*
-begin, are only tested.
+- Proved: orders stand in line by deadline, and a tie goes to the one taken first. On every day:
+  - When an order gets a piece, enough of those parts are left for each order that's still waiting
+    ahead of it, *counting each one alone*.
+  - An order goes out short at its deadline only if it couldn't have had another piece, even with
+    the parts on the shelf and those that went that day to orders behind it.
+  - A piece is joined whenever there are parts to spare for it.
+  - A mold with more than two drops is left out of the racks only if they're full. It never loses
+    its place to a mold that the orders want later, or to a drier one that they want equally.
+  - Just the orders that are finished or due are shipped.
+- Only tested: enough parts are left for all the orders ahead *together*. As the days pass, no order
+  is delayed or paid less because of those behind it, unless a new order cuts in. Work that was done
+  before then stays done, and *can* cause a delay.
 
-**Nothing is cast ahead in a mold that's damp, wet or worn, or past its shape's level.** This is
-proved of every day, as is that each shape is poured until its spares reach its level or it has no
-fit mold. Which fit copy is poured is proved of one casting, and only tested over a day. It's also
-proved that the levels always fit in the cupboards, of which there are one to six, and that setting
-a level changes just that level if it fits, and otherwise nothing. Reading what you type, and what
-you're told of it, are only tested.
+**The workshop never pours into a wet mold.**
 
-**Spares never cost an open order anything.** It's proved that casting ahead leaves alone every mold
-whose part an open order is short of, changes no order or piece, and only adds crisp castings, as
-the newest. It's proved that throwing out is free, removes just that shape's soft and blurred
-spares, and leaves the oldest castings, which the orders need. That each order then ships the same
-pieces, grade for grade, on the same day, is only tested, on generated games that are played out
-from each evening with and without levels and throwing out.
+- Proved: this holds on every day. Each casting dampens and wears a mold of its shape, and molds get
+  wet and dry at the rates in the help. A shape is poured for the orders until there's enough or all
+  its molds are wet, and no further.
+- Proved for one casting, but only tested over a whole day: a casting takes its mold's grade, and
+  wears a damp mold double.
+- Only tested: which copy is poured for an order, and where *damp*, *soft* and *blurred* begin.
 
-**Money.** It's proved that a piece is graded by its worst part, and that a shipment is paid by its
-pieces' grades and its buyer's standard, at half price if it's short. A full, crisp order gets just
-its agreed price, and any full one at least a quarter, rounded down. Cash changes only by that pay,
-by purchases and by selling molds, and is never negative. A purchase takes just its price and
-delivers what was bought, or changes nothing if it can't be had.
+**Nothing is cast ahead in a mold that's damp, wet or worn, or past its shape's level.**
 
-**A sale pays just what its button says, and takes just that one mold.** It's proved that a sale
-pays a fifth of the full price, or a tenth from 40 wear on, which is less than it costs to buy the
-mold again. It removes just that mold, and if that was its shape's last, the shape's level and the
-offers that use it. Nothing else changes. It's also proved that a sale is refused only for a shape's
-last mold, just when an open order or every product uses it, and that no move empties the catalog.
-That the button shows that price, sells that mold and gives the right reason is only tested.
+- Proved: this holds on every day, and each shape is poured until its spares reach its level or it
+  has no dry, crisp mold. The levels always fit in your one to six cupboards. Setting a level
+  changes just that level, or nothing if it doesn't fit.
+- Proved for one casting, but only tested over a whole day: which copy is poured for a spare.
+
+**Spares never cost an open order anything.**
+
+- Proved: casting ahead only adds crisp castings, and never uses a mold whose part an open order is
+  short of. Throwing out is free. It removes just that shape's soft and blurred spares, and leaves
+  the castings that the orders need.
+- Only tested: each open order ships the same pieces, grade for grade, on the same day, whatever
+  levels you set and whatever you throw out.
+
+**Cash changes only by shipments, purchases and sales, and is never negative.**
+
+- Proved: this holds for every move. A piece is graded by its worst part. A shipment is paid by its
+  pieces' grades and its buyer's standard, at half price if it's short. A full, crisp order gets
+  just its agreed price, and any full one at least a quarter of that, rounded down. A purchase takes
+  just its price and delivers what was bought, or changes nothing if it can't be had.
+- Only tested: what's for sale, what it costs, and the percentages that buyers pay for worn pieces.
+
+**A sale pays just what its button says, and takes just that one mold.**
+
+- Proved: a sale pays a fifth of the full price, or a tenth from 40 wear on. That's less than it
+  costs to buy the mold again. That mold goes, and a shape's last mold takes with it the shape's
+  level and the offers that use it. Nothing else changes. Any mold can be sold, except the last of a
+  shape that's used by an open order or by every product.
+- Only tested: the button shows that price, sells that mold and gives the right reason if it can't.
 
 **What's said beside a purchase or a sale is what then happens,** if you make it and only let the
-days pass. It's proved that each leaves the orders with just the forecast that was worked out for it
-beforehand. That there is such a forecast, that it comes true and that the lines report it rightly
-are only tested, on generated games that are played to the end with and without the move.
+days pass.
 
-The rest is only tested: the other choices between molds for the racks, what's for sale, what it
-costs, the buyers' percentages, renown and promotions, the ledger, the forecasts, that the game can
-be won, saving and undo, and what the page shows. A saved game is checked as it's read, and is set
-aside if its molds, orders and pieces disagree, or its levels don't fit. The proofs take the tables
-of shapes and forms as given. They cover calls that return, so they don't rule out a panic.
+- Proved: a forecast that's worked out for the move beforehand is the same as the orders' forecast
+  once you've made it.
+- Only tested: forecasts come true, and the lines beside a button appear and report them rightly.
+
+The rest is only tested: the other choices between molds for the racks, renown and promotions, the
+ledger, that the game can be won, saving and Undo. A saved game is checked as it's read, and is set
+aside if its molds, orders and pieces disagree, or its levels don't fit.
 
 ## Spares
 
