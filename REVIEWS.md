@@ -47,3 +47,50 @@ leaves enough parts for each order ahead taken alone, and not for all of them to
 copy, I set aside only the largest of their needs. The claims of casting.stet and workshop.stet were
 still proved, though an order jumped the line, and a test in deadlines.tests caught it. The
 committed code does set aside enough for them all.
+
+## 2027-01-08, at d1c13d9
+
+**No bug was found.** This second review looked where the one above didn't.
+
+### What was tried
+
+All of it was on the released page, in Chromium, and not on a real phone or with a screen reader.
+
+- Three games of 200 days, two of them won, and two overbooked from partway on. About 2,300 offers
+  had the right parts, size, price and fashion, and about 4,200 of the mold maker's cards gave the
+  right gain. Promotions, the tiles' counts and a ledger of over 100 shipments were right too. Each
+  of about 850 short shipments blamed a part that had run out, and whose molds were all wet.
+- Double clicks and taps on the other buttons, such as Remake, Buy a copy, Throw out, Give up, and a
+  Next day that brings a promotion. None fell through to a different button.
+- Storage that's blocked, cleared from another tab, or full and then freed. Leaving the page, playing
+  in another tab and coming back. Dialogs left open while another tab plays.
+- Sorting and paging the ledger, and undoing its last page. The catalog's filter. All 512 products
+  blurred and unfolded at a quarter of the speed, where a day takes a quarter of a second.
+- Dark mode, forced colors, a window of 320 by 256, Tab and Shift+Tab under the top bar, a held
+  Enter, keys with Ctrl or Alt, and that a sale's message is in a live region inside its dialog.
+
+### For the owner to decide
+
+The rules in README.md allow each of these, but each could cost a player something. Each example
+starts on day 1, with the five starting molds, dry and unworn.
+
+5. **Giving up an order can cut another's pay, with no warning.** Have 3 loose, blurred Ring feet.
+   Railway Canteen has ordered 3 jars by day 3, and The Grand Hotel 3 jars at $20 by day 6, forecast
+   at $60. Give up the first. The question names only half price and 3 renown, but the hotel now gets
+   the blurred feet, and pays $15. Should it say what happens to the other orders, as a sale does?
+6. **Worn leftovers can't be thrown out once an order counts on them.** Have the same 3 feet, and an
+   offer of 3 jars at $20 from The Grand Hotel, due in three days. Throw them out and then take it,
+   and it's forecast at $60. Take it first, and it's $15, and there's no Throw out button, though the
+   crisp mold could replace them in a day. The offer does say "$15 (3 blurred)", but not that
+   leftovers are the cause. Should it say so, or let you throw them out later?
+7. **An order that can't be finished takes a later one down with it.** Have orders for 6 jars by day
+   3 and 3 jars by day 4, at $10. Both say "2 short" and "too few Melon bodies", for $20 and $5.
+   Giving up the first gets the second its full $30, but nothing says so. The lines asked about in
+   question 5 would cover this too.
+
+### Too small to call bugs
+
+- A double click on "Buy a drying rack $70" buys two, for $210, and one on "Buy a cupboard $30" buys
+  two, for $90. Undo takes them back, but neither can be sold.
+- A promotion's dialog that's open while another tab starts over turns into "A garden shed!". A
+  product's dialog stays open after another tab sells one of its molds.
