@@ -123,6 +123,9 @@ aside if its molds, orders and pieces disagree, or its levels don't fit.
   the driest is poured, then the least worn, then the first bought.
 - A level isn't an order, so it gives a mold no claim on the racks.
 - Throwing out a shape's soft and blurred spares is one free move, and removes just those.
+- An offer counts the soft and blurred spares that you could throw out now, and couldn't once you'd
+  taken it, as in "Uses worn spares: 1 Ring foot, 2 Button lids". The shapes are in the order of the
+  product's parts, and each opens its dialog. With none, there's no line.
 - Spares never cost an open order anything. Whatever levels you set and whatever you throw out, if
   you then only let the days pass, each order ships the same pieces, grade for grade, on the same
   day. An order that you take later finds the molds as wet and worn as casting ahead has left them.
@@ -141,13 +144,21 @@ aside if its molds, orders and pieces disagree, or its levels don't fit.
 - A sale that would leave the catalog empty can't be made. A mold that can't be sold has its button
   disabled, with the reason beside it.
 
-Nothing is ever offered or on order without a mold for each of its parts. The request for selling
-didn't say what that means for a shape's only mold, so these two rules are open to the owner:
+Nothing is ever offered or on order without a mold for each of its parts. So for a shape's only
+mold:
 
 - It can't be sold while an open order uses its shape, even if all of those parts have been cast.
   You can wait for the order to ship, or give it up.
 - It can be sold while an offer uses its shape, and that offer is then withdrawn. The button says
   whose it is beforehand. Undo brings it back, and buying the shape again doesn't.
+
+## Giving up an order
+
+- You're asked first. The question names the buyer, and says that any pieces that are made go at
+  half price, and how much renown you may lose.
+- While another order is open, it also says whom giving up would leave short, whom it would rescue,
+  and what it would cost or earn your other orders, or else that their pay doesn't change. The order
+  that you give up isn't counted, and nor are offers.
 
 ## Where the brief was silent
 
