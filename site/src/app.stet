@@ -8,6 +8,7 @@ import ./views/bar
 import ./views/bench { Bench }
 import ./views/buyers { Buyers }
 import ./views/catalog { Catalog }
+import ./views/give_up_dialog { GiveUpDialog }
 import ./views/help { Help }
 import ./views/ledger { Ledger }
 import ./views/masthead { Masthead, Promotion }
@@ -103,6 +104,7 @@ view OpenRoom() {
 
 view Overlays() {
   <ShapeDialog game={session.game}/>
+  <GiveUpDialog/>
   if session.is_celebrating {
     <Promotion game={session.game} on.close={session.stop_celebrating()}/>
   }

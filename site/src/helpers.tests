@@ -30,13 +30,15 @@ pub fn lines_beside(tab: BrowserTab, button: Str) -> List<Text> {
   tab.texts(css("#{id} p"))
 }
 
-// Plays out a game without a move and with it, and tells how the orders really differ.
-pub fn what_then_happens(game: Game, after_move: Game) -> List<Text> {
-  if game.workshop.orders.is_empty() { return [] }
+// Plays out a game without a move and with it, and tells how the orders really differ, apart from
+// one that the move gave up.
+pub fn what_then_happens(game: Game, after_move: Game, given_up: Int? = none) -> List<Text> {
+  counted = play_out(game).filter(it => given_up != it.order.id)
+  if counted.is_empty() { return [] }
   shipped = play_out(after_move)
 
   var spoiled = List<Str>(), rescued = List<Str>(), gain = 0
-  for was in play_out(game) {
+  for was in counted {
     now = shipped.first_where(it => it.order.id == was.order.id) else panic("it was shipped")
     (buyer, wanted) = (was.order.buyer.title, was.order.quantity)
     if now.pieces.size < wanted == was.pieces.size and not spoiled.has(buyer) {
@@ -50,12 +52,13 @@ pub fn what_then_happens(game: Game, after_move: Game) -> List<Text> {
     gain += now.pay() - was.pay()
   }
 
+  orders = if given_up is none { "your orders" } else { "your other orders" }
   var lines = List<Text>()
   if not spoiled.is_empty() { lines.push("Leaves {spoiled.join(" and ")} short") }
   if not rescued.is_empty() { lines.push("Rescues {rescued.join(" and ")}") }
-  if gain < 0 { lines.push("Costs your orders ${(-gain).with_commas()}") }
-  if gain > 0 { lines.push("Earns your orders ${gain.with_commas()}") }
-  if lines.is_empty() { ["No change to your orders' pay"] } else { lines }
+  if gain < 0 { lines.push("Costs {orders} ${(-gain).with_commas()}") }
+  if gain > 0 { lines.push("Earns {orders} ${gain.with_commas()}") }
+  if lines.is_empty() { ["No change to {orders}' pay"] } else { lines }
 }
 
 pub fn inspect(tab: BrowserTab, shape: Shape) {

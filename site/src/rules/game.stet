@@ -109,6 +109,13 @@ pub fn Game.play(edit self, move: Move) {
     if old @forecast_without(at) is some(told) { told == forecast.shipments(@workshop, @day) }
   }
 
+  // So does giving up an order, for the others.
+  claim if move is :give_up(order_id) {
+    if old @forecast_giving_up(order_id) is some(told) {
+      told == forecast.shipments(@workshop, @day)
+    }
+  }
+
   // No move puts you out of business.
   claim every product: Product {
     if old @can_offer(product) {
@@ -157,6 +164,13 @@ fn Game.give_up(edit self, order_id: Int) {
   claim @has_given_up(old self, order_id)
 
   if @workshop.close(order_id, @day) is some(shipment) { @settle(shipment) }
+}
+
+// How the other orders would end after giving up just this one. It's none if no other is open.
+pub fn Game.forecast_giving_up(self, order_id: Int) -> List<Shipment>? {
+  var rest = copy @workshop
+  _ = rest.close(order_id, @day)
+  if rest.orders.is_empty() { none } else { forecast.shipments(rest, @day) }
 }
 
 // This is none if the thing isn't for sale. The first mold of a shape pays for its model, so

@@ -31,17 +31,17 @@ pub view BuyButton(purchase: Purchase, game: Game, on.buy, children: view()) {
   </div>
 }
 
-pub view Lines(effect: Effect) {
+pub view Lines(effect: Effect, orders: Str = "your orders") {
   if not effect.left_short.is_empty() {
     <p class="bad">"Leaves {words.buyers(effect.left_short)} short"</p>
   }
   if not effect.rescued.is_empty() { <p class="good">"Rescues {words.buyers(effect.rescued)}"</p> }
   if effect.gain < 0 {
-    <p class="caution">"Costs your orders {words.dollars(-effect.gain)}"</p>
+    <p class="caution">"Costs {orders} {words.dollars(-effect.gain)}"</p>
   } else if effect.gain > 0 {
-    <p class="good">"Earns your orders {words.dollars(effect.gain)}"</p>
+    <p class="good">"Earns {orders} {words.dollars(effect.gain)}"</p>
   } else if effect.left_short.is_empty() and effect.rescued.is_empty() {
-    <p class="neutral">"No change to your orders' pay"</p>
+    <p class="neutral">"No change to {orders}' pay"</p>
   }
 }
 

@@ -1,12 +1,12 @@
 // The orders, each as a board that fills up with its pieces.
 import icons { Icon }
-import widgets/dialog
 import ../art/glazes
 import ../rules/forecast
 import ../rules/game { Game }
 import ../rules/orders { Order, Shipment }
 import ../rules/stock { Piece }
 import ../session
+import ./give_up_dialog
 import ./help { Welcome }
 import ./outlook { Outlook }
 import ./pot { Pot, Silhouette }
@@ -45,7 +45,7 @@ view Open(order: Order, game: Game, expected: Shipment) {
         class="ghost icon small"
         aria-label="Give up {words.goods(order)}"
         data-tip="Give up"
-        on.click={give_up(order)}
+        on.click={give_up_dialog.ask(order)}
       >
         <Icon name={icons.x}/>
       </button>
@@ -53,22 +53,6 @@ view Open(order: Order, game: Game, expected: Shipment) {
     <Board order={order} pieces={game.workshop.stock.pieces_for(order.id)}/>
     <Outlook shipment={expected} today={game.day}/>
   </li>
-}
-
-action give_up(order: Order) {
-  skip if running
-
-  seen = copy session.game
-  detail = "The buyer takes any that are made at half price, and you lose up to {order.quantity - order.made} renown."
-  if await dialog.confirm(
-    "Give up {words.goods(order)}?",
-    detail: detail,
-    accept: "Give up",
-    decline: "Keep the order",
-    is_destructive: true,
-  ) {
-    if session.is_still(seen) { session.play(:give_up(order.id)) }
-  }
 }
 
 view Shipped(shipment: Shipment) {

@@ -1,0 +1,155 @@
+import json
+import test_tabs { BrowserTab, css, role }
+import ../helpers { day_and_cash, game_after, game_in, lines_beside, open, without_offers }
+import ../rules/evenings { Pick }
+import ../rules/molds { Grade }
+import ../rules/player
+import ../rules/samples { jar, jug, onion_jar, order, tea_set, with_loose }
+import ../rules/shapes { Shape }
+import ../rules/workshop { Workshop }
+
+with test_tabs
+
+// Asks about the order at this place in the line, and returns the question's title and what it says
+// of the other orders.
+fn ask_about(tab: BrowserTab, place: Int) -> List<Text> {
+  tab.click(css(".boards > :nth-child({place} of .open) header button"))
+  lines = lines_beside(tab, css("dialog"))
+  expect lines[0].starts_with("The buyer takes any that are made at half price, and you lose up to")
+  tab.texts(css("dialog h2")) + lines[1..]
+}
+
+fn confirm(tab: BrowserTab) { tab.click(role(:button, "Give up")) }
+
+fn forecasts(tab: BrowserTab) -> List<Text> { tab.texts(css(".open > p")) }
+
+fn paid_next_day(tab: BrowserTab) -> List<Text> {
+  tab.click("Next day")
+  tab.texts(css(".shipped > p"))
+}
+
+test "the question says that another order would get the worn parts" {
+  var workshop = with_loose(Workshop(tea_set), List.filled(3, (Shape.ring, Grade.blurred)))
+  workshop.take_on(order(1, jar, 3, due: 3, buyer: :canteen))
+  workshop.take_on(Order { ..order(2, jar, 3, due: 6, buyer: :hotel), price: 20 })
+  tab = open(without_offers(game_in(workshop)))
+  expect forecasts(tab)[1].ends_with("for $60")
+  expect ask_about(tab, 2)
+    == ["Give up 3 Melon jars for The Grand Hotel?", "No change to your other orders' pay"]
+  tab.click("Keep the order")
+  expect ask_about(tab, 1)
+    == ["Give up 3 Melon jars for Railway Canteen?", "Costs your other orders $45"]
+  confirm(tab)
+  expect paid_next_day(tab) == ["Paid $15 (3 blurred) · +0 renown"]
+  expect day_and_cash(tab) == "2 $145"
+}
+
+test "the question says whom it would rescue, and nothing of other orders once there are none" {
+  var workshop = Workshop(tea_set)
+  workshop.take_on(order(1, jar, 6, due: 3))
+  workshop.take_on(order(2, jar, 3, due: 4, buyer: :canteen))
+  tab = open(without_offers(game_in(workshop)))
+  expect forecasts(tab)
+    == ["2 short, for $20: too few Melon bodies", "2 short, for $5: too few Melon bodies"]
+  expect ask_about(tab, 1) == [
+    "Give up 6 Melon jars for Willow Tea Rooms?",
+    "Rescues Railway Canteen",
+    "Earns your other orders $25",
+  ]
+  confirm(tab)
+  expect ask_about(tab, 1) == ["Give up 3 Melon jars for Railway Canteen?"]
+  tab.click("Keep the order")
+  expect paid_next_day(tab) == ["Paid $30 · +3 renown"]
+}
+
+fn three_orders_and_a_rack() -> Game {
+  var workshop = Workshop(tea_set + [Shape.onion])
+  workshop.add_rack()
+  workshop.take_on(order(1, onion_jar, 5, due: 2, buyer: :fairground))
+  workshop.take_on(order(2, jar, 6, due: 3))
+  workshop.take_on(order(3, jug, 4, due: 4, buyer: :canteen))
+  without_offers(game_in(workshop))
+}
+
+test "giving up can rescue one order and leave another short, and the question says both" {
+  tab = open(three_orders_and_a_rack())
+  expect forecasts(tab).map(it => it.cut('$').1?.first_bytes(2)) == ["15", "25", "40"]
+  expect ask_about(tab, 1) == [
+    "Give up 5 Onion jars for Pier Fairground?",
+    "Leaves Railway Canteen short",
+    "Rescues Willow Tea Rooms",
+    "Earns your other orders $10",
+  ]
+  confirm(tab)
+  expect paid_next_day(tab).is_empty()
+  expect paid_next_day(tab) == ["Paid $60 · +6 renown"]
+  expect paid_next_day(tab) == ["Paid $15 · −1 renown"]
+}
+
+test "the question doesn't count an offer that giving up would help" {
+  tab = open(game_after([:accept(4)]))
+  expect tab.count(css(".offer .bad")) == 1
+  expect ask_about(tab, 1) == ["Give up 4 Melon jars for Pier Fairground?"]
+}
+
+test "by keyboard, the order is kept unless Give up is chosen, and the focus stays close by" {
+  tab = open(game_after([:accept(4), :accept(5)]))
+  for key in ["enter", "escape"] {
+    tab.press_in("Give up 4 Melon jars", "enter")
+    expect tab.is_focused("Keep the order")
+    tab.press(key)
+    expect tab.count(css(".open")) == 2 and tab.is_focused("Give up 4 Melon jars")
+  }
+
+  for key in ["enter", "tab", "enter"] { tab.press(key) }
+  expect tab.count(css(".open")) == 1 and tab.is_focused(css("section:has(.boards)"))
+}
+
+test "an order isn't given up once another tab has made the question's figures wrong" {
+  tab = open(game_after([:accept(4), :accept(5)]))
+  expect ask_about(tab, 1).has("Rescues Willow Tea Rooms")
+  newer = json.encode(game_after([:accept(4), :accept(5), :buy(:rack)]))
+  tab.store(:local, "game", newer, is_heard: each(true, false))
+  confirm(tab)
+  expect tab.stored(:local, "game") == newer
+  expect ask_about(tab, 1)[1..] == ["No change to your other orders' pay"]
+}
+
+test "the question fits a phone" {
+  tab = open(three_orders_and_a_rack())
+  tab.resize(320, 640)
+  _ = ask_about(tab, 1)
+  box = tab.bounding_box(css("dialog"))
+  expect box.x >= 0.0 and box.x + box.width <= 320.0
+  expect not tab.overflows_horizontally(css("dialog"))
+}
+
+type Day = Int where 1 <= it <= 14
+
+// Careful play gathers racks, shapes and wear. Then the player takes every offer.
+test "in any game, what's said before giving up is what then happens to the other orders" (
+  seed: u16,
+  day: Day,
+  waits_a_day: Bool,
+  pick: Pick,
+) {
+  set_time_limit(120s)
+  var game = player.played(seed, day)
+  if waits_a_day {
+    for offer in copy game.offers { game.play(:accept(offer.id)) }
+    game.play(:next_day)
+  }
+
+  for offer in copy game.offers { game.play(:accept(offer.id)) }
+  at = pick % game.workshop.orders.size
+  chosen = game.workshop.orders[at]
+  tab = open(game)
+  said = ask_about(tab, at + 1)
+  confirm(tab)
+
+  var after = copy game
+  after.play(:give_up(chosen.id))
+  expect tab.stored(:local, "game") == json.encode(after)
+  expect said[0].ends_with(" for {chosen.buyer.title}?")
+  expect said[1..] == helpers.what_then_happens(game, after, given_up: chosen.id)
+}
