@@ -1,6 +1,6 @@
 import test_tabs { BrowserTab, css }
 import ../helpers {
-  game_after, game_in, game_with_money, game_with_wear, inspect, lines_beside, open,
+  day_and_cash, game_after, game_in, game_with_money, game_with_wear, inspect, lines_beside, open,
 }
 import ../rules/evenings { Pick }
 import ../rules/orders { Buyer }
@@ -126,6 +126,16 @@ test "on any screen, each button's lines are right below it, clear of the other 
   }
 
   expect not tab.overflows_horizontally(css("html, {place}"))
+}
+
+test "a double click buys one rack or cupboard, and a separate click buys the next" {
+  tab = open(game_with_money(500))
+  tab.double_click("Buy a drying rack $70")
+  expect day_and_cash(tab) == "1 $430" and tab.has_text(css(".racks"), "1 rack, ")
+  tab.double_click("Buy a cupboard $30")
+  expect day_and_cash(tab) == "1 $400" and tab.is_visible("0 of 48 cupboard places")
+  tab.click("Buy a drying rack $140")
+  expect day_and_cash(tab) == "1 $260" and tab.has_text(css(".racks"), "2 racks, ")
 }
 
 // Buys the thing, however little cash there is, and tells what then really happens to the orders.
