@@ -1,4 +1,5 @@
-import test_tabs { BrowserTab, css }
+import json
+import test_tabs { BrowserTab, css, wait }
 import ../helpers {
   day_and_cash, game_after, game_in, game_with_money, game_with_wear, inspect, lines_beside, open,
 }
@@ -136,6 +137,55 @@ test "a double click buys one rack or cupboard, and a separate click buys the ne
   expect day_and_cash(tab) == "1 $400" and tab.is_visible("0 of 48 cupboard places")
   tab.click("Buy a drying rack $140")
   expect day_and_cash(tab) == "1 $260" and tab.has_text(css(".racks"), "2 racks, ")
+}
+
+// Taps one point of the screen twice, whatever is there by the second time.
+fn double_tap(tab: BrowserTab, button: Str) {
+  tab.hover(button)
+  box = tab.bounding_box(button)
+  (x, y) = (box.x + box.width / 2.0, box.y + box.height / 2.0)
+  in_sight = css(if tab.count(css("dialog")) > 0 { "dialog" } else { ".bar" })
+  for _ in 0..2 {
+    origin = tab.bounding_box(in_sight)
+    tab.finger_down(in_sight, x - origin.x, y - origin.y)
+    tab.finger_up()
+    wait(200ms)
+  }
+}
+
+// The buttons are found by their prices, so this also tries any that's added later. The mold
+// maker's cards are all alike, so only the feet are tried.
+test "a double click or tap on any button with a price does just what one click does" {
+  set_time_limit(120s)
+  by_finger = each(false, true)
+  (opener, place) = each(
+    ("Workshop", "main"),
+    ("Mold maker", "[aria-label=Feet]"),
+    (css(".mold:has(.melon-part)"), "dialog"),
+  )
+  game = game_with_money(9000, game: jars_from_a_soft_body(5))
+  tab = open(game)
+
+  // In a short window a dialog keeps its height, so its buttons stay under the pointer.
+  tab.resize(1280, 480)
+  tab.click(opener)
+  labels = tab.texts(css("{place} button:enabled")).filter(label => label.has('$'))
+  expect labels.size >= 3
+
+  for label in labels {
+    button = css("{place} button", text: label)
+    tab.click(button)
+    (cash, once) = (day_and_cash(tab), tab.stored(:local, "game"))
+    expect once != json.encode(game)
+    tab.store(:local, "game", json.encode(game))
+    wait(1s)
+
+    if by_finger { double_tap(tab, button) } else { tab.double_click(button) }
+    expect "{label}: {day_and_cash(tab)}" == "{label}: {cash}"
+    expect tab.stored(:local, "game") == once
+    tab.store(:local, "game", json.encode(game))
+    wait(1s)
+  }
 }
 
 // Buys the thing, however little cash there is, and tells what then really happens to the orders.
