@@ -171,6 +171,9 @@ mold:
   counting on. While any order is open, each of those buttons says whom it would leave short, whom
   it would rescue and how it would change the orders' total pay, even if you can't afford it. Its
   own price isn't counted, and nor are offers that you haven't taken.
+- A double click or tap on a button that spends money buys once. Separate clicks each buy one, and
+  so does each Enter. The focus stays on the button, or on its frame. Every click on **Next day**
+  counts.
 - A mold is *wet* at six drops. A *damp* one is still poured, and wears twice as fast.
 - The racks take molds that have more than two drops. Those that the earliest order is short of go
   first, starting with the one that has the most water to soak up for it, in whole drops for each

@@ -6,18 +6,26 @@ import ./words
 // Shows the price after its label, and below it what the purchase would do to the open orders.
 // Nothing is drawn if the thing isn't for sale.
 pub view BuyButton(purchase: Purchase, game: Game, on.buy, children: view()) {
+  // The page drops the rest of a double click or tap if it lands on another control, so each click
+  // puts a new button in this one's place, and leaves the focus on the frame. Enter keeps the
+  // button, unless it's then disabled, which would lose the focus.
+  var clicks = 0
   live effect = game.forecast_with(purchase).map(after => forecast.effect(session.forecasts, after))
 
   cost = game.cost(purchase) else return
   id = id_of(purchase)
 
-  <div class="purchase" class.explained={@effect is not none}>
+  <div class="purchase" tabindex="-1" class.explained={@effect is not none}>
     <button
+      key={(@clicks, game.can_buy(purchase))}
       type="button"
       class="small"
       disabled={not game.can_buy(purchase)}
       aria-describedby={@effect.map(_ => id)}
       on.click={
+        // A double click may be slower than the half second that the page allows for.
+        if event.click_count > 1 { return }
+        if event.click_count == 1 { @clicks += 1 }
         if not session.is_still(game) { return }
         on.buy()
         session.play(:buy(purchase))

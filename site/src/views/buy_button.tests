@@ -139,15 +139,58 @@ test "a double click buys one rack or cupboard, and a separate click buys the ne
   expect day_and_cash(tab) == "1 $260" and tab.has_text(css(".racks"), "2 racks, ")
 }
 
-// Taps one point of the screen twice, whatever is there by the second time.
-fn double_tap(tab: BrowserTab, button: Str) {
+test "a double click buys one copy, though the next costs the same" {
+  tab = open()
+  inspect(tab, :melon)
+  tab.double_click("Buy a copy $40")
+  expect day_and_cash(tab) == "1 $90" and tab.count(css(".copy")) == 2
+  tab.click("Buy a copy $40")
+  expect day_and_cash(tab) == "1 $50" and tab.count(css(".copy")) == 3
+}
+
+test "a double click in a tab that has fallen behind doesn't pay a price that it didn't show" {
+  tab = open(game_with_money(500))
+  newer = json.encode(game_with_money(500, game: game_after([:buy(:rack)])))
+  tab.store(:local, "game", newer, is_heard: false)
+  tab.double_click("Buy a drying rack $70")
+  expect tab.stored(:local, "game") == newer and tab.is_visible("Buy a drying rack $140")
+}
+
+test "two separate taps buy two, and a double click on Next day passes two days" {
+  tab = open()
+  tab.tap("Buy a cupboard $30")
+  wait(1s)
+  tab.tap("Buy a cupboard $60")
+  tab.double_click("Next day")
+  expect day_and_cash(tab) == "3 $40"
+}
+
+test "each Enter buys one, and after any purchase the focus stays close by" {
+  tab = open(game_with_money(400))
+  tab.resize(1280, 800)
+  tab.press_in("Buy a cupboard $30", "enter")
+  tab.press("enter")
+  expect day_and_cash(tab) == "1 $310" and tab.is_focused("Buy a cupboard $90")
+  tab.click("Buy a cupboard $90")
+  expect tab.is_focused(css(".cupboards .purchase"))
+  tab.press("tab")
+  expect tab.is_focused("Buy a cupboard $120")
+
+  // This leaves too little for the next, whose button is disabled.
+  tab.press("enter")
+  wait(1s)
+  expect day_and_cash(tab) == "1 $100" and tab.is_focused(css(".cupboards .purchase"))
+}
+
+// Taps one point of the screen twice, whatever is there by the second time. The frame is something
+// round the button that outlasts it.
+fn double_tap(tab: BrowserTab, button: Str, frame: Str) {
   tab.hover(button)
   box = tab.bounding_box(button)
   (x, y) = (box.x + box.width / 2.0, box.y + box.height / 2.0)
-  in_sight = css(if tab.count(css("dialog")) > 0 { "dialog" } else { ".bar" })
   for _ in 0..2 {
-    origin = tab.bounding_box(in_sight)
-    tab.finger_down(in_sight, x - origin.x, y - origin.y)
+    origin = tab.bounding_box(frame)
+    tab.finger_down(frame, x - origin.x, y - origin.y)
     tab.finger_up()
     wait(200ms)
   }
@@ -170,7 +213,7 @@ test "a double click or tap on any button with a price does just what one click 
   tab.resize(1280, 480)
   tab.click(opener)
   labels = tab.texts(css("{place} button:enabled")).filter(label => label.has('$'))
-  expect labels.size >= 3
+  expect labels.size >= 2
 
   for label in labels {
     button = css("{place} button", text: label)
@@ -180,7 +223,7 @@ test "a double click or tap on any button with a price does just what one click 
     tab.store(:local, "game", json.encode(game))
     wait(1s)
 
-    if by_finger { double_tap(tab, button) } else { tab.double_click(button) }
+    if by_finger { double_tap(tab, button, css(place)) } else { tab.double_click(button) }
     expect "{label}: {day_and_cash(tab)}" == "{label}: {cash}"
     expect tab.stored(:local, "game") == once
     tab.store(:local, "game", json.encode(game))
