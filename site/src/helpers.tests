@@ -1,6 +1,7 @@
 import json
 import test_tabs { BrowserTab, css, open_tab }
 import ./rules/game { Game, Move }
+import ./rules/orders { Order }
 import ./rules/player { play_out }
 import ./rules/shapes { Shape }
 import ./rules/workshop { Workshop }
@@ -82,10 +83,13 @@ pub fn game_with_money(money: Int, game: Game = game_after([])) -> Game {
   json.try_decode<Game>(saved) else panic("money breaks no rule")
 }
 
-pub fn without_offers(game: Game) -> Game {
-  saved = json.encode(game).replace(`"offers":` + json.encode(game.offers), `"offers":[]`)
-  json.try_decode<Game>(saved) else panic("an evening needs no offers")
+pub fn with_offers(game: Game, offers: List<Order>) -> Game {
+  field = `"offers":`
+  saved = json.encode(game).replace(field + json.encode(game.offers), field + json.encode(offers))
+  json.try_decode<Game>(saved) else panic("the offers don't suit the evening")
 }
+
+pub fn without_offers(game: Game) -> Game { with_offers(game, []) }
 
 // The first evening, in this workshop. Its orders need ids under 4, which no offer has.
 pub fn game_in(workshop: Workshop) -> Game {

@@ -21,7 +21,7 @@ const wares: List<Product> = [jar, onion_jar, urn, jug, Product { ..jug, body: :
 
 pub fn first_workshop() -> Workshop { Workshop(tea_set + [Shape.onion]) }
 
-fn Wish.order(self, id: Int, day: Int) -> Order {
+pub fn Wish.order(self, id: Int, day: Int) -> Order {
   order(id, wares[@product % wares.size], @quantity, due: day + @days)
 }
 

@@ -1,6 +1,8 @@
 // What will become of the order book if nothing more is bought or taken on. The workshop has no
 // luck in it, so a forecast just runs a copy of it forward.
 import ./orders { Order, Shipment }
+import ./products { Product }
+import ./shapes { Shape }
 import ./workshop { Workshop }
 
 pub fn shipments(workshop: Workshop, today: Int) -> List<Shipment> {
@@ -30,8 +32,14 @@ pub fn effect(before: [Shipment], after: [Shipment]) -> Effect {
 }
 
 // How an offer would end, the orders that would go out short because of it, and how much less all
-// the other orders would be paid.
-pub data Prospect { shipment: Shipment, crowded_out: List<Order>, lost_pay: Int }
+// the other orders would be paid. `worn_spares` counts, by shape, those that could no longer be
+// thrown out once it was taken.
+pub data Prospect {
+  shipment: Shipment,
+  crowded_out: List<Order>,
+  lost_pay: Int,
+  worn_spares: List<(Shape, Int)>,
+}
 
 pub fn prospect(workshop: Workshop, offer: Order, today: Int) -> Prospect {
   proved require offer.product.can_be_made(workshop.shapes) and workshop.is_new(offer)
@@ -44,7 +52,16 @@ pub fn prospect(workshop: Workshop, offer: Order, today: Int) -> Prospect {
     shipment: outcome(after, offer),
     crowded_out: others.left_short,
     lost_pay: -others.gain,
+    worn_spares: worn_spares_used(offer.product, workshop, busier),
   }
+}
+
+// These are in the order of the product's parts. A pair of handles is one shape.
+fn worn_spares_used(product: Product, before: Workshop, after: Workshop) -> List<(Shape, Int)> {
+  Set.of(product.parts()).keys().filter_map(shape => {
+    used = before.worn_spares(shape).size - after.worn_spares(shape).size
+    if used > 0 { some((shape, used)) } else { none }
+  })
 }
 
 pub fn outcome(shipped: [Shipment], order: Order) -> Shipment {

@@ -9,6 +9,7 @@ import ../rules/shapes { Shape }
 import ../session
 import ./outlook { Outlook }
 import ./pot { PartPicture, Pot, wear_of }
+import ./shape_dialog
 import ./words
 
 pub view Buyers(game: Game) {
@@ -86,6 +87,7 @@ view Offer(offer: Order, game: Game) {
 view Prospect(prospect: forecast.Prospect, today: Int) {
   <div class="outlook">
     <Outlook shipment={prospect.shipment} today={today}/>
+    if not prospect.worn_spares.is_empty() { <WornSpares counts={prospect.worn_spares}/> }
     if not prospect.crowded_out.is_empty() {
       <p class="bad">"Leaves {words.buyers(prospect.crowded_out)} short"</p>
     }
@@ -93,4 +95,18 @@ view Prospect(prospect: forecast.Prospect, today: Int) {
       <p class="caution">"Costs your other orders {words.dollars(prospect.lost_pay)}"</p>
     }
   </div>
+}
+
+// Each shape leads to its dialog, where they can still be thrown out.
+view WornSpares(counts: [(Shape, Int)]) {
+  <p class="remark caution">
+    "Uses worn spares: "
+    for at, (shape, count) in counts key shape {
+      if at > 0 { ", " }
+      "{count} "
+      <button class="link" on.click={shape_dialog.inspect(shape)}>
+        if count == 1 { {shape.title()} } else { {words.plural(shape)} }
+      </button>
+    }
+  </p>
 }

@@ -1,6 +1,9 @@
-import test_tabs { css, wait }
-import ../helpers { open, take_jars, take_teapots }
+import test_tabs { BrowserTab, css, wait }
+import ../helpers { game_in, open, take_jars, take_teapots, with_offers }
+import ../rules/molds { Grade }
 import ../rules/player
+import ../rules/samples { jar, jug, order, tea_set, urn, with_loose }
+import ../rules/workshop { Workshop }
 
 with test_tabs
 
@@ -71,4 +74,51 @@ test "an offer warns that it would leave another order the worn parts" {
 test "an offer is drawn with the wear of its molds" {
   tab = open(helpers.game_with_wear([(:swan, 80)]))
   expect tab.count(css(".offer .blurred")) == 1 and tab.count(css(".offer .swan-part.blurred")) == 1
+}
+
+fn offered_with_loose(parts: [(Shape, Grade)], offers: List<Order>) -> Game {
+  with_offers(game_in(with_loose(Workshop(tea_set), parts)), offers)
+}
+
+fn hotel_jars(quantity: Size) -> Order {
+  Order { ..order(4, jar, quantity, due: 4, buyer: :hotel), price: 20 }
+}
+
+fn spares_lines(tab: BrowserTab) -> List<Text> {
+  tab.texts(css(".outlook p")).filter(line => line.starts_with("Uses"))
+}
+
+test "an offer names the worn spares that would spoil it, and leads to where they're thrown out" {
+  tab = open(offered_with_loose(List.filled(3, (Shape.ring, Grade.blurred)), [hotel_jars(3)]))
+  expect tab.texts(css(".outlook p"))
+    == ["Ready tomorrow, for $15 (3 blurred)", "Uses worn spares: 3 Ring feet"]
+  tab.click("Ring feet")
+  expect tab.texts(css("dialog h2")) == ["Ring foot"]
+  tab.click("Throw out 3 worn spares")
+  tab.click("Close")
+  expect tab.texts(css(".outlook p")) == ["Ready tomorrow, for $60"]
+  expect tab.is_focused(css("aside"))
+}
+
+test "an offer counts just the worn spares that it would get, after the open orders" {
+  parts: List<(Shape, Grade)> = [
+    (:button, :soft), (:button, :blurred), (:ring, :crisp), (:ring, :soft), (:ring, :blurred),
+  ]
+  tab = open(offered_with_loose(parts, [hotel_jars(2), order(5, jug, 1, due: 4)]))
+  expect spares_lines(tab) == ["Uses worn spares: 1 Ring foot, 2 Button lids"]
+  expect tab.count(css(".offer:first-child .link")) == 2
+  tab.click("Button lids")
+  expect tab.texts(css("dialog h2")) == ["Button lid"]
+  tab.click("Close")
+  tab.click("Take order from The Grand Hotel")
+  expect spares_lines(tab) == ["Uses worn spares: 1 Ring foot"]
+}
+
+test "a pair of handles is named once, and a long line of worn spares fits a phone" {
+  parts = [Shape.ear, :button, :ring, :melon].flat_map(it => List.filled(5, (it, Grade.soft)))
+  tab = open(offered_with_loose(parts, [order(4, urn, 2)]))
+  expect spares_lines(tab)
+    == ["Uses worn spares: 2 Melon bodies, 2 Ring feet, 2 Button lids, 4 Ear handles"]
+  tab.resize(320, 640)
+  expect not tab.overflows_horizontally(css("html, .offer"))
 }
