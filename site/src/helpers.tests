@@ -3,6 +3,7 @@ import test_tabs { BrowserTab, css, open_tab }
 import ./rules/game { Game, Move }
 import ./rules/orders { Order }
 import ./rules/player { play_out }
+import ./rules/samples
 import ./rules/shapes { Shape }
 import ./rules/workshop { Workshop }
 
@@ -81,6 +82,17 @@ pub fn game_with_wear(wear: [(Shape, Int)], game: Game = game_after([])) -> Game
 pub fn game_with_money(money: Int, game: Game = game_after([])) -> Game {
   saved = json.encode(game).replace(`"money":` + "{game.money}", `"money":` + "{money}")
   json.try_decode<Game>(saved) else panic("money breaks no rule")
+}
+
+// A garden shed with 14 products and the renown for a shop, which the next day's work will make it.
+pub fn on_the_eve_of_a_shop() -> Game {
+  game = without_offers(game_in(Workshop(samples.tea_set + [Shape.onion, Shape.trumpet])))
+  saved = json.encode(game).replace(`"renown":0`, `"renown":20`)
+  json.try_decode<Game>(saved) else panic("renown breaks no rule")
+}
+
+pub fn start_over(tab: BrowserTab) {
+  for button in ["How to play", "Start over…", "Start again"] { tab.click(button) }
 }
 
 pub fn with_offers(game: Game, offers: List<Order>) -> Game {

@@ -53,7 +53,7 @@ test "Undo takes back just this tab's own steps, since another tab last played" 
       }
       :start_over => {
         own_steps.push(expected)
-        for button in ["How to play", "Start over…", "Start again"] { tab.click(button) }
+        helpers.start_over(tab)
         expected = Game(saved_game(tab).seed)
       }
       :play_elsewhere(is_heard) => {

@@ -40,6 +40,19 @@ test "a product opens to show its parts and their prices" {
   expect tab.attribute(lid, "transform")?.ends_with(" -98.00)") == true
 }
 
+test "a product's dialog closes when another tab sells one of its molds, and stays closed" {
+  first = helpers.open(helpers.on_the_eve_of_a_shop())
+  first.click("Catalog")
+  first.click(css(".plate:last-child .product:has(.melon-part)"))
+  expect first.texts(css("dialog h2")) == ["Melon amphora"]
+  second = open_tab("/")
+  helpers.inspect(second, :trumpet)
+  second.click("Sell $12")
+  expect first.texts(css("dialog h2")) == []
+  second.click("Undo")
+  expect first.is_visible("14 products") and first.count(css("dialog")) == 0
+}
+
 test "a long plate unfolds to draw every combination" {
   var game = helpers.game_with_money(5000)
   for shape in [Shape.onion, :pedestal, :bamboo, :spire, :rope] { game.play(:buy(:mold(shape))) }

@@ -1,4 +1,4 @@
-import test_tabs { css }
+import test_tabs { css, open_tab }
 import ../helpers { game_after, open }
 import ../rules/game { Game }
 import ../rules/player
@@ -31,6 +31,17 @@ test "a promotion is announced once, and adds a building" {
   tab.click("Back to work")
   tab.click("Next day")
   expect not tab.is_visible("A back-street shop!") and tab.count(css(".built")) == 2
+}
+
+test "a promotion closes when another tab starts over, and stays closed" {
+  first = open(helpers.on_the_eve_of_a_shop())
+  first.click("Next day")
+  expect first.texts(css("dialog h2")) == ["A back-street shop!"]
+  second = open_tab("/")
+  helpers.start_over(second)
+  expect first.texts(css("dialog h2")) == []
+  second.click("Undo")
+  expect first.texts(css("#rank b")) == ["Back-street shop"] and first.count(css("dialog")) == 0
 }
 
 test "the game can be won, and goes on afterward" {
