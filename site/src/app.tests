@@ -1,6 +1,8 @@
 import json
 import test_tabs { css, open_tab }
 import ./helpers { day_and_cash, open, take_teapots }
+import ./rules/evenings { Pick }
+import ./rules/game { Game }
 import ./rules/player
 import ./rules/samples
 
@@ -40,6 +42,60 @@ test "a tab that slept through another's moves can't undo them" {
   tab.store(:local, "game", json.encode(later), is_heard: false)
   tab.click("Undo")
   expect day_and_cash(tab) == "4 $202" and tab.is_disabled("Undo")
+}
+
+// Each dialog that shows a part of the game.
+table Subject | title: Str {
+  promotion   | "A back-street shop!"
+  product     | "Melon amphora"
+  shape       | "Trumpet neck"
+}
+
+fn Subject.is_in(self, game: Game) -> Bool {
+  match self {
+    :promotion => game.rank == :shop
+    :product => game.catalog().has(samples.amphora)
+    :shape => game.workshop.shapes.has(:trumpet)
+  }
+}
+
+type OtherTab = sell(Pick) | buy_neck | next_day | start_over | reach_next_rank | undo_all
+
+test "whatever another tab does, a dialog stays just as long as what it shows" (
+  subject: Subject,
+  steps: [OtherTab; 4],
+) {
+  set_time_limit(120s)
+  var game = helpers.on_the_eve_of_a_shop()
+  tab = open(game)
+  tab.click("Next day")
+  game.play(:next_day)
+  if subject != :promotion { tab.click("Back to work") }
+  if subject == :shape { helpers.inspect(tab, :trumpet) }
+  if subject == :product {
+    tab.click("Catalog")
+    tab.click(css(".plate:last-child .product:has(.melon-part)"))
+  }
+
+  first = copy game
+  var has_lasted = true
+  for step in steps {
+    match step {
+      :sell(pick) => game.play(:sell(pick % game.workshop.molds.size))
+      :buy_neck => game.play(:buy(:mold(:trumpet)))
+      :next_day => game.play(:next_day)
+      :start_over => game = Game(1)
+      :reach_next_rank => {
+        saved = json.encode(game).replace(`"rank":"shop"`, `"rank":"pottery"`)
+        game = json.try_decode<Game>(saved) else panic("a rank breaks no rule")
+      }
+      :undo_all => game = copy first
+    }
+
+    tab.store(:local, "game", json.encode(game))
+    has_lasted = has_lasted and subject.is_in(game)
+    expect tab.texts(css("dialog h2")) == if has_lasted { [subject.title] } else { [] }
+  }
 }
 
 test "the welcome goes once an order is taken" {
