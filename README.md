@@ -190,7 +190,10 @@ mold:
 - A level is typed in digits, and is set when you press Enter or **Set level**. Undo brings back
   spares that were thrown out, since it brings back the whole game.
 - A sale isn't confirmed first, since it can be undone, and it isn't in the ledger, which lists
-  shipments. A shape's dialog also closes if its last mold goes in another tab.
+  shipments.
+- A dialog closes when what it shows goes in another tab: a shape's with its last mold, a product's
+  when it leaves the catalog, and a promotion's when the game no longer has that rank. None opens
+  again by itself. The question about giving up stays, but gives up nothing if the game has changed.
 - The fashions stand above the offers, so on a short screen it's the last offer that you scroll to.
 - A board shows every pot whole, and at least 44 pixels wide, on as many shelves as that takes.
 - Molds never break, and there's no debt, so a game can't be lost.

@@ -17,6 +17,14 @@ pub view Catalog(game: Game) {
   // An undo can take away the mold that was chosen.
   live part = game.workshop.shapes.first_where(shape => @chosen == shape)
   live shown = session.catalog.filter(product => product.uses(@part else return true) > 0)
+  live viewed = session.catalog.first_where(product => @opened == product)
+
+  // The dialog goes with its product, in any tab, and Undo doesn't open it again.
+  task close_when_gone {
+    run while @opened != @viewed
+
+    @opened = none
+  }
 
   <div class="heading">
     <h2>{@shown.size.with_noun("product", "products")}</h2>
@@ -35,7 +43,7 @@ pub view Catalog(game: Game) {
   if @shown.is_empty() {
     <p>"This mold needs others to go with it. The mold maker has them."</p>
   }
-  if @opened is some(product) {
+  if @viewed is some(product) {
     <ProductDialog product={product} molds={game.workshop.molds} on.close={@opened = none}/>
   }
 }
