@@ -8,6 +8,7 @@ h3 { display: flex; justify-content: space-between; gap: 0.5rem }
 .tags { display: flex; gap: 0.3rem }
 footer { grid-column: 1 / -1; display: flex; align-items: center; gap: 0.5rem; padding-top: 0.45rem; border-top: 1px dashed var(--rule) }
 .outlook { flex: 1; font-size: 0.82rem; line-height: 1.3 }
+.counted { white-space: nowrap }
 
 /* These come first, so that no number of offers pushes them off the screen. */
 .fashions { display: grid; grid-template-columns: 1fr 1fr; gap: 0.2rem 0.5rem; margin-bottom: 0.4rem; padding: 0.5rem 0.75rem; background: #ecdfc8; border-radius: var(--radius); font-size: 0.85rem }

@@ -103,10 +103,12 @@ view WornSpares(counts: [(Shape, Int)]) {
     "Uses worn spares: "
     for at, (shape, count) in counts key shape {
       if at > 0 { ", " }
-      "{count} "
-      <button class="link" on.click={shape_dialog.inspect(shape)}>
-        if count == 1 { {shape.title()} } else { {words.plural(shape)} }
-      </button>
+      <span class="counted">
+        "{count} "
+        <button class="link" on.click={shape_dialog.inspect(shape)}>
+          if count == 1 { {shape.title()} } else { {words.plural(shape)} }
+        </button>
+      </span>
     }
   </p>
 }
