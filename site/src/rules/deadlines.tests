@@ -5,6 +5,7 @@ import ./forecast
 import ./molds { Grade }
 import ./orders { Order, Shipment }
 import ./samples { jar, onion_jar, order, tea_set }
+import ./shapes { Shape }
 import ./workshop { Workshop }
 
 // The molds start out worn, so that castings of one shape soon differ in grade.
@@ -73,6 +74,24 @@ test "an urgent order waits for a mold that was wetted before it came" {
   busy.take_on(urgent)
   expect busy.work(3).map(it => it.order) == [Order { ..urgent, made: 1 }]
   expect busy.orders.map(it => it.made) == [3]
+}
+
+// Three feet and lids would do for either of the orders ahead, but they need four between them.
+test "a later order waits until there are enough parts for all the orders ahead, together" {
+  var workshop = first_workshop()
+  for taken in [
+    order(1, jar, 5, due: 6),
+    order(2, jar, 2, due: 7),
+    order(3, onion_jar, 1, due: 8),
+  ] {
+    workshop.take_on(taken)
+  }
+
+  expect workshop.work(2).is_empty() and workshop.orders.map(it => it.made) == [3, 0, 0]
+  expect [Shape.ring, :button, :onion].map(it => workshop.stock.count(it)) == [3, 3, 1]
+  expect workshop.stock.loose.size == 7
+  expect forecast.shipments(workshop, 2).map(it => (it.order.id, it.day, it.is_full()))
+    == [(3, 3, true), (1, 4, true), (2, 6, true)]
 }
 
 test "a later order doesn't take the last crisp parts from an earlier one" {
