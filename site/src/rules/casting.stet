@@ -77,10 +77,11 @@ pub spec fn is_held_up(order: Order, earlier: [Order], stock: Stock) -> Bool {
   }
 }
 
-// Whether the stock holds all that the waiting order needs of each part that the other uses.
-pub spec fn has_shared_parts(waiting: Order, other: Order, stock: Stock) -> Bool {
+// Whether the stock holds all that the waiting orders need together, of each part that the other
+// uses.
+pub spec fn has_shared_parts(waiting: [Order], other: Order, stock: Stock) -> Bool {
   every shape: Shape {
-    other.product.uses(shape) == 0 or stock.count(shape) >= waiting.needs(shape)
+    other.product.uses(shape) == 0 or stock.count(shape) >= parts_owed(waiting, shape)
   }
 }
 
@@ -90,15 +91,10 @@ pub fn fill(edit order: Order, earlier: [Order], edit stock: Stock) {
   claim order == Order { ..old order, made: order.made } and order.made >= old order.made
   claim stock.has_kept_all(old stock)
   claim is_held_up(order, earlier, stock)
-  claim every waiting in earlier {
-    order.made == old order.made or has_shared_parts(waiting, order, stock)
-  }
-
+  claim order.made == old order.made or has_shared_parts(earlier, order, stock)
   claim every shape: Shape { stock.count(shape) <= old stock.count(shape) }
-  claim every waiting in earlier {
-    every shape: Shape {
-      stock.count(shape) >= min(old stock.count(shape), waiting.needs(shape))
-    }
+  claim every shape: Shape {
+    stock.count(shape) >= min(old stock.count(shape), parts_owed(earlier, shape))
   }
 
   // Each piece that's counted is in the stock, and has taken its product's parts.

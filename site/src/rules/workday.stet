@@ -159,16 +159,18 @@ pub spec fn casts_what_is_wanted(before: Workshop, molds: [Mold]) -> Bool {
   }
 }
 
-// If an order got a piece, each one that stays open with an earlier deadline, or ahead of it in a
-// tie, has all that it needs of those parts.
+// If an order got a piece, enough of those parts are left for all the orders that are still waiting
+// ahead of it, together. The line is in order of deadline, as Workshop claims.
 pub spec fn fills_by_deadline(orders: [Order], worked: [Order], stock: Stock, day: Int) -> Bool {
   worked.size == orders.size and every at, order in worked {
-    every place, waiting in worked {
-      if order.made > orders[at].made and (waiting.due < order.due or place < at) {
-        waiting.due <= day or has_shared_parts(waiting, order, stock)
-      }
+    if order.made > orders[at].made {
+      has_shared_parts(still_waiting(worked[..at], day), order, stock)
     }
   }
+}
+
+spec fn still_waiting(worked: [Order], day: Int) -> [Order] {
+  worked.filter(order => order.made < order.quantity and order.due > day)
 }
 
 // An order that's due is finished, or couldn't have had another piece even with all the parts that
@@ -207,7 +209,7 @@ pub spec fn ships_what_is_ready(
   shipped: [Shipment],
   day: Int,
 ) -> Bool {
-  kept == worked.filter(order => order.made < order.quantity and order.due > day)
+  kept == still_waiting(worked, day)
     and shipped.map(it => it.order)
       == worked.filter(order => order.made == order.quantity or order.due <= day)
     and every shipment in shipped { shipment.day == day and shipment.is_as_ordered() }

@@ -402,16 +402,11 @@ fn Workshop.fill(edit self, at: Int) {
   claim @orders[at] == Order { ..(old @orders)[at], made: @orders[at].made }
   claim @orders[at].made >= (old @orders)[at].made
   claim casting.is_held_up(@orders[at], (old @orders)[..at], @stock)
-  claim every waiting in (old @orders)[..at] {
-    @orders[at].made == (old @orders)[at].made
-      or casting.has_shared_parts(waiting, @orders[at], @stock)
-  }
-
+  claim @orders[at].made == (old @orders)[at].made
+    or casting.has_shared_parts((old @orders)[..at], @orders[at], @stock)
   claim every shape: Shape { @stock.count(shape) <= old @stock.count(shape) }
-  claim every waiting in (old @orders)[..at] {
-    every shape: Shape {
-      @stock.count(shape) >= min(old @stock.count(shape), waiting.needs(shape))
-    }
+  claim every shape: Shape {
+    @stock.count(shape) >= min(old @stock.count(shape), parts_owed((old @orders)[..at], shape))
   }
 
   claim every shape: Shape {

@@ -13,21 +13,34 @@ pub proof fn takes_its_turn(
 ) {
   require orders.size == worked.size + 1
   require fills_by_deadline(orders[..worked.size], worked, before, day)
-  require every it in worked {
-    it.due <= order.due and (it.due <= day or it.made == it.quantity or ahead.has(it))
-  }
-
-  require every waiting in ahead {
-    order.made == orders[worked.size].made or has_shared_parts(waiting, order, after)
-  }
-
-  require every waiting in ahead {
-    every shape: Shape {
-      after.count(shape) >= min(before.count(shape), waiting.needs(shape))
-    }
+  require ahead == still_waiting(worked, day)
+  require order.made == orders[worked.size].made or has_shared_parts(ahead, order, after)
+  require every shape: Shape {
+    after.count(shape) >= min(before.count(shape), parts_owed(ahead, shape))
   }
 
   claim fills_by_deadline(orders, worked + [order], after, day)
+
+  // Those that were waiting at an earlier turn are among those that are waiting now.
+  prove every at in 0..=worked.size {
+    every shape: Shape {
+      parts_owed(still_waiting(worked[..at], day), shape) <= parts_owed(ahead, shape)
+    }
+  } by {
+    front_is_owed_no_more(worked, at, shape, day)
+  }
+
+  prove every at in 0..=worked.size { (worked + [order])[..at] == worked[..at] }
+}
+
+proof fn front_is_owed_no_more(worked: [Order], at: Int, shape: Shape, day: Int) {
+  require 0 <= at <= worked.size
+  claim parts_owed(still_waiting(worked[..at], day), shape)
+    <= parts_owed(still_waiting(worked, day), shape)
+
+  prove worked == worked[..at] + worked[at..]
+  prove still_waiting(worked, day)
+    == still_waiting(worked[..at], day) + still_waiting(worked[at..], day)
 }
 
 // Whether the order at this place lacked a part when its turn ended, if the day began with
