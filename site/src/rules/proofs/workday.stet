@@ -26,21 +26,7 @@ pub proof fn takes_its_turn(
     every shape: Shape {
       parts_owed(still_waiting(worked[..at], day), shape) <= parts_owed(ahead, shape)
     }
-  } by {
-    front_is_owed_no_more(worked, at, shape, day)
   }
-
-  prove every at in 0..=worked.size { (worked + [order])[..at] == worked[..at] }
-}
-
-proof fn front_is_owed_no_more(worked: [Order], at: Int, shape: Shape, day: Int) {
-  require 0 <= at <= worked.size
-  claim parts_owed(still_waiting(worked[..at], day), shape)
-    <= parts_owed(still_waiting(worked, day), shape)
-
-  prove worked == worked[..at] + worked[at..]
-  prove still_waiting(worked, day)
-    == still_waiting(worked[..at], day) + still_waiting(worked[at..], day)
 }
 
 // Whether the order at this place lacked a part when its turn ended, if the day began with
