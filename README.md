@@ -10,9 +10,9 @@ Each evening, take the orders that you want and press **Next day**. Every castin
 its mold. A wet mold has to dry, and a worn one blurs its part on everything that uses it, which
 lowers the pay. Spend what you earn on new shapes, drying racks, copies of busy molds and remakes of
 worn ones. Every order and offer has a forecast, and one that would go short links to the mold that
-is holding it up. An offer also says what it would cost your other orders, and a copy, a rack, a
-remake or a sale says what it would do to them. A simple strategy wins in about eight weeks of game
-time.
+is holding it up. An offer also says which worn spares it would use, and what it would cost your
+other orders. A copy, a rack, a remake, a sale or giving up an order says what it would do to them.
+A simple strategy wins in about eight weeks of game time.
 
 To cast ahead, open a shape on the bench and set its *level*, which is how many spares to keep. The
 levels together must fit in your cupboards. The same dialog draws the spares, and throws out the
@@ -46,17 +46,16 @@ right move, are only tested.
 **The workshop fills the earliest deadline first.**
 
 - Proved: orders stand in line by deadline, and a tie goes to the one taken first. On every day:
-  - When an order gets a piece, enough of those parts are left for each order that's still waiting
-    ahead of it, *counting each one alone*.
+  - When an order gets a piece, enough of those parts are left for all the orders that are still
+    waiting ahead of it, *together*. One that goes out that day is no longer waiting.
   - An order goes out short at its deadline only if it couldn't have had another piece, even with
     the parts on the shelf and those that went that day to orders behind it.
   - A piece is joined whenever there are parts to spare for it.
   - A mold with more than two drops is left out of the racks only if they're full. It never loses
     its place to a mold that the orders want later, or to a drier one that they want equally.
   - Just the orders that are finished or due are shipped.
-- Only tested: enough parts are left for all the orders ahead *together*. As the days pass, no order
-  is delayed or paid less because of those behind it, unless a new order cuts in. Work that was done
-  before then stays done, and *can* cause a delay.
+- Only tested: as the days pass, no order is delayed or paid less because of those behind it, unless
+  a new order cuts in. Work that was done before then stays done, and *can* cause a delay.
 
 **The workshop never pours into a wet mold.**
 
@@ -80,7 +79,8 @@ right move, are only tested.
   short of. Throwing out is free. It removes just that shape's soft and blurred spares, and leaves
   the castings that the orders need.
 - Only tested: each open order ships the same pieces, grade for grade, on the same day, whatever
-  levels you set and whatever you throw out.
+  levels you set and whatever you throw out. An offer counts just the worn spares that taking it
+  would keep you from throwing out.
 
 **Cash changes only by shipments, purchases and sales, and is never negative.**
 
@@ -89,6 +89,7 @@ right move, are only tested.
   just its agreed price, and any full one at least a quarter of that, rounded down. A purchase takes
   just its price and delivers what was bought, or changes nothing if it can't be had.
 - Only tested: what's for sale, what it costs, and the percentages that buyers pay for worn pieces.
+  One double click never pays for two things.
 
 **A sale pays just what its button says, and takes just that one mold.**
 
@@ -98,16 +99,17 @@ right move, are only tested.
   shape that's used by an open order or by every product.
 - Only tested: the button shows that price, sells that mold and gives the right reason if it can't.
 
-**What's said beside a purchase or a sale is what then happens,** if you make it and only let the
-days pass.
+**What's said before you buy, sell or give up an order is what then happens,** if you make that move
+and only let the days pass.
 
 - Proved: a forecast that's worked out for the move beforehand is the same as the orders' forecast
   once you've made it.
-- Only tested: forecasts come true, and the lines beside a button appear and report them rightly.
+- Only tested: forecasts come true, and the lines beside a button or in the question appear and
+  report them rightly.
 
 The rest is only tested: the other choices between molds for the racks, renown and promotions, the
-ledger, that the game can be won, saving and Undo. A saved game is checked as it's read, and is set
-aside if its molds, orders and pieces disagree, or its levels don't fit.
+ledger, that the game can be won, saving, Undo and when a dialog closes. A saved game is checked as
+it's read, and is set aside if its molds, orders and pieces disagree, or its levels don't fit.
 
 ## Spares
 

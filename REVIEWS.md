@@ -1,5 +1,8 @@
 # Reviews
 
+None of the questions below is still open. The owner kept 1 to 4 as built. README.md has today's
+rules for 5 to 7, for double clicks and for dialogs, and what's now proved of the line of orders.
+
 ## 2027-01-08, at 597bdf4
 
 **No bug was found.**
