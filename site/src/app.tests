@@ -5,6 +5,7 @@ import ./rules/evenings { Pick }
 import ./rules/game { Game }
 import ./rules/player
 import ./rules/samples
+import ./rules/setup { game_after, game_with, on_the_eve_of_a_shop }
 
 with test_tabs
 
@@ -38,7 +39,7 @@ test "a second tab shares the game, and the first can't undo its moves" {
 test "a tab that slept through another's moves can't undo them" {
   tab = open()
   tab.click(take_teapots)
-  later = helpers.game_after([:accept(5), :next_day, :next_day, :next_day])
+  later = game_after([:accept(5), :next_day, :next_day, :next_day])
   tab.store(:local, "game", json.encode(later), is_heard: false)
   tab.click("Undo")
   expect day_and_cash(tab) == "4 $202" and tab.is_disabled("Undo")
@@ -66,7 +67,7 @@ test "whatever another tab does, a dialog stays just as long as what it shows" (
   steps: [OtherTab; 4],
 ) {
   set_time_limit(120s)
-  var game = helpers.on_the_eve_of_a_shop()
+  var game = on_the_eve_of_a_shop()
   tab = open(game)
   tab.click("Next day")
   game.play(:next_day)
@@ -85,10 +86,7 @@ test "whatever another tab does, a dialog stays just as long as what it shows" (
       :buy_neck => game.play(:buy(:mold(:trumpet)))
       :next_day => game.play(:next_day)
       :start_over => game = Game(1)
-      :reach_next_rank => {
-        saved = json.encode(game).replace(`"rank":"shop"`, `"rank":"pottery"`)
-        game = json.try_decode<Game>(saved) else panic("a rank breaks no rule")
-      }
+      :reach_next_rank => if game.rank == :shop { game = game_with(from: game, rank: :pottery) }
       :undo_all => game = copy first
     }
 
@@ -135,7 +133,7 @@ test "starting over asks first, and can be undone" {
 
 test "a save that offers what its molds can't make is set aside, and the page says so" {
   tab = open()
-  saved = json.encode(helpers.game_after([]))
+  saved = json.encode(game_after([]))
   tab.store(:local, "game", saved.replace(`"top":"button"`, `"top":"spire"`))
   tab.reload()
   expect tab.is_visible("Your saved game couldn't be read, so this is a new one.")

@@ -1,7 +1,8 @@
 // What's saved, however this tab's moves are mixed with another's.
 import json
 import test_tabs { BrowserTab, role }
-import ./helpers { game_after, open }
+import ./helpers { open }
+import ./rules/setup { game_after }
 
 with test_tabs
 

@@ -1,10 +1,10 @@
 // What the orders at the back of the line can do to those at the front, over days of play.
-import json
-import ./evenings { Evening, first_workshop }
+import ./evenings { Evening, six_molds, first_workshop }
 import ./forecast
 import ./molds { Grade }
 import ./orders { Order, Shipment }
 import ./samples { jar, onion_jar, order, tea_set }
+import ./setup { game_with }
 import ./shapes { Shape }
 import ./workshop { Workshop }
 
@@ -13,7 +13,8 @@ test "from any evening of play, no order is delayed or paid less for those behin
   play: [Evening; 8],
   wear: [Wear; 6],
 ) {
-  var workshop = worn_workshop(wear)
+  worn = List.filled_by(6, at => (six_molds[at], Int(wear[at])))
+  var workshop = game_with(molds: six_molds, wear: worn).workshop
   for day, evening in play {
     _ = evening.spend(edit workshop, day)
     for front in 1..=workshop.orders.size { compare_with_front_alone(workshop, front, play, day) }
@@ -22,16 +23,6 @@ test "from any evening of play, no order is delayed or paid less for those behin
 }
 
 type Wear = Int where 25 <= it <= 80
-
-fn worn_workshop(wear: [Wear]) -> Workshop {
-  var saved = json.encode(first_workshop())
-  for at, shape in first_workshop().shapes {
-    mold = `"shape":"` + shape.name + `","water":0,"wear":`
-    saved = saved.replace("{mold}0", "{mold}{wear[at]}")
-  }
-
-  json.try_decode<Workshop>(saved) else panic("wear breaks no rule")
-}
 
 // What a buyer gets. The serial numbers are left out, since every order's castings move them on.
 fn delivery(shipment: Shipment) -> (Order, List<List<Grade>>, Int) {

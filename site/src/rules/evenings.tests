@@ -19,7 +19,9 @@ pub data Evening { wishes: Wishes, chore: Chore, level: (Pick, Level)?, throw_ou
 // Some of these share every part, and some share only a foot.
 const wares: List<Product> = [jar, onion_jar, urn, jug, Product { ..jug, body: :onion }]
 
-pub fn first_workshop() -> Workshop { Workshop(tea_set + [Shape.onion]) }
+pub const six_molds: List<Shape> = tea_set + [Shape.onion]
+
+pub fn first_workshop() -> Workshop { Workshop(six_molds) }
 
 pub fn Wish.order(self, id: Int, day: Int) -> Order {
   order(id, wares[@product % wares.size], @quantity, due: day + @days)

@@ -1,6 +1,7 @@
-import ./evenings { Pick, Wish, Wishes, first_workshop }
+import ./evenings { Pick, Wish, Wishes, six_molds, first_workshop }
 import ./molds { Grade }
-import ./samples { jar, order, tea_set, with_loose }
+import ./samples { jar, order, tea_set }
+import ./setup { game_with }
 
 test "an empty order book has nothing to forecast" {
   expect shipments(Workshop(tea_set), 1).is_empty()
@@ -34,7 +35,7 @@ test "an offer counts the spares that can be thrown out before it's taken, and n
 ) {
   shapes = first_workshop().shapes
   parts = loose.map(((pick, grade)) => (shapes[pick % shapes.size], grade))
-  var workshop = with_loose(first_workshop(), parts)
+  var workshop = game_with(molds: six_molds, loose: parts).workshop
   for id, it in taken { workshop.take_on(it.order(id, 1)) }
   offer = wish.order(taken.size, 1)
   told = prospect(workshop, offer, 1).worn_spares

@@ -1,5 +1,6 @@
 import ./player { play_out }
 import ./samples
+import ./setup { game_with }
 
 test "a first mold costs its price, a copy half, and what can't be afforded isn't bought" {
   var game = Game(1)
@@ -127,7 +128,7 @@ test "after any moves, the orders end as they were forecast to with a purchase" 
   at = pick % game.workshop.molds.size
   shape = game.workshop.molds[at].shape
   for purchase in [Purchase.mold(shape), Purchase.remake(at), Purchase.remake_worn, Purchase.rack] {
-    var buying = Game { ..game, money: 9000 }
+    var buying = game_with(from: game, money: 9000)
     has_forecast = buying.can_buy(purchase) and not game.workshop.orders.is_empty()
     buying.play(:buy(purchase))
     expect game.forecast_with(purchase) == if has_forecast { some(play_out(buying)) } else { none }
@@ -138,7 +139,7 @@ test "after any moves, the orders end as they were forecast to without a mold" (
   seed: u16,
   whims: [Whim; 60],
 ) {
-  var game = Game { ..Game(seed), money: 9000 }
+  var game = game_with(from: Game(seed), money: 9000)
   for whim in whims { game.play(whim.move(game)) }
   for at in 0..game.workshop.molds.size {
     var selling = copy game
@@ -178,7 +179,7 @@ test "renown alone earns no rank, and a long game's ledger keeps its last 100 sa
 }
 
 test "each rack costs $70 more than the last, and there's room for eight" {
-  var game = Game { ..Game(1), money: 9000 }
+  var game = game_with(money: 9000)
   for _ in 0..9 { game.play(:buy(:rack)) }
   expect game.workshop.racks == 8 and game.money == 9000 - 2520 and game.cost(:rack) is none
 }
@@ -206,7 +207,7 @@ test "only a shape that's owned has a level, and one that's put back to 0 leaves
 }
 
 test "a cupboard costs $30 for each that you have, and there's room for six" {
-  var game = Game { ..Game(1), money: 9000 }
+  var game = game_with(money: 9000)
   var costs = List<Int?>()
   for _ in 0..7 {
     costs.push(game.cost(:cupboard))

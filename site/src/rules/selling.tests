@@ -1,15 +1,18 @@
 // Selling a mold back: what it pays, what goes with it, and when it's refused.
 import json
-import ../helpers { game_after, game_in, game_with_money }
 import ./game { Game }
-import ./samples { jar, jug, order, tea_set, with_loose, workshop_with }
+import ./molds { Grade }
+import ./samples { jar, jug, order, tea_set }
+import ./setup { game_after, game_with }
 import ./shapes { Shape }
-import ./workshop { Workshop }
-import ./molds
 
 test "a crisp mold fetches a fifth of the full price and a worn one a tenth, however wet" {
-  water = each(0, 3, 6)
-  feet = workshop_with([0, 39, 40, 79, 80, 500].map(wear => (Shape.ring, water, wear)))
+  feet = game_with(
+    offers: [],
+    molds: List.filled(6, Shape.ring),
+    water: List.filled(6, (Shape.ring, each(0, 3, 6))),
+    wear: [0, 39, 40, 79, 80, 500].map(wear => (Shape.ring, wear)),
+  ).workshop
   expect feet.molds.map(mold => mold.resale_price()) == [8, 8, 4, 4, 4, 4]
 }
 
@@ -23,13 +26,11 @@ test "selling a copy leaves the other molds, the level, the castings and the off
 }
 
 test "a shape's level goes with its only mold, and its castings wait for the next" {
-  var workshop = with_loose(
-    Workshop(tea_set + [Shape.trumpet]),
-    List.filled(3, (Shape.trumpet, molds.Grade.crisp)),
+  var game = game_with(
+    molds: tea_set + [Shape.trumpet],
+    loose: List.filled(3, (Shape.trumpet, Grade.crisp)),
+    levels: [(:trumpet, 4), (:ring, 2)],
   )
-  workshop.set_level(:trumpet, 4)
-  workshop.set_level(:ring, 2)
-  var game = game_in(workshop)
   game.play(:sell(5))
   expect game.money == 142 and game.catalog().size == 4 and game.cost(:mold(:trumpet)) == 60
   expect game.workshop.cupboards.places_taken() == 2
@@ -49,14 +50,12 @@ test "a sale that would empty the catalog, or of a mold that isn't there, change
 }
 
 test "a shape's only mold stays while an order uses it, even if its parts are all cast" {
-  var workshop = with_loose(Workshop(tea_set), [(:button, :crisp)])
-  workshop.take_on(order(1, jug, 1))
-  workshop.take_on(order(2, jar, 1))
-  var game = game_in(workshop)
+  before = game_with(loose: [(:button, :crisp)], orders: [order(1, jug, 1), order(2, jar, 1)])
+  var game = copy before
   expect game.obstacle_to_selling(3) == :needed_for([order(2, jar, 1)])
   expect game.obstacle_to_selling(0) == :empties_catalog
   game.play(:sell(3))
-  expect game == game_in(workshop)
+  expect game == before
   game.play(:give_up(2))
   game.play(:sell(3))
   expect game.money == 138 and game.workshop.orders == [order(1, jug, 1)]
@@ -82,7 +81,7 @@ test "a late game can be sold down to one product, and then plays on" {
 }
 
 test "buying a mold and selling it back always loses money" {
-  var game = game_with_money(9000)
+  var game = game_with(money: 9000)
   game.play(:buy(:mold(Shape.all[each(0..28)])))
   game.play(:sell(5))
   expect game.money < 9000 and game.workshop == game_after([]).workshop

@@ -3,7 +3,8 @@ import ./evenings { Evening, first_workshop }
 import ./forecast
 import ./molds { Grade }
 import ./orders { Order, Shipment }
-import ./samples { jar, order, tea_set, with_loose, with_mixed_feet, workshop_with }
+import ./samples { jar, order, tea_set }
+import ./setup { game_with, with_mixed_feet }
 import ./shapes { Shape }
 import ./workshop { Workshop }
 
@@ -60,7 +61,7 @@ test "spares fill an order that the molds alone couldn't" {
 }
 
 test "what a short order leaves over counts toward the level" {
-  var workshop = workshop_with([(:melon, 6, 0), (:ring, 0, 0), (:button, 0, 0)])
+  var workshop = game_with(offers: [], molds: jar.parts(), water: [(:melon, 6)]).workshop
   workshop.set_level(:ring, 1)
   workshop.take_on(order(1, jar, 2, due: 2))
   expect workshop.work(2).map(it => (it.pieces.size, it.pay())) == [(1, 5)]
@@ -83,7 +84,7 @@ test "a level gives a mold no claim on the racks" {
 }
 
 test "a mold that has gone soft casts no spares, and a copy takes over" {
-  var workshop = workshop_with([(:ring, 0, 38)])
+  var workshop = game_with(offers: [], molds: [:ring], wear: [(:ring, 38)]).workshop
   workshop.set_level(:ring, 6)
   expect pass_days(edit workshop, 2, 3).map(counts => counts[1]) == [2, 2]
   workshop.add_mold(:ring)
@@ -101,7 +102,7 @@ test "lowering a level throws nothing out, and what's left takes no room" {
 }
 
 test "throwing out removes just the worn spares, and leaves an order its worn foot" {
-  var workshop = with_mixed_feet()
+  var workshop = with_mixed_feet().workshop
   expect workshop.worn_spares(:ring).map(it => it.serial) == [2, 4]
   workshop.throw_out_worn_spares(:ring)
   expect workshop.stock.loose.map(it => (it.serial, it.grade))
@@ -111,7 +112,7 @@ test "throwing out removes just the worn spares, and leaves an order its worn fo
 }
 
 test "throwing out leaves other shapes alone, and the level is then made up with new castings" {
-  var workshop = with_loose(Workshop(tea_set), [(:ear, :soft), (:ring, :blurred), (:ear, :blurred)])
+  var workshop = game_with(loose: [(:ear, :soft), (:ring, :blurred), (:ear, :blurred)]).workshop
   workshop.set_level(:ear, 2)
   expect pass_days(edit workshop, 2, 2) == [[0, 1, 0, 0, 2]] and workshop.stock.cast_count == 3
   workshop.throw_out_worn_spares(:ear)
@@ -139,8 +140,11 @@ test "from any evening of play, the orders ship the same whatever is kept or thr
   leftovers: List<(Place, Grade)>,
 ) {
   shapes = first_workshop().shapes
-  var workshop = workshop_with(List.filled_by(6, at => (shapes[at], 0, wear[at])))
-  workshop = with_loose(workshop, leftovers.map(((at, grade)) => (shapes[at], grade)))
+  var workshop = game_with(
+    molds: shapes,
+    wear: List.filled_by(6, at => (shapes[at], wear[at])),
+    loose: leftovers.map(((at, grade)) => (shapes[at], grade)),
+  ).workshop
   for _ in 0..5 { workshop.add_cupboard() }
   for day, evening in play {
     _ = evening.spend(edit workshop, day)

@@ -1,4 +1,5 @@
 import ./samples { jar, jug, onion_jar, order, tea_set, urn }
+import ./setup { game_with }
 
 fn made(workshop: Workshop) -> List<(Int, Int)> { workshop.orders.map(it => (it.id, it.made)) }
 
@@ -31,16 +32,12 @@ test "a rack goes to a shape's only mold before copies that share their work" {
 }
 
 test "of molds that are wanted equally, the wettest get the rack" {
-  var saved =
-    json.encode(Workshop([:melon, :melon, :melon, :ring, :ring, :button, :button, :swan, :ear]))
-  for drops in [4, 6, 6] {
-    (before, after) = saved.cut_text(`"water":0`)
-    saved = before + `"water":` + "{drops}" + (after else panic("there are dry molds left"))
-  }
-
-  var workshop = json.try_decode<Workshop>(saved) else panic("water breaks no rule")
-  workshop.add_rack()
-  workshop.take_on(order(1, jar, 8, due: 2))
+  var workshop = game_with(
+    molds: [:melon, :melon, :melon, :ring, :ring, :button, :button, :swan, :ear],
+    water: [(:melon, 4), (:melon, 6), (:melon, 6)],
+    racks: 1,
+    orders: [order(1, jar, 8, due: 2)],
+  ).workshop
   expect workshop.racked() == [1, 2]
   expect workshop.work(2).map(it => (it.missing(), it.pay())) == [(0, 80)]
 }

@@ -1,6 +1,7 @@
 import test_tabs { BrowserTab, css }
-import ../helpers { day_and_cash, game_after, game_in, open }
-import ../rules/samples { jar, order, workshop_with }
+import ../helpers { day_and_cash, open }
+import ../rules/samples { jar, order, tea_set }
+import ../rules/setup { game_after, game_with }
 
 with test_tabs
 
@@ -32,13 +33,15 @@ test "a rack takes two molds, and rescues an order" {
 }
 
 test "a shape has one tile, which shows each copy's water and wear, and which are in a rack" {
-  var workshop = workshop_with([
-    (:melon, 1, 0), (:ring, 6, 3), (:swan, 0, 0), (:button, 0, 0), (:ear, 0, 0),
-    (:ring, 3, 85), (:ring, 4, 45),
-  ])
-  workshop.add_rack()
-  workshop.take_on(order(1, jar, 7))
-  tab = open(game_in(workshop))
+  tab = open(
+    game_with(
+      molds: tea_set + [Shape.ring, Shape.ring],
+      water: [(:melon, 1), (:ring, 6), (:ring, 3), (:ring, 4)],
+      wear: [(:ring, 3), (:ring, 85), (:ring, 45)],
+      racks: 1,
+      orders: [order(1, jar, 7)],
+    )
+  )
   feet = ".shelves li:nth-child(2)"
   expect tab.count(css(".shelves li")) == 5 and drops(tab) == [1, 13, 0, 0, 0]
   expect tab.name_of(css("{feet} button"))

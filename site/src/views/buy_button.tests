@@ -1,24 +1,21 @@
 import json
 import test_tabs { BrowserTab, css, wait }
-import ../helpers {
-  day_and_cash, game_after, game_in, game_with_money, game_with_wear, inspect, lines_beside, open,
-}
+import ../helpers { day_and_cash, inspect, lines_beside, open }
 import ../rules/evenings { Pick }
 import ../rules/orders { Buyer }
 import ../rules/player
 import ../rules/products { Product }
 import ../rules/samples { jar, onion_jar, order, tea_set }
+import ../rules/setup { game_after, game_with }
 import ../rules/shapes { Shape }
-import ../rules/workshop { Workshop }
 
 with test_tabs
 
 test "a copy that would take another order's place in the racks says so before it's bought" {
-  var workshop = Workshop(tea_set + [Shape.onion])
-  for _ in 0..2 { workshop.add_rack() }
-  workshop.take_on(order(1, jar, 7, due: 4))
-  workshop.take_on(order(2, onion_jar, 12, due: 5, buyer: :apothecary))
-  tab = open(game_in(workshop))
+  tab = open(game_with(molds: tea_set + [Shape.onion], racks: 2, orders: [
+    order(1, jar, 7, due: 4),
+    order(2, onion_jar, 12, due: 5, buyer: :apothecary),
+  ]))
   expect lines_beside(tab, "Buy a drying rack $210") == ["No change to your orders' pay"]
   inspect(tab, :onion)
   expect lines_beside(tab, "Buy a copy $60") == ["No change to your orders' pay"]
@@ -31,10 +28,10 @@ test "a copy that would take another order's place in the racks says so before i
 
 test "a rack that rescues one order and leaves another short says both" {
   teapot = Product { ..onion_jar, form: :teapot, spout: :swan, handle: :ear }
-  var workshop = Workshop(tea_set + [Shape.onion])
-  workshop.take_on(order(1, jar, 6, due: 3))
-  workshop.take_on(order(2, teapot, 3, due: 3, buyer: :hotel))
-  tab = open(game_in(workshop))
+  tab = open(game_with(molds: tea_set + [Shape.onion], orders: [
+    order(1, jar, 6, due: 3),
+    order(2, teapot, 3, due: 3, buyer: :hotel),
+  ]))
   expect tab.texts(css(".open > p"))
     == ["2 short, for $20: too few Melon bodies", "Ready in 2 days, for $30"]
   expect lines_beside(tab, "Buy a drying rack $70")
@@ -49,7 +46,7 @@ const rescue: List<Text> = ["Rescues Willow Tea Rooms", "Earns your orders $54"]
 
 test "the lines are the same with no cash" {
   cash = each(130, 0)
-  tab = open(game_with_money(cash, game: game_after([:accept(4), :accept(5)])))
+  tab = open(game_with(from: game_after([:accept(4), :accept(5)]), money: cash))
   expect lines_beside(tab, "Buy a drying rack $70") == rescue
   inspect(tab, :melon)
   expect lines_beside(tab, "Buy a copy $40") == rescue
@@ -67,9 +64,7 @@ test "the lines follow a purchase, and its Undo" {
 }
 
 fn jars_from_a_soft_body(due: Int) -> Game {
-  var workshop = Workshop(tea_set)
-  workshop.take_on(order(1, jar, 4, due: due))
-  game_with_wear([(:melon, 40)], game: game_in(workshop))
+  game_with(wear: [(:melon, 40)], orders: [order(1, jar, 4, due: due)])
 }
 
 test "a remake that would come back too wet says so" {
@@ -90,21 +85,18 @@ test "a remake that has time to dry says what it earns" {
 }
 
 test "a line names each buyer once" {
-  var workshop = Workshop(tea_set)
-  for id, buyer in [Buyer.florist, Buyer.tea_room, Buyer.grocer, Buyer.tea_room] {
-    workshop.take_on(order(id, jar, 1, due: 2, buyer: buyer))
-  }
+  buyers = [Buyer.florist, Buyer.tea_room, Buyer.grocer, Buyer.tea_room]
+  orders = List.filled_by(4, id => order(id, jar, 1, due: 2, buyer: buyers[id]))
 
-  // The body's mold comes back wet, and casts only for the florist.
-  workshop.remake_mold(0)
-  tab = open(game_in(workshop))
+  // The body's mold is wet, and casts only for the florist.
+  tab = open(game_with(water: [(:melon, 6)], orders: orders))
   inspect(tab, :melon)
   expect lines_beside(tab, "Buy a copy $40")
     == ["Rescues Willow Tea Rooms and Pruitt's Grocery", "Earns your orders $30"]
 }
 
 test "nothing is said until an order is open, and never of a new shape" {
-  tab = open(game_with_wear([(:melon, 40)]))
+  tab = open(game_with(wear: [(:melon, 40)]))
   inspect(tab, :melon)
   expect tab.count(css(".purchase")) == 5 and tab.count(css(".purchase p")) == 0
   tab.click("Close")
@@ -130,7 +122,7 @@ test "on any screen, each button's lines are right below it, clear of the other 
 }
 
 test "a double click buys one rack or cupboard, and a separate click buys the next" {
-  tab = open(game_with_money(500))
+  tab = open(game_with(money: 500))
   tab.double_click("Buy a drying rack $70")
   expect day_and_cash(tab) == "1 $430" and tab.has_text(css(".racks"), "1 rack, ")
   tab.double_click("Buy a cupboard $30")
@@ -149,8 +141,8 @@ test "a double click buys one copy, though the next costs the same" {
 }
 
 test "a double click in a tab that has fallen behind doesn't pay a price that it didn't show" {
-  tab = open(game_with_money(500))
-  newer = json.encode(game_with_money(500, game: game_after([:buy(:rack)])))
+  tab = open(game_with(money: 500))
+  newer = json.encode(game_with(from: game_after([:buy(:rack)]), money: 500))
   tab.store(:local, "game", newer, is_heard: false)
   tab.double_click("Buy a drying rack $70")
   expect tab.stored(:local, "game") == newer and tab.is_visible("Buy a drying rack $140")
@@ -166,7 +158,7 @@ test "two separate taps buy two, and a double click on Next day passes two days"
 }
 
 test "each Enter buys one, and after any purchase the focus stays close by" {
-  tab = open(game_with_money(400))
+  tab = open(game_with(money: 400))
   tab.resize(1280, 800)
   tab.press_in("Buy a cupboard $30", "enter")
   tab.press("enter")
@@ -206,7 +198,7 @@ test "a double click or tap on any button with a price does just what one click 
     ("Mold maker", "[aria-label=Feet]"),
     (css(".mold:has(.melon-part)"), "dialog"),
   )
-  game = game_with_money(9000, game: jars_from_a_soft_body(5))
+  game = game_with(from: jars_from_a_soft_body(5), money: 9000)
   tab = open(game)
 
   // In a short window a dialog keeps its height, so its buttons stay under the pointer.
@@ -233,7 +225,7 @@ test "a double click or tap on any button with a price does just what one click 
 
 // Buys the thing, however little cash there is, and tells what then really happens to the orders.
 fn lines_in_hindsight(game: Game, purchase: Purchase) -> List<Text> {
-  var buying = game_with_money(9000, game: game)
+  var buying = game_with(from: game, money: 9000)
   buying.play(:buy(purchase))
   helpers.what_then_happens(game, buying)
 }

@@ -1,9 +1,9 @@
 import test_tabs { BrowserTab, css, wait }
-import ../helpers { game_in, open, take_jars, take_teapots, with_offers }
+import ../helpers { open, take_jars, take_teapots }
 import ../rules/molds { Grade }
 import ../rules/player
-import ../rules/samples { jar, jug, order, tea_set, urn, with_loose }
-import ../rules/workshop { Workshop }
+import ../rules/samples { jar, jug, order, urn }
+import ../rules/setup { game_with }
 
 with test_tabs
 
@@ -60,7 +60,7 @@ test "an offer that would spoil two of a buyer's orders names the buyer once" {
 test "an offer warns that it would leave another order the worn parts" {
   // The foot has three crisp castings left. The grocer's jars would cut in and take them, so the
   // apothecary would pay 80% of $33.
-  var game = helpers.game_with_wear([(:ring, 37)], game: Game(2))
+  var game = game_with(from: Game(2), wear: [(:ring, 37)])
   game.play(:accept(4))
   game.play(:buy(:mold(:melon)))
   tab = open(game)
@@ -72,12 +72,8 @@ test "an offer warns that it would leave another order the worn parts" {
 }
 
 test "an offer is drawn with the wear of its molds" {
-  tab = open(helpers.game_with_wear([(:swan, 80)]))
+  tab = open(game_with(wear: [(:swan, 80)]))
   expect tab.count(css(".offer .blurred")) == 1 and tab.count(css(".offer .swan-part.blurred")) == 1
-}
-
-fn offered_with_loose(parts: [(Shape, Grade)], offers: List<Order>) -> Game {
-  with_offers(game_in(with_loose(Workshop(tea_set), parts)), offers)
 }
 
 fn hotel_jars(quantity: Size) -> Order {
@@ -89,7 +85,7 @@ fn spares_lines(tab: BrowserTab) -> List<Text> {
 }
 
 test "an offer names the worn spares that would spoil it, and leads to where they're thrown out" {
-  tab = open(offered_with_loose(List.filled(3, (Shape.ring, Grade.blurred)), [hotel_jars(3)]))
+  tab = open(game_with(offers: [hotel_jars(3)], loose: List.filled(3, (Shape.ring, Grade.blurred))))
   expect tab.texts(css(".outlook p"))
     == ["Ready tomorrow, for $15 (3 blurred)", "Uses worn spares: 3 Ring feet"]
   tab.click("Ring feet")
@@ -104,7 +100,7 @@ test "an offer counts just the worn spares that it would get, after the open ord
   parts: List<(Shape, Grade)> = [
     (:button, :soft), (:button, :blurred), (:ring, :crisp), (:ring, :soft), (:ring, :blurred),
   ]
-  tab = open(offered_with_loose(parts, [hotel_jars(2), order(5, jug, 1, due: 4)]))
+  tab = open(game_with(offers: [hotel_jars(2), order(5, jug, 1, due: 4)], loose: parts))
   expect spares_lines(tab) == ["Uses worn spares: 1 Ring foot, 2 Button lids"]
   expect tab.count(css(".offer:first-child .link")) == 2
   tab.click("Button lids")
@@ -116,7 +112,7 @@ test "an offer counts just the worn spares that it would get, after the open ord
 
 test "a pair of handles is named once, and a long line of worn spares fits a phone" {
   parts = [Shape.ear, :button, :ring, :melon].flat_map(it => List.filled(5, (it, Grade.soft)))
-  tab = open(offered_with_loose(parts, [order(4, urn, 2)]))
+  tab = open(game_with(offers: [order(4, urn, 2)], loose: parts))
   expect spares_lines(tab)
     == ["Uses worn spares: 2 Melon bodies, 2 Ring feet, 2 Button lids, 4 Ear handles"]
   tab.resize(320, 640)

@@ -1,5 +1,6 @@
 import test_tabs { css, open_tab }
 import ../helpers
+import ../rules/setup { game_with, on_the_eve_of_a_shop }
 
 with test_tabs
 
@@ -25,7 +26,7 @@ test "the catalog can be narrowed to one part, for as long as its mold is owned"
 }
 
 test "a product opens to show its parts and their prices" {
-  tab = helpers.open(helpers.game_with_wear([(:ear, 40)]))
+  tab = helpers.open(game_with(wear: [(:ear, 40)]))
   tab.click("Catalog")
   tab.click(css(".plate:last-child .product"))
   expect tab.texts(css(".parts li")) == [
@@ -41,7 +42,7 @@ test "a product opens to show its parts and their prices" {
 }
 
 test "a product's dialog closes when another tab sells one of its molds, and stays closed" {
-  first = helpers.open(helpers.on_the_eve_of_a_shop())
+  first = helpers.open(on_the_eve_of_a_shop())
   first.click("Catalog")
   first.click(css(".plate:last-child .product:has(.melon-part)"))
   expect first.texts(css("dialog h2")) == ["Melon amphora"]
@@ -54,7 +55,7 @@ test "a product's dialog closes when another tab sells one of its molds, and sta
 }
 
 test "a long plate unfolds to draw every combination" {
-  var game = helpers.game_with_money(5000)
+  var game = game_with(money: 5000)
   for shape in [Shape.onion, :pedestal, :bamboo, :spire, :rope] { game.play(:buy(:mold(shape))) }
   tab = helpers.open(game)
   tab.click("Catalog")
@@ -68,7 +69,7 @@ test "a long plate unfolds to draw every combination" {
 
 test "with every mold, the catalog draws all 512 products from their own parts" {
   set_time_limit(120s)
-  var game = helpers.game_with_money(9000)
+  var game = game_with(money: 9000)
   for shape in Shape.all { game.play(:buy(:mold(shape))) }
   tab = helpers.open(game)
   tab.click("Catalog")
@@ -96,7 +97,7 @@ test "with every mold, the catalog draws all 512 products from their own parts" 
 }
 
 test "a worn mold blurs its part on every product that uses it, even beside a fresh copy" {
-  var game = helpers.game_with_wear([(:ear, 80), (:swan, 40)])
+  var game = game_with(wear: [(:ear, 80), (:swan, 40)])
   game.play(:buy(:mold(:ear)))
   tab = helpers.open(game)
   tab.click("Catalog")

@@ -1,12 +1,12 @@
 import json
 import test_tabs { BrowserTab, css, role }
-import ../helpers { day_and_cash, game_after, game_in, lines_beside, open, without_offers }
+import ../helpers { day_and_cash, lines_beside, open }
 import ../rules/evenings { Pick }
 import ../rules/molds { Grade }
 import ../rules/player
-import ../rules/samples { jar, jug, onion_jar, order, tea_set, with_loose }
+import ../rules/samples { jar, jug, onion_jar, order, tea_set }
+import ../rules/setup { game_after, game_with }
 import ../rules/shapes { Shape }
-import ../rules/workshop { Workshop }
 
 with test_tabs
 
@@ -29,10 +29,10 @@ fn paid_next_day(tab: BrowserTab) -> List<Text> {
 }
 
 test "the question says that another order would get the worn parts" {
-  var workshop = with_loose(Workshop(tea_set), List.filled(3, (Shape.ring, Grade.blurred)))
-  workshop.take_on(order(1, jar, 3, due: 3, buyer: :canteen))
-  workshop.take_on(Order { ..order(2, jar, 3, due: 6, buyer: :hotel), price: 20 })
-  tab = open(without_offers(game_in(workshop)))
+  tab = open(game_with(offers: [], loose: List.filled(3, (Shape.ring, Grade.blurred)), orders: [
+    order(1, jar, 3, due: 3, buyer: :canteen),
+    Order { ..order(2, jar, 3, due: 6, buyer: :hotel), price: 20 },
+  ]))
   expect forecasts(tab)[1].ends_with("for $60")
   expect ask_about(tab, 2)
     == ["Give up 3 Melon jars for The Grand Hotel?", "No change to your other orders' pay"]
@@ -45,10 +45,8 @@ test "the question says that another order would get the worn parts" {
 }
 
 test "the question says whom it would rescue, and nothing of other orders once there are none" {
-  var workshop = Workshop(tea_set)
-  workshop.take_on(order(1, jar, 6, due: 3))
-  workshop.take_on(order(2, jar, 3, due: 4, buyer: :canteen))
-  tab = open(without_offers(game_in(workshop)))
+  orders = [order(1, jar, 6, due: 3), order(2, jar, 3, due: 4, buyer: :canteen)]
+  tab = open(game_with(offers: [], orders: orders))
   expect forecasts(tab)
     == ["2 short, for $20: too few Melon bodies", "2 short, for $5: too few Melon bodies"]
   expect ask_about(tab, 1) == [
@@ -63,12 +61,11 @@ test "the question says whom it would rescue, and nothing of other orders once t
 }
 
 fn three_orders_and_a_rack() -> Game {
-  var workshop = Workshop(tea_set + [Shape.onion])
-  workshop.add_rack()
-  workshop.take_on(order(1, onion_jar, 5, due: 2, buyer: :fairground))
-  workshop.take_on(order(2, jar, 6, due: 3))
-  workshop.take_on(order(3, jug, 4, due: 4, buyer: :canteen))
-  without_offers(game_in(workshop))
+  game_with(offers: [], molds: tea_set + [Shape.onion], racks: 1, orders: [
+    order(1, onion_jar, 5, due: 2, buyer: :fairground),
+    order(2, jar, 6, due: 3),
+    order(3, jug, 4, due: 4, buyer: :canteen),
+  ])
 }
 
 test "giving up can rescue one order and leave another short, and the question says both" {

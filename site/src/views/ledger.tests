@@ -1,5 +1,6 @@
 import test_tabs { css }
-import ../helpers { game_after, open }
+import ../helpers { open }
+import ../rules/setup { game_after }
 
 with test_tabs
 

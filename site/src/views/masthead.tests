@@ -1,8 +1,9 @@
 import test_tabs { css, open_tab }
-import ../helpers { game_after, open }
+import ../helpers { open }
 import ../rules/game { Game }
 import ../rules/player
 import ../rules/ranks { Rank }
+import ../rules/setup { game_after, on_the_eve_of_a_shop }
 
 with test_tabs
 
@@ -34,7 +35,7 @@ test "a promotion is announced once, and adds a building" {
 }
 
 test "a promotion closes when another tab starts over, and stays closed" {
-  first = open(helpers.on_the_eve_of_a_shop())
+  first = open(on_the_eve_of_a_shop())
   first.click("Next day")
   expect first.texts(css("dialog h2")) == ["A back-street shop!"]
   second = open_tab("/")

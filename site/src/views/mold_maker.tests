@@ -1,6 +1,7 @@
 import json
 import test_tabs { css }
 import ../helpers { day_and_cash, open }
+import ../rules/setup { game_after }
 
 with test_tabs
 
@@ -39,7 +40,7 @@ test "a mold that fits nothing says why, and adds nothing" {
 test "a tab that has fallen behind doesn't announce a mold that it didn't buy" {
   tab = open()
   tab.click("Mold maker")
-  tab.store(:local, "game", json.encode(helpers.game_after([:next_day])), is_heard: false)
+  tab.store(:local, "game", json.encode(game_after([:next_day])), is_heard: false)
   news = "The Trumpet neck adds 3 products to your catalog."
   tab.click(css("#sell-trumpet button"))
   expect day_and_cash(tab) == "2 $130" and not tab.is_visible(news)

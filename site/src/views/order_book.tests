@@ -1,9 +1,9 @@
 import json
 import test_tabs { BoundingBox, css, role, wait }
-import ../helpers { day_and_cash, game_after, game_in, open, take_jars, take_teapots }
+import ../helpers { day_and_cash, open, take_jars, take_teapots }
 import ../rules/samples { amphora, jug, order, tea_set }
+import ../rules/setup { game_after, game_with }
 import ../rules/shapes { Shape }
-import ../rules/workshop { Workshop }
 
 with test_tabs
 
@@ -67,9 +67,7 @@ fn are_apart(boxes: [BoundingBox]) -> Bool {
 
 test "on a phone, no pot of a large order covers another" {
   // The molds cast for three amphoras on the first day, and then for one a day.
-  var workshop = Workshop(tea_set + [Shape.trumpet])
-  workshop.take_on(order(1, amphora, 20, due: 20))
-  var game = game_in(workshop)
+  var game = game_with(molds: tea_set + [Shape.trumpet], orders: [order(1, amphora, 20, due: 20)])
   for _ in 0..8 { game.play(:next_day) }
   tab = open(game)
   tab.resize(390, 800)
@@ -88,12 +86,12 @@ test "at any width, every board shows each of its pots whole, and at least 44 pi
   set_time_limit(120s)
 
   // There's an order of each size. A third of them have just been shipped.
-  var workshop = Workshop(tea_set + [Shape.trumpet])
+  var orders = List<Order>()
   for size in 1..=24 {
-    workshop.take_on(order(-size, [amphora, jug][size % 2], size, due: 2 + size % 3))
+    orders.push(order(-size, [amphora, jug][size % 2], size, due: 2 + size % 3))
   }
 
-  var game = game_in(workshop)
+  var game = game_with(molds: tea_set + [Shape.trumpet], orders: orders)
   game.play(:next_day)
   sizes =
     game.shipped_today.map(it => it.order.quantity) + game.workshop.orders.map(it => it.quantity)

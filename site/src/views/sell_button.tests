@@ -1,11 +1,12 @@
 import json
 import test_tabs { BrowserTab, css, open_tab }
-import ../helpers { day_and_cash, game_after, game_in, inspect, lines_beside, open, without_offers }
+import ../helpers { day_and_cash, inspect, lines_beside, open }
 import ../rules/molds { Grade }
+import ../rules/orders { Order }
 import ../rules/player
-import ../rules/samples { jar, order, tea_set, urn, with_loose, workshop_with }
+import ../rules/samples { jar, order, tea_set, urn }
+import ../rules/setup { game_after, game_with, on_the_eve_of_a_shop }
 import ../rules/shapes { Shape }
-import ../rules/workshop { Workshop }
 
 with test_tabs
 
@@ -15,16 +16,13 @@ fn prices(tab: BrowserTab) -> List<Text> { tab.texts(css(".sale button")) }
 
 fn goals(tab: BrowserTab) -> List<Text> { tab.texts(css(".goal")) }
 
-fn quiet_evening(workshop: Workshop) -> Game { without_offers(game_in(workshop)) }
-
-// The starting molds, with these Ring feet in place of the one. Each has so much water and wear.
-fn with_feet(feet: [(Int, Int)]) -> Workshop {
-  others = tea_set.filter(shape => shape != :ring).map(shape => (shape, 0, 0))
-  workshop_with(feet.map(((water, wear)) => (Shape.ring, water, wear)) + others)
+// The starting shapes, with so many Ring feet side by side in place of the one.
+fn with_feet(count: Size) -> List<Shape> {
+  List.filled(count, Shape.ring) + tea_set.filter(shape => shape != :ring)
 }
 
 test "a copy sells for a fifth of the full price, in one move that's saved and can be undone" {
-  tab = open(quiet_evening(Workshop(tea_set)))
+  tab = open(game_with(offers: []))
   inspect(tab, :melon)
   tab.click("Buy a copy $40")
   expect prices(tab) == ["Sell $16", "Sell $16"] and tab.count(css(".sale p")) == 0
@@ -43,7 +41,8 @@ test "a copy sells for a fifth of the full price, in one move that's saved and c
 }
 
 test "a worn mold sells for a tenth, and the others stay as they were" {
-  tab = open(quiet_evening(with_feet([(6, 39), (0, 40), (0, 80)])))
+  wear: List<(Shape, Int)> = [(:ring, 39), (:ring, 40), (:ring, 80)]
+  tab = open(game_with(offers: [], molds: with_feet(3), water: [(:ring, 6)], wear: wear))
   inspect(tab, :ring)
   expect prices(tab) == ["Sell $8", "Sell $4", "Sell $4"]
   tab.click(sell(2))
@@ -53,9 +52,8 @@ test "a worn mold sells for a tenth, and the others stay as they were" {
 }
 
 test "a sale that would leave an order short says so, without counting its own price" {
-  var workshop = Workshop(tea_set + [Shape.melon])
-  workshop.take_on(order(1, jar, 6, due: 2))
-  tab = open(quiet_evening(workshop))
+  jars = order(1, jar, 6, due: 2)
+  tab = open(game_with(offers: [], molds: tea_set + [Shape.melon], orders: [jars]))
   expect tab.texts(css(".open > p")) == ["Ready tomorrow, for $60"]
   inspect(tab, :melon)
   for row in 1..=2 {
@@ -71,9 +69,8 @@ test "a sale that would leave an order short says so, without counting its own p
 }
 
 test "selling a blurred copy earns an order what selling the crisp one would cost it" {
-  var workshop = with_feet([(0, 80), (0, 0)])
-  workshop.take_on(order(1, jar, 4, due: 3))
-  tab = open(quiet_evening(workshop))
+  jars = order(1, jar, 4, due: 3)
+  tab = open(game_with(offers: [], molds: with_feet(2), wear: [(:ring, 80)], orders: [jars]))
   expect tab.texts(css(".open > p")) == ["Ready in 2 days, for $30 (2 blurred)"]
   inspect(tab, :ring)
   expect lines_beside(tab, "Sell $4") == ["Earns your orders $10"]
@@ -93,10 +90,14 @@ test "a shape that no order uses says so, before the offer that it would lose" {
 }
 
 test "a shape's only mold takes its dialog, tile and level with it, but not its spares" {
-  necks = List.filled(3, (Shape.trumpet, Grade.crisp))
-  var workshop = with_loose(Workshop(tea_set + [Shape.trumpet]), necks)
-  workshop.set_level(:trumpet, 4)
-  tab = open(quiet_evening(workshop))
+  tab = open(
+    game_with(
+      offers: [],
+      molds: tea_set + [Shape.trumpet],
+      loose: List.filled(3, (Shape.trumpet, Grade.crisp)),
+      levels: [(:trumpet, 4)],
+    )
+  )
   expect goals(tab)[1] == "Products 7 of 12" and tab.is_visible("4 of 24 cupboard places")
   inspect(tab, :trumpet)
   tab.click("Sell $12")
@@ -118,7 +119,7 @@ fn check_keeps_catalog(tab: BrowserTab, shapes: [Shape]) {
 }
 
 test "a sale that would leave the catalog empty is refused, and says why" {
-  tab = open(quiet_evening(Workshop(tea_set)))
+  tab = open(game_with(offers: []))
   check_keeps_catalog(tab, [:melon, :ring])
   inspect(tab, :button)
   tab.click("Sell $8")
@@ -129,9 +130,7 @@ test "a sale that would leave the catalog empty is refused, and says why" {
 }
 
 test "a smaller catalog costs no renown or rank" {
-  saved = json.encode(quiet_evening(Workshop(tea_set + [Shape.onion, Shape.trumpet])))
-  tab = open()
-  tab.store(:local, "game", saved.replace(`"renown":0,"rank":"shed"`, `"renown":20,"rank":"shop"`))
+  tab = open(game_with(from: on_the_eve_of_a_shop(), rank: :shop))
   expect goals(tab) == ["Renown 20 of 70", "Products 14 of 48"]
   inspect(tab, :onion)
   tab.click("Sell $24")
@@ -141,10 +140,7 @@ test "a smaller catalog costs no renown or rank" {
 }
 
 test "a shape's only mold names the orders that keep it from being sold" {
-  var workshop = Workshop(tea_set)
-  workshop.take_on(order(1, jar, 1))
-  workshop.take_on(order(2, urn, 1, buyer: :grocer))
-  tab = open(game_in(workshop))
+  tab = open(game_with(orders: [order(1, jar, 1), order(2, urn, 1, buyer: :grocer)]))
   inspect(tab, :ear)
   expect tab.is_disabled("Sell $8")
   expect lines_beside(tab, "Sell $8")
@@ -168,7 +164,7 @@ test "a sale names the offers that it would lose, and Undo brings them back" {
 
 // In a short window the dialog keeps its height, so nothing else moves under the pointer.
 test "a double click sells one mold, though the next takes its place" {
-  tab = open(quiet_evening(with_feet([(0, 0), (0, 0), (0, 0)])))
+  tab = open(game_with(offers: [], molds: with_feet(3)))
   tab.resize(1280, 480)
   inspect(tab, :ring)
   tab.double_click(sell(1))
@@ -176,9 +172,8 @@ test "a double click sells one mold, though the next takes its place" {
 }
 
 test "a double click on Remake doesn't sell the mold, though Sell takes its place" {
-  var workshop = with_feet([(0, 40), (0, 0)])
-  workshop.take_on(order(1, jar, 4))
-  tab = open(quiet_evening(workshop))
+  jars = order(1, jar, 4)
+  tab = open(game_with(offers: [], molds: with_feet(2), wear: [(:ring, 40)], orders: [jars]))
   tab.resize(1280, 480)
   inspect(tab, :ring)
   tab.double_click("Remake $10")
@@ -186,7 +181,8 @@ test "a double click on Remake doesn't sell the mold, though Sell takes its plac
 }
 
 test "by keyboard, a second Enter sells nothing, and the focus stays close by" {
-  tab = open(quiet_evening(with_feet([(0, 0), (0, 40), (0, 80)])))
+  wear: List<(Shape, Int)> = [(:ring, 0), (:ring, 40), (:ring, 80)]
+  tab = open(game_with(offers: [], molds: with_feet(3), wear: wear))
   inspect(tab, :ring)
   tab.press_in(sell(1), "enter")
   tab.press("enter")
@@ -234,9 +230,8 @@ test "the help gives the prices" {
 }
 
 test "on any screen, a mold's buttons and their lines are clear of each other" {
-  var workshop = with_feet([(0, 80), (0, 0)])
-  if each(true, false) { workshop.take_on(order(1, jar, 4, due: 3)) }
-  tab = open(game_in(workshop))
+  orders = each<List<Order>>([order(1, jar, 4, due: 3)], [])
+  tab = open(game_with(molds: with_feet(2), wear: [(:ring, 80)], orders: orders))
   inspect(tab, :ring)
   for width in [360, 700, 1280] {
     tab.resize(width, 800)
@@ -256,7 +251,7 @@ test "in any game, a sale pays what its button says, and what's said beside it t
   buys_copy: Bool,
 ) {
   set_time_limit(120s)
-  var game = helpers.game_with_money(900, game: player.played(seed, day))
+  var game = game_with(from: player.played(seed, day), money: 900)
   for offer in copy game.offers { game.play(:accept(offer.id)) }
   at = Int(pick) % game.workshop.molds.size
   shape = game.workshop.molds[at].shape

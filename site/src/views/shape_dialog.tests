@@ -1,6 +1,7 @@
 import test_tabs { css }
-import ../helpers { day_and_cash, game_after, game_with_wear, open }
+import ../helpers { day_and_cash, open }
 import ../rules/player
+import ../rules/setup { game_after, game_with }
 
 with test_tabs
 
@@ -57,7 +58,7 @@ test "every mold's dialog repeats the forecast of each order that it covers up" 
 }
 
 test "a worn mold blurs everything that uses it, until it's remade" {
-  tab = open(game_with_wear([(:swan, 85)]))
+  tab = open(game_with(wear: [(:swan, 85)]))
   expect tab.texts(css(".outlook"))
     == ["Ready in 2 days, for $36", "Ready in 2 days, for $36 (4 blurred)"]
   tab.click("Catalog")
@@ -75,7 +76,7 @@ test "a worn mold blurs everything that uses it, until it's remade" {
 }
 
 test "remaking the worn molds doesn't mend the pieces that they've cast" {
-  tab = open(game_with_wear([(:melon, 45), (:ear, 90)]))
+  tab = open(game_with(wear: [(:melon, 45), (:ear, 90)]))
   tab.click(helpers.take_teapots)
   tab.click("Next day")
   tab.click("Remake 2 worn molds $30")

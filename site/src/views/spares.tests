@@ -1,7 +1,8 @@
 import json
 import test_tabs { BrowserTab, css }
-import ../helpers { day_and_cash, game_after, game_in, game_with_money, game_with_wear, open }
-import ../rules/samples { jar, order, tea_set, with_loose, with_mixed_feet, workshop_with }
+import ../helpers { day_and_cash, open }
+import ../rules/samples { jar, order, tea_set }
+import ../rules/setup { game_after, game_with, with_mixed_feet }
 
 with test_tabs
 
@@ -36,11 +37,8 @@ test "the tiles count the spares as they're cast, and an order takes them at onc
   // Day 6's first offer has the id 24.
   saved = tab.stored(:local, "game") else panic("every move is saved")
   game = json.try_decode<Game>(saved) else panic("every save can be read")
-  tab.store(
-    :local,
-    "game",
-    saved.replace(json.encode(game.offers[0]), json.encode(order(24, jar, 8, due: 7))),
-  )
+  offers = [order(24, jar, 8, due: 7)] + game.offers[1..]
+  tab.store(:local, "game", json.encode(game_with(from: game, offers: offers)))
   expect tab.texts(css(".offer:first-child .outlook p")) == ["Ready tomorrow, for $80"]
   tab.click(css(".offer:first-child footer > button"))
   expect tab.texts(css(".spare")) == List.filled(3, "0 of 6 spare")
@@ -50,17 +48,14 @@ test "the tiles count the spares as they're cast, and an order takes them at onc
 }
 
 test "a leftover is a spare, with a level or without" {
-  var workshop =
-    workshop_with(tea_set.map(shape => (shape, if shape == :melon { 6 } else { 0 }, 0)))
-  workshop.take_on(order(1, jar, 2, due: 2))
-  tab = open(game_in(workshop))
+  tab = open(game_with(water: [(:melon, 6)], orders: [order(1, jar, 2, due: 2)]))
   _ = set_level(tab, :ring, "1")
   tab.click("Next day")
   expect tea_set.map(shape => said_on(tab, shape)) == [[], ["1 of 1 spare"], [], ["1 spare"], []]
 }
 
 test "a shape that's under its level with no crisp mold says so, until it has one" {
-  tab = open(game_with_wear([(:ring, 38), (:ear, 40)]))
+  tab = open(game_with(wear: [(:ring, 38), (:ear, 40)]))
   _ = set_level(tab, :ring, "6")
   for _ in 2..=3 { tab.click("Next day") }
   expect said_on(tab, :ring) == ["2 of 6 spare", "too worn to cast ahead"]
@@ -102,7 +97,7 @@ test "a level that isn't a whole number from 0 up changes nothing, and says why"
 }
 
 test "with six cupboards no other is for sale, and none says anything about the orders" {
-  tab = open(game_with_money(9000, game: game_after([:accept(4)])))
+  tab = open(game_with(from: game_after([:accept(4)]), money: 9000))
   for price in 1..=5 {
     expect tab.count(css(".cupboards .remark")) == 0
     tab.click("Buy a cupboard ${30 * price}")
@@ -143,7 +138,7 @@ test "the field follows a level that another tab sets, and sets none in a game t
 }
 
 test "the dialog draws each spare at its own grade, and throws out just the worn ones" {
-  tab = open(game_in(with_mixed_feet()))
+  tab = open(with_mixed_feet())
   tab.click(css("{tile(:ring)} button"))
   expect tab.count(css(".casting")) == 3
   for at, grade in ["soft", "crisp", "blurred"] {
@@ -164,7 +159,7 @@ test "the dialog draws each spare at its own grade, and throws out just the worn
 }
 
 test "throwing out mends an offer's forecast, and can be undone" {
-  tab = open(game_in(with_loose(Workshop(tea_set), [(:swan, :blurred)])))
+  tab = open(game_with(loose: [(:swan, :blurred)]))
   tab.click(css("{tile(:swan)} button"))
   expect tab.texts(css(".effects dd")) == ["Ready in 2 days, for $63 (1 blurred)"]
   tab.click("Throw out 1 worn spare")
@@ -177,7 +172,7 @@ test "throwing out mends an offer's forecast, and can be undone" {
 
 test "a dialog that's full of spares fits a phone" {
   feet = List.filled_by(144, at => (Shape.ring, Grade.all[at % 3]))
-  tab = open(game_in(with_loose(Workshop(tea_set), feet)))
+  tab = open(game_with(loose: feet))
   tab.resize(360, 740)
   tab.click(css("{tile(:ring)} button"))
   tab.type("Level to keep", "144")
