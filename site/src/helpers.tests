@@ -16,6 +16,9 @@ pub fn open(game: Game = game_after([])) -> BrowserTab {
 
 pub fn day_and_cash(tab: BrowserTab) -> Text { tab.texts(css("#day, #cash")).join(" ") }
 
+// What each open order's board says of how it will end.
+pub fn forecasts(tab: BrowserTab) -> List<Text> { tab.texts(css(".open > p")) }
+
 // The lines that describe this button to a screen reader, if they also show.
 pub fn lines_beside(tab: BrowserTab, button: Str) -> List<Text> {
   id = tab.attribute(button, "aria-describedby") else return []

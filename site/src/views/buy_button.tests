@@ -1,11 +1,11 @@
 import json
 import test_tabs { BrowserTab, css, wait }
-import ../helpers { day_and_cash, inspect, lines_beside, open }
+import ../helpers { day_and_cash, forecasts, inspect, lines_beside, open }
 import ../rules/evenings { Pick }
 import ../rules/orders { Buyer }
 import ../rules/player
 import ../rules/products { Product }
-import ../rules/samples { jar, onion_jar, order, tea_set }
+import ../rules/samples { jar, onion_jar, order, tea_set, urn }
 import ../rules/setup { game_after, game_with }
 import ../rules/shapes { Shape }
 
@@ -82,6 +82,21 @@ test "a remake that has time to dry says what it earns" {
   expect lines_beside(tab, "Remake 1 worn mold $20") == ["Earns your orders $8"]
   inspect(tab, :melon)
   expect lines_beside(tab, "Remake $20") == ["Earns your orders $8"]
+}
+
+test "remaking one worn mold changes what remaking the rest would cost and earn" {
+  worn: List<(Shape, Int)> = [(:melon, 40), (:ear, 80)]
+  tab = open(game_with(money: 29, offers: [], wear: worn, orders: [order(1, urn, 3, due: 6)]))
+  expect forecasts(tab) == ["Ready tomorrow, for $15 (3 blurred)"]
+  expect tab.is_disabled("Remake 2 worn molds $30")
+  expect lines_beside(tab, "Remake 2 worn molds $30") == ["Earns your orders $15"]
+  inspect(tab, :ear)
+  expect lines_beside(tab, "Remake $10") == ["Earns your orders $9"]
+  tab.click("Remake $10")
+  tab.click("Close")
+  expect forecasts(tab) == ["Ready in 3 days, for $24 (3 soft)"]
+  expect tab.is_disabled("Remake 1 worn mold $20")
+  expect lines_beside(tab, "Remake 1 worn mold $20") == ["Earns your orders $6"]
 }
 
 test "a line names each buyer once" {

@@ -1,5 +1,5 @@
 import test_tabs { BrowserTab, css, wait }
-import ../helpers { open, take_jars, take_teapots }
+import ../helpers { forecasts, open, take_jars, take_teapots }
 import ../rules/molds { Grade }
 import ../rules/player
 import ../rules/samples { jar, jug, order, urn }
@@ -117,4 +117,38 @@ test "a pair of handles is named once, and a long line of worn spares fits a pho
     == ["Uses worn spares: 2 Melon bodies, 2 Ring feet, 2 Button lids, 4 Ear handles"]
   tab.resize(320, 640)
   expect not tab.overflows_horizontally(css("html, .offer"))
+}
+
+test "an offer doesn't say what it would gain another order" {
+  tab = open(
+    game_with(
+      offers: [order(4, jar, 3, due: 3, buyer: :canteen)],
+      loose: List.filled(3, (Shape.ring, Grade.blurred)),
+      orders: [Order { ..order(1, jar, 3, due: 6, buyer: :hotel), price: 20 }],
+    )
+  )
+  expect forecasts(tab) == ["Ready tomorrow, for $15 (3 blurred)"]
+  expect tab.texts(css(".outlook p")) == ["Ready tomorrow, for $24 (3 blurred)"]
+  tab.click("Take order from Railway Canteen")
+  expect forecasts(tab)[1] == "Ready in 4 days, for $60"
+}
+
+test "an offer gives its forecast, its worn spares, whom it leaves short and its cost, in order" {
+  tab = open(
+    game_with(
+      offers: [Order { ..order(4, urn, 3, due: 2, buyer: :hotel), price: 20 }],
+      loose: [(:ear, :soft)],
+      orders: [order(1, jar, 2, due: 3), order(2, jar, 2, due: 3, buyer: :canteen)],
+    )
+  )
+  expect forecasts(tab) == ["Ready tomorrow, for $20", "Ready in 2 days, for $20"]
+  expect tab.texts(css(".outlook p")) == [
+    "Ready tomorrow, for $52 (1 soft)",
+    "Uses worn spares: 1 Ear handle",
+    "Leaves Willow Tea Rooms and Railway Canteen short",
+    "Costs your other orders $35",
+  ]
+  tab.click("Take order from The Grand Hotel")
+  expect forecasts(tab)[1..]
+    == ["1 short, for $5: too few Melon bodies", "2 short, for $0: too few Melon bodies"]
 }

@@ -1,6 +1,6 @@
 import json
 import test_tabs { BrowserTab, css, role }
-import ../helpers { day_and_cash, lines_beside, open }
+import ../helpers { day_and_cash, forecasts, lines_beside, open }
 import ../rules/evenings { Pick }
 import ../rules/molds { Grade }
 import ../rules/player
@@ -21,11 +21,28 @@ fn ask_about(tab: BrowserTab, place: Int) -> List<Text> {
 
 fn confirm(tab: BrowserTab) { tab.click(role(:button, "Give up")) }
 
-fn forecasts(tab: BrowserTab) -> List<Text> { tab.texts(css(".open > p")) }
-
 fn paid_next_day(tab: BrowserTab) -> List<Text> {
   tab.click("Next day")
   tab.texts(css(".shipped > p"))
+}
+
+test "giving up shows in the cash, the renown and the ledger, and Undo takes it all back" {
+  tab = open(game_with(renown: 2, offers: [], orders: [order(1, jar, 6, due: 7)]))
+  tab.click("Next day")
+  tab.click("Give up 6 Melon jars")
+  expect tab.has_text(css("dialog"), "you lose up to 3 renown")
+  confirm(tab)
+  expect day_and_cash(tab) == "2 $145" and tab.texts(css(".goal"))[0] == "Renown 0 of 20"
+  tab.click("Ledger")
+  expect tab.texts(css("tbody :is(th, td)"))
+    == ["Melon jar", "Willow Tea Rooms", "2", "3 of 6", "$15", "−3"]
+
+  tab.click("Undo")
+  expect day_and_cash(tab) == "2 $130" and tab.texts(css(".goal"))[0] == "Renown 2 of 20"
+  expect tab.is_visible("Nothing has been shipped yet.")
+  tab.click("Workshop")
+  expect tab.texts(css(".open small")) == ["Willow Tea Rooms · 3 made"]
+  expect tab.count(css("dialog")) == 0
 }
 
 test "the question says that another order would get the worn parts" {

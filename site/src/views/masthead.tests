@@ -3,7 +3,9 @@ import ../helpers { open }
 import ../rules/game { Game }
 import ../rules/player
 import ../rules/ranks { Rank }
-import ../rules/setup { game_after, on_the_eve_of_a_shop }
+import ../rules/samples { tea_set }
+import ../rules/setup { game_after, game_with, on_the_eve_of_a_shop }
+import ../rules/shapes { Shape }
 
 with test_tabs
 
@@ -32,6 +34,20 @@ test "a promotion is announced once, and adds a building" {
   tab.click("Back to work")
   tab.click("Next day")
   expect not tab.is_visible("A back-street shop!") and tab.count(css(".built")) == 2
+}
+
+test "a promotion that skips a rank is announced alone, and again if its day is played again" {
+  molds = tea_set + [Shape.onion, :pedestal, :trumpet, :rope]
+  tab = open(game_with(renown: 70, offers: [], molds: molds))
+  expect tab.texts(css(".goal")) == ["Renown 70 of 20", "Products 48 of 12"]
+  tab.click("Next day")
+  expect tab.texts(css("dialog h2")) == ["A town pottery!"]
+  tab.click("Back to work")
+  expect tab.count(css("dialog")) == 0
+  tab.click("Undo")
+  expect tab.texts(css("#rank b")) == ["Garden shed"] and tab.count(css("dialog")) == 0
+  tab.click("Next day")
+  expect tab.texts(css("dialog h2")) == ["A town pottery!"]
 }
 
 test "a promotion closes when another tab starts over, and stays closed" {

@@ -14,12 +14,14 @@ fn said_on(tab: BrowserTab, shape: Shape) -> List<Text> {
 
 fn room(tab: BrowserTab) -> Text { tab.texts(css(".cupboards p"))[0] }
 
+fn refusal(tab: BrowserTab) -> Text { tab.texts(css("dialog [role=alert]")).join("") }
+
 // Returns what the player is told, which is empty if the level was set.
 fn set_level(tab: BrowserTab, shape: Shape, typed: Str) -> Text {
   tab.click(css("{tile(shape)} button"))
   tab.type("Level to keep", typed)
   tab.click("Set level")
-  told = tab.texts(css("dialog [role=alert]")).join("")
+  told = refusal(tab)
   tab.click("Close")
   told
 }
@@ -135,6 +137,7 @@ test "the field follows a level that another tab sets, and sets none in a game t
   tab.store(:local, "game", newer, is_heard: false)
   tab.click("Set level")
   expect tab.stored(:local, "game") == newer and said_on(tab, :ring) == ["0 of 7 spare"]
+  expect tab.value("Level to keep") == "9"
 }
 
 test "the dialog draws each spare at its own grade, and throws out just the worn ones" {
@@ -168,6 +171,31 @@ test "throwing out mends an offer's forecast, and can be undone" {
   tab.click("Close")
   tab.click("Undo")
   expect said_on(tab, :swan) == ["1 spare"] and tab.is_disabled("Undo")
+}
+
+test "a tab that has fallen behind catches up, and throws out nothing until it's asked again" {
+  var game = game_with(offers: [], loose: List.filled(3, (Shape.ring, Grade.blurred)))
+  tab = open(game)
+  helpers.inspect(tab, :ring)
+  game.play(:buy(:cupboard))
+  tab.store(:local, "game", json.encode(game), is_heard: false)
+  tab.click("Throw out 3 worn spares")
+  expect day_and_cash(tab) == "1 $100" and tab.count(css(".casting")) == 3
+  tab.click("Throw out 3 worn spares")
+  expect day_and_cash(tab) == "1 $100" and tab.count(css(".casting")) == 0
+}
+
+test "a tab that has fallen behind keeps what was typed, and refuses it only once it has caught up" {
+  typed = each("six", "25")
+  tab = open()
+  helpers.inspect(tab, :ring)
+  tab.type("Level to keep", typed)
+  tab.store(:local, "game", json.encode(game_after([:next_day])), is_heard: false)
+  tab.click("Set level")
+  expect day_and_cash(tab) == "2 $130" and tab.value("Level to keep") == typed
+  expect refusal(tab) == ""
+  tab.click("Set level")
+  expect refusal(tab) != ""
 }
 
 test "a dialog that's full of spares fits a phone" {
