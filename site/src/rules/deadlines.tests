@@ -1,5 +1,5 @@
 // What the orders at the back of the line can do to those at the front, over days of play.
-import ./evenings { Evening, six_molds, first_workshop }
+import ./evenings { Evening, Wear, six_molds, first_workshop }
 import ./forecast
 import ./molds { Grade }
 import ./orders { Order, Shipment }
@@ -8,7 +8,7 @@ import ./setup { game_with }
 import ./shapes { Shape }
 import ./workshop { Workshop }
 
-// The molds start out worn, so that castings of one shape soon differ in grade.
+// Some molds start out worn, so that castings of one shape soon differ in grade.
 test "from any evening of play, no order is delayed or paid less for those behind it" (
   play: [Evening; 8],
   wear: [Wear; 6],
@@ -21,8 +21,6 @@ test "from any evening of play, no order is delayed or paid less for those behin
     _ = workshop.work(day + 1)
   }
 }
-
-type Wear = Int where 25 <= it <= 80
 
 // What a buyer gets. The serial numbers are left out, since every order's castings move them on.
 fn delivery(shipment: Shipment) -> (Order, List<List<Grade>>, Int) {

@@ -1,4 +1,5 @@
-// What a player might do in an evening, for the tests that generate days of play.
+// What generated tests draw from: the ranges that they share, and what a player might do in an
+// evening.
 import ./orders { Order, Shipment }
 import ./products { Product }
 import ./samples { jar, jug, onion_jar, order, tea_set, urn }
@@ -6,14 +7,16 @@ import ./shapes { Shape }
 import ./workshop { Workshop }
 
 // This picks from a list, and wraps around if the list is shorter.
-pub type Pick = Int where 0 <= it <= 11
+pub type Pick = Int where 0 <= it <= 255
 pub type Quantity = Int where 1 <= it <= 24
-pub type Days = Int where 1 <= it <= 6
+pub type Days = Int where 1 <= it <= 7
+pub type Level = Int where 0 <= it <= 24
+pub type Wear = Int where 0 <= it <= 80
+
 pub data Wish { product: Pick, quantity: Quantity, days: Days }
 
 pub type Chore = give_up(Pick) | buy_copy(Pick) | sell_copy(Pick) | remake(Pick) | buy_rack | rest
 pub type Wishes = List<Wish> where it.size <= 3
-pub type Level = Int where 0 <= it <= 12
 pub data Evening { wishes: Wishes, chore: Chore, level: (Pick, Level)?, throw_out: Pick? }
 
 // Some of these share every part, and some share only a foot.

@@ -1,4 +1,5 @@
-import ./player { play_out }
+import ./evenings { Level, Pick }
+import ./player { play_out, take_every_offer }
 import ./samples
 import ./setup { game_with }
 
@@ -40,7 +41,7 @@ test "a remade mold costs a quarter, and comes back crisp but wet" {
 test "every order ends as it was forecast" (seed: u16) {
   var game = Game(seed)
   game.play(:buy(:rack))
-  for offer in copy game.offers { game.play(:accept(offer.id)) }
+  take_every_offer(edit game)
   expected = forecast.shipments(game.workshop, game.day)
   var shipped = List<Shipment>()
   for _ in 0..6 {
@@ -58,9 +59,6 @@ test "either of the first evening's offers can be filled without buying anything
   expect forecast.shipments(game.workshop, game.day)[0].is_full()
 }
 
-type Pick = Int where 0 <= it <= 4
-type Level = Int where 0 <= it <= 12
-
 type Whim =
   | take_offer(Pick)
   | give_up(Pick)
@@ -72,16 +70,18 @@ type Whim =
   | throw_out(Pick)
   | wait
 
+// Picks wrap around at five, so that they often name a mold or an order that's there, and sometimes
+// one that isn't.
 fn Whim.move(self, game: Game) -> Move {
   match self {
     :take_offer(pick) => :accept(game.offers.get(pick % 2)?.id else return :next_day)
-    :give_up(pick) => :give_up(game.workshop.orders.get(pick)?.id else return :next_day)
+    :give_up(pick) => :give_up(game.workshop.orders.get(pick % 5)?.id else return :next_day)
     :buy(shape) => :buy(:mold(shape))
-    :remake(pick) => :buy(:remake(pick))
-    :sell(pick) => :sell(game.workshop.molds.size - 1 - pick)
+    :remake(pick) => :buy(:remake(pick % 5))
+    :sell(pick) => :sell(game.workshop.molds.size - 1 - pick % 5)
     :buy_rack => :buy(:rack)
-    :set_level(pick, level) => :set_level(first_molds[pick], level)
-    :throw_out(pick) => :throw_out(first_molds[pick])
+    :set_level(pick, level) => :set_level(first_molds[pick % 5], level)
+    :throw_out(pick) => :throw_out(first_molds[pick % 5])
     :wait => :next_day
   }
 }

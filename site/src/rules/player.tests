@@ -46,6 +46,28 @@ pub fn played(seed: Int, last_day: Int) -> Game {
   game
 }
 
+pub fn take_every_offer(edit game: Game) {
+  for offer in copy game.offers { game.play(:accept(offer.id)) }
+}
+
+pub type Day = Int where 1 <= it <= 20
+pub type Nights = Int where 0 <= it <= 2
+
+// Careful play gathers racks, shapes, copies and wear. Then the player takes every offer for a few
+// nights, which leaves some orders short.
+pub data Career { seed: u16, careful_until: Day, greedy_nights: Nights }
+
+// The evening after those nights, with its own offers still at the door.
+pub fn Career.game(self) -> Game {
+  var game = played(@seed, @careful_until)
+  for _ in 0..@greedy_nights {
+    take_every_offer(edit game)
+    game.play(:next_day)
+  }
+
+  game
+}
+
 // What really becomes of the open orders, if the player only lets the days pass.
 pub fn play_out(take game: Game) -> List<Shipment> {
   var shipped = List<Shipment>()

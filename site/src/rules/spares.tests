@@ -1,5 +1,5 @@
 // Casting ahead and throwing out, and what they mustn't do to the orders.
-import ./evenings { Evening, first_workshop }
+import ./evenings { Evening, Level, Pick, Wear, first_workshop }
 import ./forecast
 import ./molds { Grade }
 import ./orders { Order, Shipment }
@@ -128,22 +128,18 @@ fn delivery(shipment: Shipment) -> (Order, Int, List<List<(Shape, Grade)>>, Shap
   (shipment.order, shipment.day, pieces, blamed)
 }
 
-type Wear = Int where 0 <= it <= 80
-type Place = Int where 0 <= it <= 5
-type Level = Int where 0 <= it <= 24
-
 // Some molds start out worn, so that castings of one shape differ in grade.
 test "from any evening of play, the orders ship the same whatever is kept or thrown out" (
   play: [Evening; 10],
   wear: [Wear; 6],
   levels: [Level; 6],
-  leftovers: List<(Place, Grade)>,
+  leftovers: List<(Pick, Grade)>,
 ) {
   shapes = first_workshop().shapes
   var workshop = game_with(
     molds: shapes,
     wear: List.filled_by(6, at => (shapes[at], wear[at])),
-    loose: leftovers.map(((at, grade)) => (shapes[at], grade)),
+    loose: leftovers.map(((pick, grade)) => (shapes[pick % shapes.size], grade)),
   ).workshop
   for _ in 0..5 { workshop.add_cupboard() }
   for day, evening in play {

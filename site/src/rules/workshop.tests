@@ -1,3 +1,4 @@
+import ./evenings { Days, Wish }
 import ./samples { jar, jug, onion_jar, order, tea_set, urn }
 import ./setup { game_with }
 
@@ -85,19 +86,14 @@ test "a worn foot spoils the pieces that stand on it" {
   expect grades.count(grade => grade == :crisp) == 28 and grades[28..] == [:soft, :soft]
 }
 
-type Choice = Int where 0 <= it <= 3
-type Quantity = Int where 1 <= it <= 14
-type Due = Int where 2 <= it <= 8
-data Wish { product: Choice, quantity: Quantity, due: Due }
+type Racks = Int where 0 <= it <= 3
 
 fn shipments(wishes: [Wish], racks: Int, last_due: Int) -> List<Shipment> {
   var workshop = Workshop(tea_set + [Shape.onion, Shape.ring])
   for _ in 0..racks { workshop.add_rack() }
   for id, wish in wishes {
-    product = [jar, onion_jar, urn, jug][wish.product]
-    if wish.due <= last_due {
-      workshop.take_on(order(id, product, wish.quantity, due: wish.due))
-    }
+    wanted = wish.order(id, 1)
+    if wanted.due <= last_due { workshop.take_on(wanted) }
   }
 
   var shipped = List<Shipment>()
@@ -113,9 +109,10 @@ fn shipments(wishes: [Wish], racks: Int, last_due: Int) -> List<Shipment> {
 
 test "later orders never delay or shorten an earlier one" (
   wishes: [Wish; 5],
-  racks: Choice,
-  due: Due,
+  racks: Racks,
+  days: Days,
 ) {
+  due = 1 + days
   alone = shipments(wishes, racks, due)
   crowded = shipments(wishes, racks, 8).filter(it => it.order.due <= due)
   expect crowded.map(it => (it.order, it.day)) == alone.map(it => (it.order, it.day))

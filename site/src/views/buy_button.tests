@@ -3,7 +3,7 @@ import test_tabs { BrowserTab, css, wait }
 import ../helpers { day_and_cash, forecasts, inspect, lines_beside, open }
 import ../rules/evenings { Pick }
 import ../rules/orders { Buyer }
-import ../rules/player
+import ../rules/player { Career }
 import ../rules/products { Product }
 import ../rules/samples { jar, onion_jar, order, tea_set, urn }
 import ../rules/setup { game_after, game_with }
@@ -253,23 +253,12 @@ fn check_lines(tab: BrowserTab, button: Str, game: Game, purchase: Purchase) {
   }
 }
 
-type Day = Int where 1 <= it <= 20
-type Nights = Int where 0 <= it <= 2
-
-// Careful play gathers racks, copies and wear. Then the player takes every offer.
 test "in any game, what's said beside a purchase is what then happens to the orders" (
-  seed: u16,
-  day: Day,
-  greedy_nights: Nights,
+  career: Career,
   pick: Pick,
 ) {
   set_time_limit(120s)
-  var game = player.played(seed, day)
-  for _ in 0..greedy_nights {
-    for offer in copy game.offers { game.play(:accept(offer.id)) }
-    game.play(:next_day)
-  }
-
+  game = career.game()
   tab = open(game)
   check_lines(tab, css(".bench .heading button", showing: "rack"), game, :rack)
   check_lines(tab, css(".bench .heading button", showing: "Remake"), game, :remake_worn)

@@ -3,7 +3,7 @@ import test_tabs { BrowserTab, css, role }
 import ../helpers { day_and_cash, forecasts, lines_beside, open }
 import ../rules/evenings { Pick }
 import ../rules/molds { Grade }
-import ../rules/player
+import ../rules/player { Career, take_every_offer }
 import ../rules/samples { jar, jug, onion_jar, order, tea_set }
 import ../rules/setup { game_after, game_with }
 import ../rules/shapes { Shape }
@@ -138,23 +138,13 @@ test "the question fits a phone" {
   expect not tab.overflows_horizontally(css("dialog"))
 }
 
-type Day = Int where 1 <= it <= 14
-
-// Careful play gathers racks, shapes and wear. Then the player takes every offer.
 test "in any game, what's said before giving up is what then happens to the other orders" (
-  seed: u16,
-  day: Day,
-  waits_a_day: Bool,
+  career: Career,
   pick: Pick,
 ) {
   set_time_limit(120s)
-  var game = player.played(seed, day)
-  if waits_a_day {
-    for offer in copy game.offers { game.play(:accept(offer.id)) }
-    game.play(:next_day)
-  }
-
-  for offer in copy game.offers { game.play(:accept(offer.id)) }
+  var game = career.game()
+  take_every_offer(edit game)
   at = pick % game.workshop.orders.size
   chosen = game.workshop.orders[at]
   tab = open(game)

@@ -1,9 +1,10 @@
 import json
 import test_tabs { BrowserTab, css, open_tab }
 import ../helpers { day_and_cash, inspect, lines_beside, open }
+import ../rules/evenings { Pick }
 import ../rules/molds { Grade }
 import ../rules/orders { Order }
-import ../rules/player
+import ../rules/player { Career, take_every_offer }
 import ../rules/samples { jar, order, tea_set, urn }
 import ../rules/setup { game_after, game_with, on_the_eve_of_a_shop }
 import ../rules/shapes { Shape }
@@ -241,19 +242,15 @@ test "on any screen, a mold's buttons and their lines are clear of each other" {
   }
 }
 
-type Day = Int where 1 <= it <= 14
-
-// Careful play gathers racks, shapes and wear. Then the player takes every offer, and buys a copy.
 test "in any game, a sale pays what its button says, and what's said beside it then happens" (
-  seed: u16,
-  day: Day,
-  pick: u8,
+  career: Career,
+  pick: Pick,
   buys_copy: Bool,
 ) {
   set_time_limit(120s)
-  var game = game_with(from: player.played(seed, day), money: 900)
-  for offer in copy game.offers { game.play(:accept(offer.id)) }
-  at = Int(pick) % game.workshop.molds.size
+  var game = game_with(from: career.game(), money: 900)
+  take_every_offer(edit game)
+  at = pick % game.workshop.molds.size
   shape = game.workshop.molds[at].shape
   if buys_copy { game.play(:buy(:mold(shape))) }
   game.play(:next_day)
