@@ -1,6 +1,6 @@
 import json
 import test_tabs { css, open_tab }
-import ./helpers { day_and_cash, open, take_teapots }
+import ./helpers { day_and_cash, forecasts, open, take_teapots }
 import ./rules/evenings { Pick }
 import ./rules/game { Game }
 import ./rules/player
@@ -169,7 +169,7 @@ test "an old save opens with a tile for each shape, the same forecasts and both 
   tab.resize(1280, 800)
   expect tab.count(css(".mold")) == 20 and tab.count(css(".mold .gauges")) == 39
   expect tab.is_visible("0 of 24 cupboard places")
-  expect tab.texts(css(".open > p")) == [
+  expect forecasts(tab) == [
     "Ready tomorrow, for $462 (1 soft)",
     "Ready in 2 days, for $409 (4 soft)",
     "Ready tomorrow, for $191 (8 soft)",

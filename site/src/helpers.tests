@@ -1,3 +1,4 @@
+// What the tests of the page share. Their evenings come from rules/setup.tests.
 import json
 import test_tabs { BrowserTab, css, open_tab }
 import ./rules/game { Game }
@@ -12,6 +13,11 @@ pub fn open(game: Game = game_after([])) -> BrowserTab {
   tab = open_tab("/")
   tab.store(:local, "game", json.encode(game))
   tab
+}
+
+pub fn saved_game(tab: BrowserTab) -> Game {
+  text = tab.stored(:local, "game") else panic("the test began with a save")
+  json.try_decode<Game>(text) else panic("every save can be read")
 }
 
 pub fn day_and_cash(tab: BrowserTab) -> Text { tab.texts(css("#day, #cash")).join(" ") }
@@ -56,9 +62,15 @@ pub fn what_then_happens(game: Game, after_move: Game, given_up: Int? = none) ->
   if lines.is_empty() { ["No change to {orders}' pay"] } else { lines }
 }
 
+// The shape's tile on the bench, or what's `inside` it.
+pub fn tile(shape: Shape, inside: Str = "") -> Text {
+  css(".mold:has(.{shape.name}-part) {inside}".trim())
+}
+
+// Opens the shape's dialog from its tile.
 pub fn inspect(tab: BrowserTab, shape: Shape) {
   if tab.count(css("dialog")) > 0 { tab.click("Close") }
-  tab.click(css(".shelves li:nth-child(1 of :has(.{shape.name}-part)) button"))
+  tab.click(tile(shape))
 }
 
 pub fn start_over(tab: BrowserTab) {

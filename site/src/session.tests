@@ -1,18 +1,13 @@
 // What's saved, however this tab's moves are mixed with another's.
 import json
-import test_tabs { BrowserTab, role }
-import ./helpers { open }
+import test_tabs { role }
+import ./helpers { open, saved_game }
 import ./rules/setup { game_after }
 
 with test_tabs
 
 // A tab that's frozen, or in the back/forward cache, doesn't hear what another saves.
 type Step = next_day | undo | start_over | play_elsewhere(is_heard: Bool)
-
-fn saved_game(tab: BrowserTab) -> Game {
-  text = tab.stored(:local, "game") else panic("the test began with a save")
-  json.try_decode<Game>(text) else panic("every save can be read")
-}
 
 test "a move that was chosen in one game is never made in another" {
   tab = open(game_after([:accept(4)]))

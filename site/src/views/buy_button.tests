@@ -1,6 +1,6 @@
 import json
 import test_tabs { BrowserTab, css, wait }
-import ../helpers { day_and_cash, forecasts, inspect, lines_beside, open }
+import ../helpers { day_and_cash, forecasts, inspect, lines_beside, open, tile }
 import ../rules/evenings { Pick }
 import ../rules/orders { Buyer }
 import ../rules/player { Career }
@@ -23,7 +23,7 @@ test "a copy that would take another order's place in the racks says so before i
   expect lines_beside(tab, "Buy a copy $40")
     == ["Leaves Okafor's Apothecary short", "Costs your orders $70"]
   tab.click("Buy a copy $40")
-  expect tab.texts(css(".open > p"))[1] == "2 short, for $50: too few Onion bodies"
+  expect forecasts(tab)[1] == "2 short, for $50: too few Onion bodies"
 }
 
 test "a rack that rescues one order and leaves another short says both" {
@@ -32,8 +32,7 @@ test "a rack that rescues one order and leaves another short says both" {
     order(1, jar, 6, due: 3),
     order(2, teapot, 3, due: 3, buyer: :hotel),
   ]))
-  expect tab.texts(css(".open > p"))
-    == ["2 short, for $20: too few Melon bodies", "Ready in 2 days, for $30"]
+  expect forecasts(tab) == ["2 short, for $20: too few Melon bodies", "Ready in 2 days, for $30"]
   expect lines_beside(tab, "Buy a drying rack $70")
     == ["Leaves The Grand Hotel short", "Rescues Willow Tea Rooms", "Earns your orders $20"]
   tab.click("Buy a drying rack $70")
@@ -70,7 +69,7 @@ fn jars_from_a_soft_body(due: Int) -> Game {
 test "a remake that would come back too wet says so" {
   tab = open(jars_from_a_soft_body(3))
   warning: List<Text> = ["Leaves Willow Tea Rooms short", "Costs your orders $22"]
-  expect tab.texts(css(".open > p")) == ["Ready in 2 days, for $32 (4 soft)"]
+  expect forecasts(tab) == ["Ready in 2 days, for $32 (4 soft)"]
   expect lines_beside(tab, "Remake 1 worn mold $20") == warning
   inspect(tab, :melon)
   expect lines_beside(tab, "Remake $20") == warning
@@ -208,11 +207,8 @@ fn double_tap(tab: BrowserTab, button: Str, frame: Str) {
 test "a double click or tap on any button with a price does just what one click does" {
   set_time_limit(120s)
   by_finger = each(false, true)
-  (opener, place) = each(
-    ("Workshop", "main"),
-    ("Mold maker", "[aria-label=Feet]"),
-    (css(".mold:has(.melon-part)"), "dialog"),
-  )
+  (opener, place) =
+    each(("Workshop", "main"), ("Mold maker", "[aria-label=Feet]"), (tile(:melon), "dialog"))
   game = game_with(from: jars_from_a_soft_body(5), money: 9000)
   tab = open(game)
 

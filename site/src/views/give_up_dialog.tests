@@ -26,6 +26,17 @@ fn paid_next_day(tab: BrowserTab) -> List<Text> {
   tab.texts(css(".shipped > p"))
 }
 
+test "giving up asks first, and then sells what's made at half price" {
+  tab = open(game_after([:accept(5), :next_day]))
+  tab.click("Give up 4 Melon teapots")
+  expect tab.has_text(css("dialog"), "you lose up to 1 renown")
+  tab.click("Keep the order")
+  expect tab.count(css(".open")) == 1
+  tab.click("Give up 4 Melon teapots")
+  confirm(tab)
+  expect tab.count(css(".open")) == 0 and day_and_cash(tab) == "2 $157"
+}
+
 test "giving up shows in the cash, the renown and the ledger, and Undo takes it all back" {
   tab = open(game_with(renown: 2, offers: [], orders: [order(1, jar, 6, due: 7)]))
   tab.click("Next day")
@@ -127,6 +138,16 @@ test "an order isn't given up once another tab has made the question's figures w
   confirm(tab)
   expect tab.stored(:local, "game") == newer
   expect ask_about(tab, 1)[1..] == ["No change to your other orders' pay"]
+}
+
+test "giving up one order doesn't close another that a second tab has put in its place" {
+  tab = open(game_after([:accept(5)]))
+  tab.click("Give up 4 Melon teapots")
+  var other = Game(2)
+  other.play(:accept(5))
+  tab.store(:local, "game", json.encode(other))
+  confirm(tab)
+  expect tab.texts(css(".open h3")) == ["5 Melon jars"]
 }
 
 test "the question fits a phone" {

@@ -1,5 +1,4 @@
-import json
-import test_tabs { BoundingBox, css, role, wait }
+import test_tabs { BoundingBox, css, wait }
 import ../helpers { day_and_cash, open, take_jars, take_teapots }
 import ../rules/samples { amphora, jug, order, tea_set }
 import ../rules/setup { game_after, game_with }
@@ -31,27 +30,6 @@ test "an order that's overbooked goes out short, as its board warned" {
   for _ in 0..4 { tab.click("Next day") }
   expect tab.texts(css(".stamp, .order p")) == ["2 short", "Paid $18 · −2 renown"]
   expect day_and_cash(tab) == "5 $184"
-}
-
-test "giving up asks first, and then sells what's made at half price" {
-  tab = open(game_after([:accept(5), :next_day]))
-  tab.click("Give up 4 Melon teapots")
-  expect tab.has_text(css("dialog"), "you lose up to 1 renown")
-  tab.click("Keep the order")
-  expect tab.count(css(".open")) == 1
-  tab.click("Give up 4 Melon teapots")
-  tab.click(role(:button, "Give up"))
-  expect tab.count(css(".open")) == 0 and day_and_cash(tab) == "2 $157"
-}
-
-test "giving up one order doesn't close another that a second tab has put in its place" {
-  tab = open(game_after([:accept(5)]))
-  tab.click("Give up 4 Melon teapots")
-  var other = Game(2)
-  other.play(:accept(5))
-  tab.store(:local, "game", json.encode(other))
-  tab.click(role(:button, "Give up"))
-  expect tab.texts(css(".open h3")) == ["5 Melon jars"]
 }
 
 test "a piece stands on its own order's board, and on no other" {

@@ -1,6 +1,6 @@
 import json
 import test_tabs { BrowserTab, css, open_tab }
-import ../helpers { day_and_cash, inspect, lines_beside, open }
+import ../helpers { day_and_cash, forecasts, inspect, lines_beside, open, tile }
 import ../rules/evenings { Pick }
 import ../rules/molds { Grade }
 import ../rules/orders { Order }
@@ -55,7 +55,7 @@ test "a worn mold sells for a tenth, and the others stay as they were" {
 test "a sale that would leave an order short says so, without counting its own price" {
   jars = order(1, jar, 6, due: 2)
   tab = open(game_with(offers: [], molds: tea_set + [Shape.melon], orders: [jars]))
-  expect tab.texts(css(".open > p")) == ["Ready tomorrow, for $60"]
+  expect forecasts(tab) == ["Ready tomorrow, for $60"]
   inspect(tab, :melon)
   for row in 1..=2 {
     expect lines_beside(tab, sell(row))
@@ -72,7 +72,7 @@ test "a sale that would leave an order short says so, without counting its own p
 test "selling a blurred copy earns an order what selling the crisp one would cost it" {
   jars = order(1, jar, 4, due: 3)
   tab = open(game_with(offers: [], molds: with_feet(2), wear: [(:ring, 80)], orders: [jars]))
-  expect tab.texts(css(".open > p")) == ["Ready in 2 days, for $30 (2 blurred)"]
+  expect forecasts(tab) == ["Ready in 2 days, for $30 (2 blurred)"]
   inspect(tab, :ring)
   expect lines_beside(tab, "Sell $4") == ["Earns your orders $10"]
   expect lines_beside(tab, "Sell $8") == ["Costs your orders $10"]
@@ -108,7 +108,7 @@ test "a shape's only mold takes its dialog, tile and level with it, but not its 
   tab.click("Buy Trumpet neck $60")
   expect day_and_cash(tab) == "1 $82" and tab.count(css("dialog")) == 0
   tab.click("Workshop")
-  expect tab.texts(css(".mold:has(.trumpet-part) .spare")) == ["3 spare"]
+  expect tab.texts(tile(:trumpet, inside: ".spare")) == ["3 spare"]
 }
 
 fn check_keeps_catalog(tab: BrowserTab, shapes: [Shape]) {
@@ -190,7 +190,7 @@ test "by keyboard, a second Enter sells nothing, and the focus stays close by" {
   expect day_and_cash(tab) == "1 $138" and tab.is_focused(css("dialog ul:has(.copy)"))
   expect tab.attribute(css(".copy:last-child [role=group]"), "aria-label") == "Copy 2, blurred"
   tab.press("escape")
-  tab.press_in(css(".mold:has(.swan-part)"), "enter")
+  tab.press_in(tile(:swan), "enter")
   tab.press_in("Sell $12", "enter")
   expect tab.is_focused(css(".bench"))
   tab.click("Mold maker")

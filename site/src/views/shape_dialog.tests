@@ -1,5 +1,5 @@
 import test_tabs { css }
-import ../helpers { day_and_cash, open }
+import ../helpers { day_and_cash, forecasts, open }
 import ../rules/player
 import ../rules/setup { game_after, game_with }
 
@@ -25,21 +25,20 @@ test "the dialog shows what a purchase does to the orders, and to the offers tha
   expect tab.texts(css(".effects dt")) == ["4 Melon jars", "4 Melon teapots (on offer)"]
   tab.click("Buy a copy $40")
   expect tab.texts(css(".effects dd")) == ["Ready tomorrow, for $36", "Ready in 2 days, for $72"]
-  tab.click("Close")
-  tab.click(css(".shelves li:has(.swan-part) button"))
+  helpers.inspect(tab, :swan)
   expect tab.texts(css(".effects dt")) == ["4 Melon jars", "4 Melon teapots (on offer)"]
 }
 
 test "the dialog leaves out an offer that doesn't use the shape" {
   tab = open()
-  tab.click(css(".shelves li:has(.swan-part) button"))
+  helpers.inspect(tab, :swan)
   expect tab.texts(css(".effects dt")) == ["4 Melon teapots (on offer)"]
 }
 
 test "the dialog shows an order that a copy leaves short, though it doesn't use the shape" {
   // The copy takes a place in the racks from the Onion body.
   tab = open(player.played(30, 12))
-  tab.click(css(".shelves li:first-child button"))
+  helpers.inspect(tab, :melon)
   tab.click("Buy a copy $40")
   expect tab.texts(css(".effects dt")).has("7 Onion urns")
   expect tab.texts(css(".effects dd")).has("1 short, for $32: too few Onion bodies")
@@ -48,12 +47,11 @@ test "the dialog shows an order that a copy leaves short, though it doesn't use 
 test "every mold's dialog repeats the forecast of each order that it covers up" {
   game = player.played(each(1, 2), each(10, 20))
   tab = open(game)
-  on_boards = tab.texts(css(".open > p"))
+  on_boards = forecasts(tab)
   expect not on_boards.is_empty()
-  for at in 0..game.workshop.shapes.size {
-    tab.click(css(".shelves li:nth-child({at + 1}) button"))
+  for shape in game.workshop.shapes {
+    helpers.inspect(tab, shape)
     expect tab.texts(css(".effects div:not(:has(small)) dd")) == on_boards
-    tab.click("Close")
   }
 }
 
@@ -65,7 +63,7 @@ test "a worn mold blurs everything that uses it, until it's remade" {
   expect tab.count(css(".product .blurred")) == 2
     and tab.count(css(".product .swan-part.blurred")) == 2
   tab.click("Workshop")
-  tab.click(css(".shelves li:nth-child(3) button"))
+  helpers.inspect(tab, :swan)
   expect tab.is_visible("Used in 2 of your 4 products")
   tab.click("Remake $15")
   expect tab.texts(css(".copy .gauges > span")) == ["wet", "crisp"]

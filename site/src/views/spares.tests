@@ -1,15 +1,13 @@
 import json
 import test_tabs { BrowserTab, css }
-import ../helpers { day_and_cash, open }
+import ../helpers { day_and_cash, inspect, open, saved_game, tile }
 import ../rules/samples { jar, order, tea_set }
 import ../rules/setup { game_after, game_with, with_mixed_feet }
 
 with test_tabs
 
-fn tile(shape: Shape) -> Text { ".shelves li:has(.{shape.name}-part)" }
-
 fn said_on(tab: BrowserTab, shape: Shape) -> List<Text> {
-  tab.texts(css("{tile(shape)} :is(.spare, .too-worn)"))
+  tab.texts(tile(shape, inside: ":is(.spare, .too-worn)"))
 }
 
 fn room(tab: BrowserTab) -> Text { tab.texts(css(".cupboards p"))[0] }
@@ -18,7 +16,7 @@ fn refusal(tab: BrowserTab) -> Text { tab.texts(css("dialog [role=alert]")).join
 
 // Returns what the player is told, which is empty if the level was set.
 fn set_level(tab: BrowserTab, shape: Shape, typed: Str) -> Text {
-  tab.click(css("{tile(shape)} button"))
+  inspect(tab, shape)
   tab.type("Level to keep", typed)
   tab.click("Set level")
   told = refusal(tab)
@@ -37,8 +35,7 @@ test "the tiles count the spares as they're cast, and an order takes them at onc
   expect tab.texts(css(".spare")) == List.filled(3, "6 of 6 spare")
 
   // Day 6's first offer has the id 24.
-  saved = tab.stored(:local, "game") else panic("every move is saved")
-  game = json.try_decode<Game>(saved) else panic("every save can be read")
+  game = saved_game(tab)
   offers = [order(24, jar, 8, due: 7)] + game.offers[1..]
   tab.store(:local, "game", json.encode(game_with(from: game, offers: offers)))
   expect tab.texts(css(".offer:first-child .outlook p")) == ["Ready tomorrow, for $80"]
@@ -65,7 +62,7 @@ test "a shape that's under its level with no crisp mold says so, until it has on
   _ = set_level(tab, :ring, "2")
   expect said_on(tab, :ring) == ["2 of 2 spare"]
   tab.click("Undo")
-  tab.click(css("{tile(:ring)} button"))
+  inspect(tab, :ring)
   tab.click("Buy a copy $20")
   tab.click("Close")
   expect said_on(tab, :ring) == ["2 of 6 spare"]
@@ -73,7 +70,7 @@ test "a shape that's under its level with no crisp mold says so, until it has on
   expect said_on(tab, :ring) == ["5 of 6 spare"]
   tab.click("Next day")
   expect said_on(tab, :ring) == ["6 of 6 spare"] and tab.count(css(".shelves li")) == 5
-  expect tab.texts(css("{tile(:ring)} .gauges > span:last-of-type")) == ["soft", "crisp"]
+  expect tab.texts(tile(:ring, inside: ".gauges > span:last-of-type")) == ["soft", "crisp"]
 }
 
 test "a cupboard makes room for higher levels, and each is one move that's saved" {
@@ -113,7 +110,7 @@ test "with six cupboards no other is for sale, and none says anything about the 
 
 test "a level can be set by keyboard, and its digits aren't shortcuts" {
   tab = open()
-  tab.press_in(css("{tile(:ring)} button"), "enter")
+  tab.press_in(tile(:ring), "enter")
   expect tab.value("Level to keep") == "0"
   tab.type("Level to keep", "1")
   tab.press_in("Level to keep", "2")
@@ -122,14 +119,14 @@ test "a level can be set by keyboard, and its digits aren't shortcuts" {
   expect tab.texts(css("dialog [role=status]")) == ["0 of 12 spare"]
   expect tab.is_focused("Level to keep")
   tab.press("escape")
-  expect tab.is_focused(css("{tile(:ring)} button"))
+  expect tab.is_focused(tile(:ring))
   tab.press("u")
   expect room(tab) == "0 of 24 cupboard places" and tab.is_disabled("Undo")
 }
 
 test "the field follows a level that another tab sets, and sets none in a game that wasn't seen" {
   tab = open()
-  tab.click(css("{tile(:ring)} button"))
+  inspect(tab, :ring)
   tab.store(:local, "game", json.encode(game_after([:set_level(:ring, 5)])))
   expect tab.value("Level to keep") == "5"
   tab.type("Level to keep", "9")
@@ -142,7 +139,7 @@ test "the field follows a level that another tab sets, and sets none in a game t
 
 test "the dialog draws each spare at its own grade, and throws out just the worn ones" {
   tab = open(with_mixed_feet())
-  tab.click(css("{tile(:ring)} button"))
+  inspect(tab, :ring)
   expect tab.count(css(".casting")) == 3
   for at, grade in ["soft", "crisp", "blurred"] {
     expect tab.count(css(".casting:nth-child({at + 1}) .ring-part.{grade}")) == 1
@@ -163,7 +160,7 @@ test "the dialog draws each spare at its own grade, and throws out just the worn
 
 test "throwing out mends an offer's forecast, and can be undone" {
   tab = open(game_with(loose: [(:swan, :blurred)]))
-  tab.click(css("{tile(:swan)} button"))
+  inspect(tab, :swan)
   expect tab.texts(css(".effects dd")) == ["Ready in 2 days, for $63 (1 blurred)"]
   tab.click("Throw out 1 worn spare")
   expect tab.texts(css(".effects dd")) == ["Ready in 2 days, for $72"]
@@ -176,7 +173,7 @@ test "throwing out mends an offer's forecast, and can be undone" {
 test "a tab that has fallen behind catches up, and throws out nothing until it's asked again" {
   var game = game_with(offers: [], loose: List.filled(3, (Shape.ring, Grade.blurred)))
   tab = open(game)
-  helpers.inspect(tab, :ring)
+  inspect(tab, :ring)
   game.play(:buy(:cupboard))
   tab.store(:local, "game", json.encode(game), is_heard: false)
   tab.click("Throw out 3 worn spares")
@@ -188,7 +185,7 @@ test "a tab that has fallen behind catches up, and throws out nothing until it's
 test "a tab that has fallen behind keeps what was typed, and refuses it only once it has caught up" {
   typed = each("six", "25")
   tab = open()
-  helpers.inspect(tab, :ring)
+  inspect(tab, :ring)
   tab.type("Level to keep", typed)
   tab.store(:local, "game", json.encode(game_after([:next_day])), is_heard: false)
   tab.click("Set level")
@@ -202,7 +199,7 @@ test "a dialog that's full of spares fits a phone" {
   feet = List.filled_by(144, at => (Shape.ring, Grade.all[at % 3]))
   tab = open(game_with(loose: feet))
   tab.resize(360, 740)
-  tab.click(css("{tile(:ring)} button"))
+  inspect(tab, :ring)
   tab.type("Level to keep", "144")
   tab.click("Set level")
   expect tab.count(css(".casting")) == 144 and not tab.overflows_horizontally(css("html, dialog"))
@@ -219,7 +216,7 @@ test "the help explains spares and cupboards" {
 
 test "a shape that another tab has taken back has no level to set" {
   tab = open(game_after([:buy(:mold(:trumpet))]))
-  tab.click(css("{tile(:trumpet)} button"))
+  inspect(tab, :trumpet)
   expect tab.is_visible("Set level")
   tab.store(:local, "game", json.encode(game_after([])))
   expect not tab.is_visible("Set level")
