@@ -31,15 +31,9 @@ pub fn effect(before: [Shipment], after: [Shipment]) -> Effect {
   }
 }
 
-// How an offer would end, the orders that would go out short because of it, and how much less all
-// the other orders would be paid. `worn_spares` counts, by shape, those that could no longer be
-// thrown out once it was taken.
-pub data Prospect {
-  shipment: Shipment,
-  crowded_out: List<Order>,
-  lost_pay: Int,
-  worn_spares: List<(Shape, Int)>,
-}
+// How an offer would end, and what taking it would do to the open orders. `worn_spares` counts, by
+// shape, those that could no longer be thrown out once it was taken.
+pub data Prospect { shipment: Shipment, effect: Effect, worn_spares: List<(Shape, Int)> }
 
 pub fn prospect(workshop: Workshop, offer: Order, today: Int) -> Prospect {
   proved require offer.product.can_be_made(workshop.shapes) and workshop.is_new(offer)
@@ -47,11 +41,9 @@ pub fn prospect(workshop: Workshop, offer: Order, today: Int) -> Prospect {
   var busier = copy workshop
   busier.take_on(offer)
   after = shipments(busier, today)
-  others = effect(shipments(workshop, today), after)
   Prospect {
     shipment: outcome(after, offer),
-    crowded_out: others.left_short,
-    lost_pay: -others.gain,
+    effect: effect(shipments(workshop, today), after),
     worn_spares: worn_spares_used(offer.product, workshop, busier),
   }
 }

@@ -101,12 +101,12 @@ pub fn Game.play(edit self, move: Move) {
 
   // A purchase leaves the orders with just the forecast that was given for it.
   claim if move is :buy(purchase) and old @can_buy(purchase) {
-    if old @forecast_with(purchase) is some(told) { told == forecast.shipments(@workshop, @day) }
+    if old @forecast_buying(purchase) is some(told) { told == forecast.shipments(@workshop, @day) }
   }
 
   // So does a sale.
   claim if move is :sell(at) {
-    if old @forecast_without(at) is some(told) { told == forecast.shipments(@workshop, @day) }
+    if old @forecast_selling(at) is some(told) { told == forecast.shipments(@workshop, @day) }
   }
 
   // So does giving up an order, for the others.
@@ -251,7 +251,7 @@ fn deliver(purchase: Purchase, edit workshop: Workshop) {
 // How the open orders would end after just this purchase, whether or not there's the cash for it.
 // It's none if no order is open, or the thing isn't for sale, or is a cupboard or a new shape,
 // which no order can use.
-pub fn Game.forecast_with(self, purchase: Purchase) -> List<Shipment>? {
+pub fn Game.forecast_buying(self, purchase: Purchase) -> List<Shipment>? {
   if @workshop.orders.is_empty() or @cost(purchase) is none or purchase == :cupboard { return none }
   if purchase is :mold(shape) and @workshop.copies(shape) == 0 { return none }
 
@@ -311,7 +311,7 @@ pub fn Game.offers_relying_on(self, at: Int) -> List<Order> {
 
 // How the open orders would end after just this sale. It's none if no order is open, or the mold
 // can't be sold.
-pub fn Game.forecast_without(self, at: Int) -> List<Shipment>? {
+pub fn Game.forecast_selling(self, at: Int) -> List<Shipment>? {
   if @workshop.orders.is_empty() or not @can_sell(at) { return none }
 
   var smaller = copy @workshop

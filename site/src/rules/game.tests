@@ -101,7 +101,7 @@ test "after any moves, an offer ends as forecast and spoils just the orders name
 
     short = shipped.filter(it => it.pieces.size < it.order.quantity).map(it => it.order.id)
     on_time = play_out(game).filter(it => it.pieces.size == it.order.quantity).map(it => it.order)
-    expect found.crowded_out == on_time.filter(order => short.has(order.id))
+    expect found.effect.left_short == on_time.filter(order => short.has(order.id))
   }
 }
 
@@ -114,7 +114,7 @@ test "taking an offer adds to the cash just what its forecast says" (seed: u16, 
     var busier = copy game
     busier.play(:accept(offer.id))
     gain = play_out(busier).sum(it => it.pay()) - play_out(game).sum(it => it.pay())
-    expect gain == found.shipment.pay() - found.lost_pay
+    expect gain == found.shipment.pay() + found.effect.gain
   }
 }
 
@@ -131,7 +131,8 @@ test "after any moves, the orders end as they were forecast to with a purchase" 
     var buying = game_with(from: game, money: 9000)
     has_forecast = buying.can_buy(purchase) and not game.workshop.orders.is_empty()
     buying.play(:buy(purchase))
-    expect game.forecast_with(purchase) == if has_forecast { some(play_out(buying)) } else { none }
+    expect game.forecast_buying(purchase)
+      == if has_forecast { some(play_out(buying)) } else { none }
   }
 }
 
@@ -145,7 +146,7 @@ test "after any moves, the orders end as they were forecast to without a mold" (
     var selling = copy game
     selling.play(:sell(at))
     has_forecast = selling != game and not game.workshop.orders.is_empty()
-    expect game.forecast_without(at) == if has_forecast { some(play_out(selling)) } else { none }
+    expect game.forecast_selling(at) == if has_forecast { some(play_out(selling)) } else { none }
   }
 }
 

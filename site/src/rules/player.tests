@@ -10,7 +10,7 @@ import ./shapes { Shape }
 pub fn next_move(game: Game) -> Move {
   for offer in game.offers.sorted_by(it => -it.full_pay()) {
     found = game.prospect(offer.id) else panic("this is on offer")
-    if found.shipment.is_full() and found.crowded_out.is_empty() { return :accept(offer.id) }
+    if found.shipment.is_full() and found.effect.left_short.is_empty() { return :accept(offer.id) }
   }
 
   purchase = wanted(game)

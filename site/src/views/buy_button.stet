@@ -1,6 +1,7 @@
-import ../rules/forecast { Effect }
+import ../rules/forecast
 import ../rules/game { Game, Purchase }
 import ../session
+import ./effect_lines { EffectLines }
 import ./words
 
 // Shows the price after its label, and below it what the purchase would do to the open orders.
@@ -10,7 +11,8 @@ pub view BuyButton(purchase: Purchase, game: Game, on.buy, children: view()) {
   // puts a new button in this one's place, and leaves the focus on the frame. Enter keeps the
   // button, unless it's then disabled, which would lose the focus.
   var clicks = 0
-  live effect = game.forecast_with(purchase).map(after => forecast.effect(session.forecasts, after))
+  live effect =
+    game.forecast_buying(purchase).map(after => forecast.effect(session.forecasts, after))
 
   cost = game.cost(purchase) else return
   id = id_of(purchase)
@@ -34,23 +36,9 @@ pub view BuyButton(purchase: Purchase, game: Game, on.buy, children: view()) {
       children() " " <b>{words.dollars(cost)}</b>
     </button>
     if @effect is some(effect) {
-      <div id={id} class="remark"><Lines effect={effect}/></div>
+      <div id={id} class="remark"><EffectLines effect={effect}/></div>
     }
   </div>
-}
-
-pub view Lines(effect: Effect, orders: Str = "your orders") {
-  if not effect.left_short.is_empty() {
-    <p class="bad">"Leaves {words.buyers(effect.left_short)} short"</p>
-  }
-  if not effect.rescued.is_empty() { <p class="good">"Rescues {words.buyers(effect.rescued)}"</p> }
-  if effect.gain < 0 {
-    <p class="caution">"Costs {orders} {words.dollars(-effect.gain)}"</p>
-  } else if effect.gain > 0 {
-    <p class="good">"Earns {orders} {words.dollars(effect.gain)}"</p>
-  } else if effect.left_short.is_empty() and effect.rescued.is_empty() {
-    <p class="neutral">"No change to {orders}' pay"</p>
-  }
 }
 
 fn id_of(purchase: Purchase) -> HtmlName {

@@ -7,6 +7,7 @@ import ../rules/market
 import ../rules/orders { Order, percent_paid }
 import ../rules/shapes { Shape }
 import ../session
+import ./effect_lines { EffectLines }
 import ./outlook { Outlook }
 import ./pot { PartPicture, Pot, wear_of }
 import ./shape_dialog
@@ -88,12 +89,9 @@ view Prospect(prospect: forecast.Prospect, today: Int) {
   <div class="outlook">
     <Outlook shipment={prospect.shipment} today={today}/>
     if not prospect.worn_spares.is_empty() { <WornSpares counts={prospect.worn_spares}/> }
-    if not prospect.crowded_out.is_empty() {
-      <p class="bad">"Leaves {words.buyers(prospect.crowded_out)} short"</p>
-    }
-    if prospect.lost_pay > 0 {
-      <p class="caution">"Costs your other orders {words.dollars(prospect.lost_pay)}"</p>
-    }
+    // An offer says less than a purchase does, on purpose. Its own pay is the reason to take it, so
+    // of the other orders it only gives warnings.
+    <EffectLines effect={prospect.effect} orders="your other orders" only_warns={true}/>
   </div>
 }
 

@@ -1,7 +1,7 @@
 import test_tabs { BrowserTab, css, wait }
 import ../helpers { forecasts, open, take_jars, take_teapots }
 import ../rules/molds { Grade }
-import ../rules/player
+import ../rules/player { Career }
 import ../rules/samples { jar, jug, order, urn }
 import ../rules/setup { game_with }
 
@@ -131,6 +131,14 @@ test "an offer doesn't say what it would gain another order" {
   expect tab.texts(css(".outlook p")) == ["Ready tomorrow, for $24 (3 blurred)"]
   tab.click("Take order from Railway Canteen")
   expect forecasts(tab)[1] == "Ready in 4 days, for $60"
+}
+
+test "an offer doesn't say whom it would rescue" {
+  game = Career { seed: 19, careful_until: 6, greedy_nights: 1 }.game()
+  offer = game.offers[2]
+  expect game.prospect(offer.id)?.effect.rescued.size == 1
+  tab = open(game_with(from: game, offers: [offer]))
+  expect tab.count(css(".outlook p")) == 1
 }
 
 test "an offer gives its forecast, its worn spares, whom it leaves short and its cost, in order" {

@@ -4,7 +4,7 @@ import ../rules/forecast { Effect }
 import ../rules/game { Game }
 import ../rules/orders { Order }
 import ../session
-import ./buy_button { Lines }
+import ./effect_lines { EffectLines }
 import ./words
 
 // `effect` is what giving up would do to the other orders of the game that was `seen`, and is none
@@ -35,7 +35,9 @@ pub view GiveUpDialog() {
       <p class="neutral">
         "The buyer takes any that are made at half price, and you lose up to {order.quantity - order.made} renown."
       </p>
-      if question.effect is some(effect) { <Lines effect={effect} orders="your other orders"/> }
+      if question.effect is some(effect) {
+        <EffectLines effect={effect} orders="your other orders"/>
+      }
     </div>
     <footer>
       <button type="button" autofocus on.click={@asked = none}>"Keep the order"</button>

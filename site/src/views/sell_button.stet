@@ -2,13 +2,13 @@ import widgets/toasts
 import ../rules/forecast
 import ../rules/game { Game, Obstacle }
 import ../session
-import ./buy_button { Lines }
+import ./effect_lines { EffectLines }
 import ./words
 
 // Shows what the mold at this position would fetch, and below that why it can't be sold, or what
 // the sale would do to the orders and the offers.
 pub view SellButton(at: Int, game: Game) {
-  live effect = game.forecast_without(at).map(after => forecast.effect(session.forecasts, after))
+  live effect = game.forecast_selling(at).map(after => forecast.effect(session.forecasts, after))
 
   mold = game.workshop.molds.get(at) else return
   price = words.dollars(mold.resale_price())
@@ -35,7 +35,7 @@ pub view SellButton(at: Int, game: Game) {
         if obstacle is some(why) {
           <p class="neutral">{reason(why)}</p>
         } else {
-          if @effect is some(effect) { <Lines effect={effect}/> }
+          if @effect is some(effect) { <EffectLines effect={effect}/> }
           for offer in withdrawn {
             <p class="caution">"Loses the offer from {offer.buyer.title}"</p>
           }
