@@ -1,13 +1,13 @@
 // The game that's being played. It's saved after every move, and is the same in every tab.
 import storage
 import extra/undo
+import ./dialog_subject { dialog_subject }
 import ./rules/forecast
 import ./rules/game { Game, Move }
 import ./rules/ranks { Rank }
 
 var first_seed = new_seed()
 var history = undo.History<Game>.new(max_steps: 50)
-var promoted_to: Rank? = none
 
 live saved = storage.slot("game", Game(@first_seed), on.outside_change: @history.clear())
 
@@ -16,14 +16,9 @@ pub live catalog = @game.catalog()
 pub live forecasts = forecast.shipments(@game.workshop, @game.day)
 pub live can_undo = @history.can_undo()
 pub live is_unreadable = @saved.is_unreadable
-pub live is_celebrating = @promoted_to == @game.rank
 
-// A promotion goes with its rank, in any tab, and Undo doesn't announce it again.
-task forget_lost_promotion {
-  run while @promoted_to is not none and not @is_celebrating
-
-  stop_celebrating()
-}
+live promotion = dialog_subject<Rank>(rank => rank == @game.rank)
+pub live is_celebrating = @promotion.shown is not none
 
 fn new_seed() -> Int { Random.below(1_000_000) }
 
@@ -42,10 +37,10 @@ pub fn play(move: Move) {
   if not is_still(before) { return }
   @saved.change(it => it.play(move))
   if @game != before { @history.record(before) }
-  if @game.rank != before.rank { @promoted_to = @game.rank }
+  if @game.rank != before.rank { @promotion.open(@game.rank) }
 }
 
-pub fn stop_celebrating() { @promoted_to = none }
+pub fn stop_celebrating() { @promotion.close() }
 
 pub fn take_back() {
   var earlier = newest_game()

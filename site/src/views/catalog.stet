@@ -1,4 +1,5 @@
 // The catalog, which draws every product as the workshop's most worn molds would cast it now.
+import ../dialog_subject { dialog_subject }
 import ../rules/game { Game }
 import ../rules/molds { Mold }
 import ../rules/products { Form, Product }
@@ -12,19 +13,11 @@ const selection_size = 12
 
 pub view Catalog(game: Game) {
   var chosen: Shape? = none
-  var opened: Product? = none
 
   // An undo can take away the mold that was chosen.
   live part = game.workshop.shapes.first_where(shape => @chosen == shape)
   live shown = session.catalog.filter(product => product.uses(@part else return true) > 0)
-  live viewed = session.catalog.first_where(product => @opened == product)
-
-  // The dialog goes with its product, in any tab, and Undo doesn't open it again.
-  task close_when_gone {
-    run while @opened != @viewed
-
-    @opened = none
-  }
+  live opened = dialog_subject<Product>(product => session.catalog.has(product))
 
   <div class="heading">
     <h2>{@shown.size.with_noun("product", "products")}</h2>
@@ -37,14 +30,19 @@ pub view Catalog(game: Game) {
     for form in Form.all {
       products = @shown.filter(product => product.form == form)
       if products.is_empty() { continue }
-      <Plate form={form} products={products} molds={game.workshop.molds} on.open={@opened = value}/>
+      <Plate
+        form={form}
+        products={products}
+        molds={game.workshop.molds}
+        on.open={@opened.open(value)}
+      />
     }
   </div>
   if @shown.is_empty() {
     <p>"This mold needs others to go with it. The mold maker has them."</p>
   }
-  if @viewed is some(product) {
-    <ProductDialog product={product} molds={game.workshop.molds} on.close={@opened = none}/>
+  if @opened.shown is some(product) {
+    <ProductDialog product={product} molds={game.workshop.molds} on.close={@opened.close()}/>
   }
 }
 

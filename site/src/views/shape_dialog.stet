@@ -1,5 +1,6 @@
 // A close look at the molds of one shape, where they can be remade, copied or sold, and at its
 // spares.
+import ../dialog_subject { dialog_subject }
 import ../rules/game { Game }
 import ../rules/molds { Mold, blurred_at, drops_per_casting, soft_at }
 import ../rules/products { using }
@@ -14,28 +15,19 @@ import ./sheet { Sheet }
 import ./spares { Spares }
 import ./words
 
-var inspected: Shape? = none
+live inspected = dialog_subject<Shape>(shape => session.game.workshop.shapes.has(shape))
 
-pub fn inspect(shape: Shape) { @inspected = shape }
+pub fn inspect(shape: Shape) { @inspected.open(shape) }
 
 pub view ShapeDialog(game: Game) {
-  live shown = game.workshop.shapes.first_where(shape => @inspected == shape)
-
-  // The dialog goes with its shape's last mold, in any tab, and Undo doesn't open it again.
-  task close_when_gone {
-    run while @inspected != @shown
-
-    @inspected = none
-  }
-
-  if @shown is some(shape) { <Copies shape={shape} game={game}/> }
+  if @inspected.shown is some(shape) { <Copies shape={shape} game={game}/> }
 }
 
 view Copies(shape: Shape, game: Game) {
   live workshop = game.workshop
   live products = using(shape, session.catalog)
 
-  <Sheet title={shape.title()} on.close={@inspected = none}>
+  <Sheet title={shape.title()} on.close={@inspected.close()}>
     <p class="summary">
       "Each casting adds {drops_per_casting(shape).with_noun("drop", "drops")} of water. "
       "You have {@workshop.stock.count(shape)} cast and waiting, and your orders need {@workshop.to_cast(shape)} more."
