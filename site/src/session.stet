@@ -29,15 +29,23 @@ fn newest_game() -> Game {
   @game
 }
 
+// Catches up with the other tabs, and says whether the game is still the one that was seen.
 pub fn is_still(seen: Game) -> Bool { newest_game() == seen }
 
-// A move is meant for the game that's showing. If another tab has moved on, this only catches up.
-pub fn play(move: Move) {
-  before = copy @game
-  if not is_still(before) { return }
+// A move is meant for the game that it was chosen in. If another tab has moved on from that, this
+// only catches up, and returns false.
+pub fn play_if_still(seen: Game, move: Move) -> Bool {
+  if not is_still(seen) { return false }
   @saved.change(it => it.play(move))
-  if @game != before { @history.record(before) }
-  if @game.rank != before.rank { @promotion.open(@game.rank) }
+  if @game != seen { @history.record(seen) }
+  if @game.rank != seen.rank { @promotion.open(@game.rank) }
+  true
+}
+
+// For a move that's chosen in the game that's showing, and that nothing else depends on.
+pub fn play(move: Move) {
+  showing = copy @game
+  _ = play_if_still(showing, move)
 }
 
 pub fn stop_celebrating() { @promotion.close() }

@@ -6,7 +6,7 @@ import ./words
 
 // Shows the price after its label, and below it what the purchase would do to the open orders.
 // Nothing is drawn if the thing isn't for sale.
-pub view BuyButton(purchase: Purchase, game: Game, on.buy, children: view()) {
+pub view BuyButton(purchase: Purchase, game: Game, on.bought, children: view()) {
   // The page drops the rest of a double click or tap if it lands on another control, so each click
   // puts a new button in this one's place, and leaves the focus on the frame. Enter keeps the
   // button, unless it's then disabled, which would lose the focus.
@@ -28,9 +28,7 @@ pub view BuyButton(purchase: Purchase, game: Game, on.buy, children: view()) {
         // A double click may be slower than the half second that the page allows for.
         if event.click_count > 1 { return }
         if event.click_count == 1 { @clicks += 1 }
-        if not session.is_still(game) { return }
-        on.buy()
-        session.play(:buy(purchase))
+        if session.play_if_still(game, :buy(purchase)) { on.bought() }
       }
     >
       children() " " <b>{words.dollars(cost)}</b>

@@ -21,7 +21,9 @@ pub fn ask(order: Order) {
 
 fn give_up() {
   question = @asked.take() else return
-  if session.is_still(question.seen) { session.play(:give_up(question.order.id)) }
+
+  // The question stays open while other tabs play, so its game may be older than the one showing.
+  _ = session.play_if_still(question.seen, :give_up(question.order.id))
 }
 
 pub view GiveUpDialog() {

@@ -97,7 +97,7 @@ view Gain(shape: Shape, owned: [Shape], game: Game) {
   <BuyButton
     purchase={:mold(shape)}
     game={game}
-    on.buy={toasts.show(@news, kind: :success, duration: 3s)}
+    on.bought={toasts.show(@news, kind: :success, duration: 3s)}
   >
     "Buy" <span class="sr-only">" {shape.title()}"</span>
   </BuyButton>

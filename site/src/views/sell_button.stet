@@ -16,16 +16,19 @@ pub view SellButton(at: Int, game: Game) {
   withdrawn = game.offers_relying_on(at)
   is_explained = obstacle is not none or @effect is not none or not withdrawn.is_empty()
 
-  <div class="sale" class.explained={is_explained}>
+  // A sale moves the next mold to this position, where a second click or Enter mustn't sell it too.
+  // So the key puts a new button here. The page then drops the rest of a double click or tap, and
+  // the focus goes to the list.
+  <div key={game.workshop.molds.size} class="sale" class.explained={is_explained}>
     <button
       type="button"
       class="small"
       disabled={obstacle is not none}
       aria-describedby={if is_explained { "effect-of-sale-{at}" } else { none }}
       on.click={
-        if not session.is_still(game) { return }
-        toasts.show("Sold the {mold.shape.title()} for {price}.", kind: :success, duration: 3s)
-        session.play(:sell(at))
+        if session.play_if_still(game, :sell(at)) {
+          toasts.show("Sold the {mold.shape.title()} for {price}.", kind: :success, duration: 3s)
+        }
       }
     >
       "Sell " <b>{price}</b>

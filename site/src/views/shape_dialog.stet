@@ -41,8 +41,7 @@ view Copies(shape: Shape, game: Game) {
           <div class="state"><Gauges mold={mold}/><small>{wear_report(mold)}</small></div>
           <div class="deals" role="group" aria-label="Copy {turn}, {mold.grade().name}">
             <BuyButton purchase={:remake(at)} game={game}>"Remake"</BuyButton>
-            // A sale moves the next mold into this place, where a second press mustn't sell it too.
-            <SellButton key={@workshop.molds.size} at={at} game={game}/>
+            <SellButton at={at} game={game}/>
           </div>
         </li>
       }

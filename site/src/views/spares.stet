@@ -63,18 +63,21 @@ view LevelForm(shape: Shape, game: Game) {
   live cupboards = game.workshop.cupboards
   live typed = @draft else "{@cupboards.level(shape)}"
 
+  // A tab that has fallen behind only catches up. It keeps what was typed, and doesn't refuse it,
+  // since the cupboards may have changed.
   fn send() {
-    if not session.is_still(game) { return }
     level = read_level(@typed)
     if level is some(wanted) and wanted <= @cupboards.room_for(shape) {
-      session.play(:set_level(shape, wanted))
-      (@draft, @refusal) = (none, "")
-    } else if level is none {
-      @refusal = "A level has to be a whole number, from 0 up."
-    } else {
-      advice = if @cupboards.count < most_cupboards { " Buy a cupboard for more." } else { "" }
-      @refusal = "That doesn't fit. Your cupboards have room for {@cupboards.room_for(shape)} of this shape.{advice}"
+      if session.play_if_still(game, :set_level(shape, wanted)) { (@draft, @refusal) = (none, "") }
+    } else if session.is_still(game) {
+      @refusal = reason_to_refuse(level)
     }
+  }
+
+  fn reason_to_refuse(level: Int?) -> Text {
+    if level is none { return "A level has to be a whole number, from 0 up." }
+    advice = if @cupboards.count < most_cupboards { " Buy a cupboard for more." } else { "" }
+    "That doesn't fit. Your cupboards have room for {@cupboards.room_for(shape)} of this shape.{advice}"
   }
 
   <form on.submit={send()}>
