@@ -98,7 +98,7 @@ view OpenRoom() {
     }
     :mold_maker => <MoldMaker game={session.game}/>
     :catalog => <Catalog game={session.game}/>
-    :ledger => <Ledger sales={session.game.ledger}/>
+    :ledger => <Ledger lines={session.game.ledger}/>
   }
 }
 

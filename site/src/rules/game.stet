@@ -7,7 +7,7 @@ import ./molds { Mold }
 import ./orders { Order, Shipment, have_different_ids }
 import ./products { Product, has_no_repeats }
 import ./ranks { Rank }
-import ./sales { Sale }
+import ./ledger { LedgerLine }
 import ./shapes { Shape }
 import ./workday { is_days_work }
 import ./workshop { Workshop }
@@ -42,7 +42,7 @@ pub type Game {
   pub readonly workshop: Workshop,
   pub readonly offers: List<Order> = [],
   pub readonly shipped_today: List<Shipment> = [],
-  pub readonly ledger: List<Sale> = [],
+  pub readonly ledger: List<LedgerLine> = [],
 }
   // Whatever is offered has matching joints, and a mold for each of its parts.
   claim every offer in @offers { offer.product.can_be_made(@workshop.shapes) }
@@ -384,7 +384,7 @@ fn Game.settle(edit self, shipment: Shipment) {
   @money += shipment.pay()
   @renown = max(0, @renown + shipment.renown())
   @shipped_today.push(shipment)
-  @ledger.insert(0, Sale(shipment))
+  @ledger.insert(0, LedgerLine(shipment))
   if @ledger.size > ledger_length { @ledger.truncate(ledger_length) }
 }
 

@@ -49,7 +49,7 @@ test "every order ends as it was forecast" (seed: u16) {
     shipped.extend(game.shipped_today)
   }
 
-  expect shipped == expected and game.ledger.reversed() == expected.map(it => Sale(it))
+  expect shipped == expected and game.ledger.reversed() == expected.map(it => LedgerLine(it))
   expect game.money == 60 + expected.sum(it => it.pay())
 }
 
@@ -157,25 +157,25 @@ test "after any moves, the ledger explains the renown, and the game reads back" 
   var game = Game(seed)
   for whim in whims { game.play(whim.move(game)) }
   var renown = 0
-  for sale in game.ledger.reversed() { renown = max(0, renown + sale.renown) }
+  for line in game.ledger.reversed() { renown = max(0, renown + line.renown) }
   expect game.renown == renown
-  expect Set.of(game.ledger.map(sale => sale.order_id)).size == game.ledger.size
+  expect Set.of(game.ledger.map(line => line.order_id)).size == game.ledger.size
   expect json.try_decode<Game>(json.encode(game)) == game
 }
 
-test "renown alone earns no rank, and a long game's ledger keeps its last 100 sales" {
+test "renown alone earns no rank, and a long game's ledger keeps its last 100 lines" {
   var game = Game(1)
-  var sales = List<Sale>()
-  while sales.size <= 100 {
+  var lines = List<LedgerLine>()
+  while lines.size <= 100 {
     if game.workshop.orders.is_empty() and game.workshop.molds[0].water <= 2 {
       game.play(:accept(game.offers[0].id))
     }
 
     game.play(:next_day)
-    sales.extend(game.shipped_today.map(it => Sale(it)))
+    lines.extend(game.shipped_today.map(it => LedgerLine(it)))
   }
 
-  expect game.ledger == sales[1..].reversed()
+  expect game.ledger == lines[1..].reversed()
   expect game.renown >= 20 and game.rank == :shed
 }
 

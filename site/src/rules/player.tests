@@ -83,7 +83,7 @@ test "a player who trusts the forecasts is never late, and wins in six to ten we
   set_time_limit(120s)
   game = played(each(1, 2, 3), 70)
   expect game.rank == :manufactory and game.day > 42
-  expect game.ledger.all(sale => sale.sent == sale.ordered)
+  expect game.ledger.all(line => line.sent == line.ordered)
 }
 
 test "a game reads back the same after every move" {

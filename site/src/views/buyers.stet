@@ -9,7 +9,7 @@ import ../rules/shapes { Shape }
 import ../session
 import ./effect_lines { EffectLines }
 import ./outlook { Outlook }
-import ./pot { PartPicture, Pot, wear_of }
+import ./pot { PartPicture, Pot, grades_of }
 import ./shape_dialog
 import ./words
 
@@ -51,7 +51,7 @@ view Offer(offer: Order, game: Game) {
       <Pot
         product={offer.product}
         glaze={glazes.for_buyer(offer.buyer)}
-        wear={wear_of(offer.product, game.workshop.molds)}
+        grades={grades_of(offer.product, game.workshop.molds)}
       />
     </div>
     <div class="terms">

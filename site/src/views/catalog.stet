@@ -5,7 +5,7 @@ import ../rules/molds { Mold }
 import ../rules/products { Form, Product }
 import ../rules/shapes { Shape }
 import ../session
-import ./pot { Pot, selection, wear_of }
+import ./pot { Pot, selection, grades_of }
 import ./product_dialog { ProductDialog }
 import ./words
 
@@ -70,7 +70,7 @@ view Plate(form: Form, products: [Product], molds: [Mold], on.open: Product) {
 view Entry(product: Product, molds: [Mold], on.click) {
   <li>
     <button class="plain product" on.click={on.click()}>
-      <Pot product={product} wear={wear_of(product, molds)}/>
+      <Pot product={product} grades={grades_of(product, molds)}/>
       <span class="name">"{product.body.word} " <b>{words.dollars(product.list_price())}</b></span>
       <small>{words.fittings(product)}</small>
     </button>

@@ -17,7 +17,7 @@ test "the catalog draws each product from its own parts" {
 test "the catalog can be narrowed to one part, for as long as its mold is owned" {
   tab = helpers.open()
   tab.click("Mold maker")
-  tab.click(css("#sell-trumpet button"))
+  tab.click(css("#card-trumpet button"))
   tab.click("Catalog")
   tab.type("Made with", "Trumpet neck")
   expect tab.texts(css(".plate h3")) == ["Vases 1", "Ewers 1", "Amphoras 1"]

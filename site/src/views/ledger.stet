@@ -1,9 +1,9 @@
 import extra/data_table
 import ../rules/game { ledger_length }
-import ../rules/sales { Sale }
+import ../rules/ledger { LedgerLine }
 import ./words
 
-pub view Ledger(sales: List<Sale>) {
+pub view Ledger(lines: List<LedgerLine>) {
   live columns = [
     data_table.column("product", "Product"),
     data_table.column("buyer", "Buyer"),
@@ -12,27 +12,27 @@ pub view Ledger(sales: List<Sale>) {
     data_table.column("pay", "Paid", numeric: true),
     data_table.column("renown", "Renown", numeric: true),
   ]
-  live table = data_table.table(sales, sale => "{sale.order_id}", @columns)
+  live table = data_table.table(lines, line => "{line.order_id}", @columns)
 
   <section aria-label="Ledger">
     <div class="heading">
       <h2>
-        if sales.size < ledger_length { "Sales so far" } else { "The last {ledger_length} sales" }
+        if lines.size < ledger_length { "Sales so far" } else { "The last {ledger_length} sales" }
       </h2>
       <p id="takings">
-        "{sales.sum(sale => sale.sent).with_noun("piece", "pieces")} for "
-        <b>{words.dollars(sales.sum(sale => sale.pay))}</b>
+        "{lines.sum(line => line.sent).with_noun("piece", "pieces")} for "
+        <b>{words.dollars(lines.sum(line => line.pay))}</b>
       </p>
     </div>
     <data_table.Table table={@table} label="Sales" empty="Nothing has been shipped yet.">
-      view cell(sale, field) {
+      view cell(line, field) {
         match field {
-          "sent" => <span class.bad={sale.sent < sale.ordered}>
-            "{sale.sent} of {sale.ordered}"
+          "sent" => <span class.bad={line.sent < line.ordered}>
+            "{line.sent} of {line.ordered}"
           </span>
-          "pay" => "{words.dollars(sale.pay)}"
-          "renown" => "{words.signed(sale.renown)}"
-          else => "{@table.cell_text(sale, field)}"
+          "pay" => "{words.dollars(line.pay)}"
+          "renown" => "{words.signed(line.renown)}"
+          else => "{@table.cell_text(line, field)}"
         }
       }
     </data_table.Table>

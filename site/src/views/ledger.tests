@@ -4,7 +4,7 @@ import ../rules/setup { game_after }
 
 with test_tabs
 
-test "the ledger lists each sale, newest first, and adds them up" {
+test "the ledger lists each shipment, newest first, and adds them up" {
   tab = open(game_after([:accept(4), :accept(5)]))
   tab.click("Ledger")
   expect tab.is_visible("Nothing has been shipped yet.")

@@ -21,7 +21,7 @@ pub view MoldMaker(game: Game) {
     " matches a mold that you own. "
     if best_value(game.workshop.shapes) is some(best) {
       "The "
-      <button class="link" on.click={Window.scroll_into_view("sell-{best.name}")}>
+      <button class="link" on.click={Window.scroll_into_view("card-{best.name}")}>
         {best.title()}
       </button>
       " adds the most for its price."
@@ -42,7 +42,7 @@ pub view MoldMaker(game: Game) {
 view Card(shape: Shape, game: Game) {
   live owned = game.workshop.shapes
 
-  <li id="sell-{shape.name}" class.owned={@owned.has(shape)}>
+  <li id="card-{shape.name}" class.owned={@owned.has(shape)}>
     <h3>
       {shape.title()}
       if shape == game.fashion() {

@@ -83,7 +83,7 @@ view Board(order: Order, pieces: [Piece]) {
           <Pot
             product={order.product}
             glaze={glazes.for_buyer(order.buyer)}
-            wear={piece.parts.map(part => (part.shape, part.grade))}
+            grades={piece.parts.map(part => (part.shape, part.grade))}
           />
         </div>
       } else {

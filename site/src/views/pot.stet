@@ -50,15 +50,15 @@ pub view Part(shape: Shape, grade: Grade) {
 }
 
 // The grade to draw each part at. A part that isn't listed is crisp.
-pub type Wear = List<(Shape, Grade)>
+pub type PartGrades = List<(Shape, Grade)>
 
-pub fn wear_of(product: Product, molds: [Mold]) -> Wear {
+pub fn grades_of(product: Product, molds: [Mold]) -> PartGrades {
   product.parts().map(shape => (shape, worst_grade(molds, shape)))
 }
 
-fn grade_in(wear: Wear, shape: Shape) -> Grade {
+fn grade_in(grades: PartGrades, shape: Shape) -> Grade {
   var worst = Grade.crisp
-  for (part, grade) in wear {
+  for (part, grade) in grades {
     if part == shape { worst = worst.or_worse(grade) }
   }
 
@@ -72,14 +72,14 @@ fn frame(parts: [Placed]) -> Text {
   [extent.center().x - side / 2.0, 1.0 - side, side, side].map(it => it.to_fixed(1)).join(" ")
 }
 
-pub view Pot(product: Product, wear: Wear = [], glaze: Glaze? = none, gap: F64 = 0.0) {
+pub view Pot(product: Product, grades: PartGrades = [], glaze: Glaze? = none, gap: F64 = 0.0) {
   live color = (glaze else glazes.for_shape(product.body)).color
   live parts = drawings.arrange(product, gap)
 
   <svg class="pot" style.color={@color} viewBox={frame(@parts)} aria-hidden="true">
     for at, part in @parts key at {
       <g transform={part.transform()}>
-        <Part shape={part.shape} grade={grade_in(wear, part.shape)}/>
+        <Part shape={part.shape} grade={grade_in(grades, part.shape)}/>
       </g>
     }
   </svg>
@@ -96,7 +96,7 @@ pub fn selection(products: [Product], most: Int) -> List<Product> {
 pub view PotRow(products: [Product], molds: [Mold], most: Int) {
   <div class="pot-row" style.grid-template-columns="repeat({most}, 1fr)">
     for product in selection(products, most) key product {
-      <Pot product={product} wear={wear_of(product, molds)}/>
+      <Pot product={product} grades={grades_of(product, molds)}/>
     }
   </div>
 }

@@ -1,7 +1,7 @@
 // One product, drawn large, which can be pulled apart into its castings.
 import ../rules/molds { Mold, worst_grade }
 import ../rules/products { Product }
-import ./pot { PartPicture, Pot, wear_of }
+import ./pot { PartPicture, Pot, grades_of }
 import ./sheet { Sheet }
 import ./words
 
@@ -13,7 +13,7 @@ pub view ProductDialog(product: Product, molds: [Mold], on.close) {
       <div class="stage">
         <Pot
           product={product}
-          wear={wear_of(product, molds)}
+          grades={grades_of(product, molds)}
           gap={if @is_apart { 12.0 } else { 0.0 }}
         />
         <label>

@@ -194,9 +194,9 @@ test "by keyboard, a second Enter sells nothing, and the focus stays close by" {
   tab.press_in("Sell $12", "enter")
   expect tab.is_focused(css(".bench"))
   tab.click("Mold maker")
-  tab.press_in(css("#sell-ear button"), "enter")
+  tab.press_in(css("#card-ear button"), "enter")
   tab.press_in("Sell $8", "enter")
-  expect tab.is_focused(css("section:has(#sell-ear)"))
+  expect tab.is_focused(css("section:has(#card-ear)"))
   tab.press("u")
   expect day_and_cash(tab) == "1 $150"
 }

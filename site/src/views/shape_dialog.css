@@ -4,8 +4,8 @@ ul { display: grid; gap: 0.5rem; outline: none }
 .state { display: grid; gap: 0.3rem; max-width: 9.5rem }
 .duplicate { display: grid; grid-template-columns: 1fr auto; align-items: center; gap: 1rem; padding-inline-end: 0.75rem }
 
-.effects, dd { margin: 0 }
-.effects div { display: flex; flex-wrap: wrap; justify-content: space-between; align-items: baseline; gap: 0 1rem; padding-block: 0.25rem; border-top: 1px solid var(--rule) }
+.forecasts, dd { margin: 0 }
+.forecasts div { display: flex; flex-wrap: wrap; justify-content: space-between; align-items: baseline; gap: 0 1rem; padding-block: 0.25rem; border-top: 1px solid var(--rule) }
 
 @media (width < 40rem) {
   .deals { margin-inline-start: 0 }

@@ -20,10 +20,10 @@ live inspected = dialog_subject<Shape>(shape => session.game.workshop.shapes.has
 pub fn inspect(shape: Shape) { @inspected.open(shape) }
 
 pub view ShapeDialog(game: Game) {
-  if @inspected.shown is some(shape) { <Copies shape={shape} game={game}/> }
+  if @inspected.shown is some(shape) { <ShapeSheet shape={shape} game={game}/> }
 }
 
-view Copies(shape: Shape, game: Game) {
+view ShapeSheet(shape: Shape, game: Game) {
   live workshop = game.workshop
   live products = using(shape, session.catalog)
 
@@ -53,7 +53,7 @@ view Copies(shape: Shape, game: Game) {
       <BuyButton purchase={:mold(shape)} game={game}>"Buy a copy"</BuyButton>
     </div>
     <Spares shape={shape} game={game}/>
-    <Effects shape={shape} game={game}/>
+    <Forecasts shape={shape} game={game}/>
     <h3>"Used in {@products.size} of your {session.catalog.size} products"</h3>
     <PotRow products={@products} molds={@workshop.molds} most={6}/>
   </Sheet>
@@ -61,13 +61,13 @@ view Copies(shape: Shape, game: Game) {
 
 // The forecasts that a copy, a remake or a sale may change, since the dialog hides those on the
 // page. Any open order may change, because all the molds share the racks.
-view Effects(shape: Shape, game: Game) {
+view Forecasts(shape: Shape, game: Game) {
   live taken = session.forecasts
   live offered = game.offers
     .filter(offer => offer.product.uses(shape) > 0)
     .filter_map(offer => game.prospect(offer.id)?.shipment)
 
-  <dl class="effects">
+  <dl class="forecasts">
     for at, shipment in @taken + @offered key shipment.order.id {
       <div>
         <dt>

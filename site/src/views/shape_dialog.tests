@@ -22,17 +22,17 @@ test "a copy of the scarce mold rescues an order" {
 test "the dialog shows what a purchase does to the orders, and to the offers that use the shape" {
   tab = open(game_after([:accept(4)]))
   tab.click("Melon bodies")
-  expect tab.texts(css(".effects dt")) == ["4 Melon jars", "4 Melon teapots (on offer)"]
+  expect tab.texts(css(".forecasts dt")) == ["4 Melon jars", "4 Melon teapots (on offer)"]
   tab.click("Buy a copy $40")
-  expect tab.texts(css(".effects dd")) == ["Ready tomorrow, for $36", "Ready in 2 days, for $72"]
+  expect tab.texts(css(".forecasts dd")) == ["Ready tomorrow, for $36", "Ready in 2 days, for $72"]
   helpers.inspect(tab, :swan)
-  expect tab.texts(css(".effects dt")) == ["4 Melon jars", "4 Melon teapots (on offer)"]
+  expect tab.texts(css(".forecasts dt")) == ["4 Melon jars", "4 Melon teapots (on offer)"]
 }
 
 test "the dialog leaves out an offer that doesn't use the shape" {
   tab = open()
   helpers.inspect(tab, :swan)
-  expect tab.texts(css(".effects dt")) == ["4 Melon teapots (on offer)"]
+  expect tab.texts(css(".forecasts dt")) == ["4 Melon teapots (on offer)"]
 }
 
 test "the dialog shows an order that a copy leaves short, though it doesn't use the shape" {
@@ -40,8 +40,8 @@ test "the dialog shows an order that a copy leaves short, though it doesn't use 
   tab = open(player.played(30, 12))
   helpers.inspect(tab, :melon)
   tab.click("Buy a copy $40")
-  expect tab.texts(css(".effects dt")).has("7 Onion urns")
-  expect tab.texts(css(".effects dd")).has("1 short, for $32: too few Onion bodies")
+  expect tab.texts(css(".forecasts dt")).has("7 Onion urns")
+  expect tab.texts(css(".forecasts dd")).has("1 short, for $32: too few Onion bodies")
 }
 
 test "every mold's dialog repeats the forecast of each order that it covers up" {
@@ -51,7 +51,7 @@ test "every mold's dialog repeats the forecast of each order that it covers up" 
   expect not on_boards.is_empty()
   for shape in game.workshop.shapes {
     helpers.inspect(tab, shape)
-    expect tab.texts(css(".effects div:not(:has(small)) dd")) == on_boards
+    expect tab.texts(css(".forecasts div:not(:has(small)) dd")) == on_boards
   }
 }
 

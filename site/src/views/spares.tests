@@ -161,9 +161,9 @@ test "the dialog draws each spare at its own grade, and throws out just the worn
 test "throwing out mends an offer's forecast, and can be undone" {
   tab = open(game_with(loose: [(:swan, :blurred)]))
   inspect(tab, :swan)
-  expect tab.texts(css(".effects dd")) == ["Ready in 2 days, for $63 (1 blurred)"]
+  expect tab.texts(css(".forecasts dd")) == ["Ready in 2 days, for $63 (1 blurred)"]
   tab.click("Throw out 1 worn spare")
-  expect tab.texts(css(".effects dd")) == ["Ready in 2 days, for $72"]
+  expect tab.texts(css(".forecasts dd")) == ["Ready in 2 days, for $72"]
   expect tab.count(css(".casting")) == 0
   tab.click("Close")
   tab.click("Undo")

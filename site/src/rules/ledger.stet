@@ -2,7 +2,7 @@
 import fields
 import ./orders { Shipment }
 
-pub data Sale {
+pub data LedgerLine {
   order_id: Int,
   day: Int,
   buyer: Text,
@@ -13,11 +13,11 @@ pub data Sale {
   renown: Int,
 }
 
-pub Sale is fields.Fields
+pub LedgerLine is fields.Fields
 
-pub fn Sale.new(shipment: Shipment) -> Sale {
+pub fn LedgerLine.new(shipment: Shipment) -> LedgerLine {
   order = shipment.order
-  Sale {
+  LedgerLine {
     order_id: order.id,
     day: shipment.day,
     buyer: order.buyer.title,
