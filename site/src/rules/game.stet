@@ -1,15 +1,15 @@
 // A whole game: the workshop, its money and its name, and the moves that a player can make.
 import json { Json }
 import ./cupboards { most_cupboards }
+import ./day/workday { is_days_work }
 import ./forecast { Prospect }
+import ./ledger { LedgerLine }
 import ./market
 import ./molds { Mold }
 import ./orders { Order, Shipment, have_different_ids }
 import ./products { Product, has_no_repeats }
 import ./ranks { Rank }
-import ./ledger { LedgerLine }
 import ./shapes { Shape }
-import ./workday { is_days_work }
 import ./workshop { Workshop }
 
 const first_molds: List<Shape> = [:melon, :ring, :swan, :button, :ear]

@@ -1,14 +1,16 @@
 // The workshop: its molds, racks, cupboards, stock and order book, and what it does in a day.
 import json { Json }
-import ./casting
 import ./cupboards { Cupboards, most_cupboards }
-import ./drying { places_per_rack, queue_for_racks }
+import ./day/casting
+import ./day/drying { places_per_rack, queue_for_racks }
+import ./day/workday { is_days_work }
 import ./molds { Mold, are_poured_from, pours_today, shapes_of }
 import ./orders { Order, Shipment, demand, have_different_ids, parts_owed }
 import ./products { Product }
 import ./shapes { Shape }
 import ./stock { Casting, Stock }
-import ./workday { is_days_work }
+
+part day/work
 
 // `shapes` lists each shape that there's a mold for, once.
 pub type Workshop {
@@ -237,186 +239,6 @@ pub fn Workshop.throw_out_worn_spares(edit self, shape: Shape) {
   // So none of the oldest castings, which the orders need, is thrown out.
   prove every casting in loose[..needed] { @stock.loose.has(casting) and not worn.has(casting) }
   @stock.throw_out(worn)
-}
-
-// The positions of the molds that spend tonight in the racks.
-pub fn Workshop.racked(self) -> List<Int> {
-  claim workday.racks_by_deadline(self, result)
-
-  var queue = queue_for_racks(@molds, @orders, @stock)
-  queue.truncate(min(queue.size, @racks * places_per_rack))
-  queue
-}
-
-// Passes a night and the day after it, and returns what was shipped that evening.
-pub fn Workshop.work(edit self, day: Int) -> List<Shipment> {
-  claim every order in @orders {
-    order.due > day and any before in old @orders { before.id == order.id }
-  }
-
-  claim is_days_work(old self, self, result, day)
-
-  shipped = @work_on_orders(day)
-  spec served = self
-  @cast_ahead()
-  proof workday.casts_nothing_that_is_lacking(old self, served, self, shipped, day)
-  shipped
-}
-
-fn Workshop.work_on_orders(edit self, day: Int) -> List<Shipment> {
-  claim every order in @orders {
-    order.due > day and any before in old @orders { before.id == order.id }
-  }
-
-  claim workday.works_on_orders(old self, self, result, day)
-
-  racked = @racked()
-  @dry_molds(racked)
-  spec dried = @molds
-  prove every shape: Shape { pours_today(dried, shape) == 0 }
-  @pour_parts()
-  shipped = @serve_orders(day)
-  prove workday.casts_what_is_wanted(old self, @molds)
-  shipped
-}
-
-fn Workshop.dry_molds(edit self, racked: [Int]) {
-  claim identical(self, Workshop { ..old self, molds: @molds }) and @molds.size == old @molds.size
-  claim every at, mold in @molds { mold == (old @molds)[at].dried(racked.has(at)) }
-
-  for at in 0..@molds.size { @molds[at].dry_overnight(racked.has(at)) }
-}
-
-fn Workshop.pour_parts(edit self) {
-  claim @orders == old @orders and @racks == old @racks and @stock.has_kept_all(old @stock)
-  claim @molds.size == old @molds.size
-  claim every at, before in old @molds {
-    if before.is_wet() { @molds[at] == before }
-  }
-
-  claim are_poured_from(@molds, old @molds)
-  claim every shape: Shape {
-    @stock.count(shape) - old @stock.count(shape)
-      == pours_today(@molds, shape) - pours_today(old @molds, shape)
-  }
-
-  claim every shape: Shape {
-    @stock.count(shape) <= max(parts_owed(@orders, shape), old @stock.count(shape))
-  }
-
-  claim every mold in @molds {
-    mold.is_wet() or @stock.count(mold.shape) >= parts_owed(@orders, mold.shape)
-  }
-
-  for shape in @shapes {
-    casting.pour(edit @molds, edit @stock, shape, demand(@orders, shape))
-  }
-}
-
-// Goes down the line once. An order that's finished or due leaves as soon as it has had its turn,
-// so that it keeps no parts from those behind it.
-fn Workshop.serve_orders(edit self, day: Int) -> List<Shipment> {
-  claim @molds == old @molds and @racks == old @racks
-  claim workday.accounts_for_castings(old @stock, @stock, result)
-  claim workday.joins_all_it_can(@orders, @stock) and workday.sends_all_it_can(result, @stock)
-  claim every order in @orders {
-    order.due > day and any before in old @orders { before.id == order.id }
-  }
-
-  claim any worked: List<Order> {
-    workday.only_adds_pieces(old @orders, worked)
-      and workday.fills_by_deadline(old @orders, worked, @stock, day)
-      and workday.serves_due_orders_first(old @orders, worked, @stock, day)
-      and workday.ships_what_is_ready(worked, @orders, result, day)
-      and every shape: Shape {
-        @stock.count(shape) - parts_owed(worked, shape)
-          == old @stock.count(shape) - parts_owed(old @orders, shape)
-      }
-  }
-
-  var shipped = List<Shipment>()
-  var at = 0
-  spec var worked = List<Order>()
-  while at < @orders.size {
-    invariant 0 <= at <= @orders.size and worked.size <= old @orders.size
-    invariant @orders[at..] == (old @orders)[worked.size..]
-    invariant workday.only_adds_pieces((old @orders)[..worked.size], worked)
-    invariant workday.ships_what_is_ready(worked, @orders[..at], shipped, day)
-    invariant workday.accounts_for_castings(old @stock, @stock, shipped)
-    invariant workday.joins_all_it_can(@orders[..at], @stock)
-    invariant workday.sends_all_it_can(shipped, @stock)
-    invariant workday.fills_by_deadline((old @orders)[..worked.size], worked, @stock, day)
-    invariant every order in @orders {
-      any before in old @orders { before.id == order.id }
-    }
-
-    invariant every shape: Shape {
-      @stock.count(shape) - parts_owed(worked, shape)
-        == old @stock.count(shape) - parts_owed((old @orders)[..worked.size], shape)
-    }
-
-    invariant every turn, order in worked {
-      order.due > day
-        or order.made == order.quantity
-        or workday.ran_out(turn, old @orders, worked, old @stock)
-    }
-
-    spec shelf = @stock
-    spec turns = (old @orders)[..worked.size + 1]
-    prove turns == (old @orders)[..worked.size] + [@orders[at]]
-    @fill(at)
-    proof workday.takes_its_turn(turns, worked, @orders[at], @orders[..at], shelf, @stock, day)
-    spec worked = worked + [@orders[at]]
-    prove workday.accounts_for_castings(old @stock, @stock, shipped)
-    prove workday.sends_all_it_can(shipped, @stock)
-    if @orders[at].leaves_on(day) { shipped.push(@send_off(at, day)) } else { at += 1 }
-  }
-
-  proof workday.counts_from_behind(old @orders, worked, old @stock, @stock, day)
-  shipped
-}
-
-// A shape that an order is still short of has only wet molds by now, so this never wets or wears a
-// mold that an open order will need.
-fn Workshop.cast_ahead(edit self) {
-  claim @racks == old @racks and identical(@cupboards, old @cupboards)
-  claim workday.casts_ahead(old self, self)
-
-  for done, shape in @shapes {
-    invariant every mold in @molds {
-      if @shapes[..done].has(mold.shape) {
-        workday.spare_count(self, mold.shape) >= @cupboards.level(mold.shape) or not mold.is_fit()
-      }
-    }
-
-    level = @cupboards.level(shape)
-    if level > 0 {
-      casting.pour_ahead(edit @molds, edit @stock, shape, demand(@orders, shape) + level)
-    }
-  }
-}
-
-fn Workshop.fill(edit self, at: Int) {
-  claim @molds == old @molds and @racks == old @racks and @stock.has_kept_all(old @stock)
-  claim @orders == (old @orders).with_item_at(at, @orders[at])
-  claim @orders[at] == Order { ..(old @orders)[at], made: @orders[at].made }
-  claim @orders[at].made >= (old @orders)[at].made
-  claim casting.is_held_up(@orders[at], (old @orders)[..at], @stock)
-  claim @orders[at].made == (old @orders)[at].made
-    or casting.has_shared_parts((old @orders)[..at], @orders[at], @stock)
-  claim every shape: Shape { @stock.count(shape) <= old @stock.count(shape) }
-  claim every shape: Shape {
-    @stock.count(shape) >= min(old @stock.count(shape), parts_owed((old @orders)[..at], shape))
-  }
-
-  claim every shape: Shape {
-    @stock.count(shape) - @orders[at].owes(shape)
-      == old @stock.count(shape) - (old @orders)[at].owes(shape)
-  }
-
-  var order = copy @orders[at]
-  casting.fill(edit order, @orders[..at], edit @stock)
-  @orders[at] = order
 }
 
 // Sends off whatever has been made for an order. Its loose parts stay for the others.

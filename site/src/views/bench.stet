@@ -1,6 +1,6 @@
 // The workshop's molds, the racks that dry them, and the cupboards for their spares.
 import icons { Icon }
-import ../rules/drying { places_per_rack }
+import ../rules/day/drying { places_per_rack }
 import ../rules/game { Game }
 import ../rules/molds { drops_dried_on_bench }
 import ../rules/shapes { Shape }

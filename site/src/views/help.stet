@@ -1,7 +1,7 @@
 // The welcome that a new game starts with, and the full rules.
 import widgets/dialog
 import ../rules/cupboards { most_cupboards, places_per_cupboard }
-import ../rules/drying { places_per_rack }
+import ../rules/day/drying { places_per_rack }
 import ../rules/molds { blurred_at, damp_at, drops_dried_on_bench, soft_at, wet_at }
 import ../rules/products { Product }
 import ../session

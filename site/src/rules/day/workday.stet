@@ -1,12 +1,12 @@
 // What a day's work has to do, said by comparing the workshop on one evening and the next.
 // Workshop.work and Game.play are proved to do it.
+import ../molds { Mold, are_cast_ahead_from, pours_today }
+import ../orders { Order, Shipment, parts_owed }
+import ../shapes { Shape }
+import ../stock { Stock, times_joined }
+import ../workshop { Workshop }
 import ./casting { has_shared_parts, is_held_up }
 import ./drying { are_wanted_equally, is_wanted_as_soon }
-import ./molds { Mold, are_cast_ahead_from, pours_today }
-import ./orders { Order, Shipment, parts_owed }
-import ./shapes { Shape }
-import ./stock { Stock, times_joined }
-import ./workshop { Workshop }
 
 part proofs/workday
 

@@ -1,12 +1,12 @@
 // A slow, plain workshop, written from the rules that the player is told. It checks what the claims
 // leave open: which molds are racked, which copy is poured, just how much it wears, and which
 // castings each piece gets.
-import ./evenings { Evening, first_workshop }
-import ./molds { Grade }
-import ./orders { Order }
-import ./shapes { Shape }
-import ./stock { Piece }
-import ./workshop { Workshop }
+import ../evenings { Evening, first_workshop }
+import ../molds { Grade }
+import ../orders { Order }
+import ../shapes { Shape }
+import ../stock { Piece }
+import ../workshop { Workshop }
 
 data PlainMold { shape: Shape, water: Int, wear: Int }
 data Part { shape: Shape, grade: Grade }

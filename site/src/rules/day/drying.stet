@@ -1,8 +1,8 @@
 // Which molds spend the night in the drying racks.
-import ./molds { Mold, drops_dried_on_bench, drops_per_casting }
-import ./orders { Order, demand, parts_owed }
-import ./shapes { Shape }
-import ./stock { Stock }
+import ../molds { Mold, drops_dried_on_bench, drops_per_casting }
+import ../orders { Order, demand, parts_owed }
+import ../shapes { Shape }
+import ../stock { Stock }
 
 pub const places_per_rack = 2
 

@@ -1,12 +1,12 @@
 // What the orders at the back of the line can do to those at the front, over days of play.
-import ./evenings { Evening, Wear, six_molds, first_workshop }
-import ./forecast
-import ./molds { Grade }
-import ./orders { Order, Shipment }
-import ./samples { jar, onion_jar, order, tea_set }
-import ./setup { game_with }
-import ./shapes { Shape }
-import ./workshop { Workshop }
+import ../evenings { Evening, Wear, six_molds, first_workshop }
+import ../forecast
+import ../molds { Grade }
+import ../orders { Order, Shipment }
+import ../samples { jar, onion_jar, order, tea_set }
+import ../setup { game_with }
+import ../shapes { Shape }
+import ../workshop { Workshop }
 
 // Some molds start out worn, so that castings of one shape soon differ in grade.
 test "from any evening of play, no order is delayed or paid less for those behind it" (

@@ -1,11 +1,11 @@
 // A day's work at the benches: pouring the parts that orders need, joining them into pieces, and
 // casting spares.
-import ./molds {
+import ../molds {
   Mold, are_cast_ahead_from, are_poured_from, next_to_cast_ahead, next_to_pour, pours_today,
 }
-import ./orders { Order, demand, parts_owed }
-import ./shapes { Shape }
-import ./stock { Stock }
+import ../orders { Order, demand, parts_owed }
+import ../shapes { Shape }
+import ../stock { Stock }
 
 // Casts this shape until there are as many as are wanted, or all of its molds are wet.
 pub fn pour(edit molds: List<Mold>, edit stock: Stock, shape: Shape, wanted: Int) {
