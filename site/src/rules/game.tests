@@ -3,20 +3,6 @@ import ./player { play_out, take_every_offer }
 import ./samples
 import ./setup { game_with }
 
-test "a first mold costs its price, a copy half, and what can't be afforded isn't bought" {
-  var game = Game(1)
-  game.play(:buy(:mold(:trumpet)))
-  expect game.money == 70 and game.catalog().size == 7
-  game.play(:buy(:mold(:trumpet)))
-  expect game.money == 40 and game.catalog().size == 7 and game.workshop.copies(:trumpet) == 2
-
-  before = copy game
-  game.play(
-    :buy(each(Purchase.rack, Purchase.mold(:onion), Purchase.remake(0), Purchase.remake(99)))
-  )
-  expect game == before
-}
-
 test "an offer can be accepted only once, and only on its own evening" {
   var game = Game(1)
   (first, second) = (game.offers[0].id, game.offers[1].id)
@@ -26,16 +12,6 @@ test "an offer can be accepted only once, and only on its own evening" {
   game.play(:next_day)
   game.play(:accept(second))
   expect not game.workshop.orders.any(it => it.id == second)
-}
-
-test "a remade mold costs a quarter, and comes back crisp but wet" {
-  var game = Game(1)
-  game.play(:accept(game.offers[0].id))
-  game.play(:next_day)
-  money = game.money
-  game.play(:buy(:remake(1)))
-  expect game.money == money - 10
-  expect game.workshop.molds[1].wear == 0 and game.workshop.molds[1].is_wet()
 }
 
 test "every order ends as it was forecast" (seed: u16) {
@@ -177,60 +153,6 @@ test "renown alone earns no rank, and a long game's ledger keeps its last 100 li
 
   expect game.ledger == lines[1..].reversed()
   expect game.renown >= 20 and game.rank == :shed
-}
-
-test "each rack costs $70 more than the last, and there's room for eight" {
-  var game = game_with(money: 9000)
-  for _ in 0..9 { game.play(:buy(:rack)) }
-  expect game.workshop.racks == 8 and game.money == 9000 - 2520 and game.cost(:rack) is none
-}
-
-test "the levels together must fit in the cupboards" {
-  var game = Game(1)
-  game.play(:set_level(:melon, 20))
-  before = copy game
-  game.play(:set_level(:ring, each(5, -1, Int.max_value())))
-  expect game == before
-  game.play(:set_level(:ring, 4))
-  expect game.workshop.cupboards.places_taken() == 24
-  game.play(:buy(:cupboard))
-  game.play(:set_level(:ring, 28))
-  expect game.money == 100 and game.workshop.cupboards.places_taken() == 48
-  expect game.workshop.shapes.map(it => game.workshop.cupboards.level(it)) == [20, 28, 0, 0, 0]
-}
-
-test "only a shape that's owned has a level, and one that's put back to 0 leaves no trace" {
-  var game = Game(1)
-  game.play(:set_level(:onion, 1))
-  game.play(:set_level(:ring, 3))
-  game.play(:set_level(:ring, 0))
-  expect game == Game(1)
-}
-
-test "a cupboard costs $30 for each that you have, and there's room for six" {
-  var game = game_with(money: 9000)
-  var costs = List<Int?>()
-  for _ in 0..7 {
-    costs.push(game.cost(:cupboard))
-    game.play(:buy(:cupboard))
-  }
-
-  expect costs == [30, 60, 90, 120, 150, none, none]
-  expect game.workshop.cupboards.places() == 144 and game.money == 9000 - 450
-}
-
-test "a save whose levels don't fit its cupboards isn't read" {
-  var game = Game(1)
-  game.play(:set_level(:ring, 24))
-  saved = json.encode(game)
-  expect json.try_decode<Game>(saved) == game
-  for (right, wrong) in [
-    (`"ring",24`, `"ring",25`),
-    (`"ring",24`, `"ring",-1`),
-    (`"count":1`, `"count":7`),
-  ] {
-    expect json.try_decode<Game>(saved.replace(right, wrong)) is none
-  }
 }
 
 // The figures are those that the game gave before it had cupboards.

@@ -1,12 +1,10 @@
-// Casting ahead and throwing out, and what they mustn't do to the orders.
+// Levels, casting ahead and throwing out, and what they mustn't do to the orders.
 import ./evenings { Evening, Level, Pick, Wear, first_workshop }
 import ./forecast
+import ./game { Game }
 import ./molds { Grade }
-import ./orders { Order, Shipment }
 import ./samples { jar, order, tea_set }
 import ./setup { game_with, with_mixed_feet }
-import ./shapes { Shape }
-import ./workshop { Workshop }
 
 fn spare_counts(workshop: Workshop) -> List<Int> { tea_set.map(it => workshop.spares(it).size) }
 
@@ -25,6 +23,42 @@ fn set_for_jars() -> Workshop {
   var workshop = Workshop(tea_set)
   for shape in jar.parts() { workshop.set_level(shape, 6) }
   workshop
+}
+
+test "the levels together must fit in the cupboards" {
+  var game = Game(1)
+  game.play(:set_level(:melon, 20))
+  before = copy game
+  game.play(:set_level(:ring, each(5, -1, Int.max_value())))
+  expect game == before
+  game.play(:set_level(:ring, 4))
+  expect game.workshop.cupboards.places_taken() == 24
+  game.play(:buy(:cupboard))
+  game.play(:set_level(:ring, 28))
+  expect game.money == 100 and game.workshop.cupboards.places_taken() == 48
+  expect game.workshop.shapes.map(it => game.workshop.cupboards.level(it)) == [20, 28, 0, 0, 0]
+}
+
+test "only a shape that's owned has a level, and one that's put back to 0 leaves no trace" {
+  var game = Game(1)
+  game.play(:set_level(:onion, 1))
+  game.play(:set_level(:ring, 3))
+  game.play(:set_level(:ring, 0))
+  expect game == Game(1)
+}
+
+test "a save whose levels don't fit its cupboards isn't read" {
+  var game = Game(1)
+  game.play(:set_level(:ring, 24))
+  saved = json.encode(game)
+  expect json.try_decode<Game>(saved) == game
+  for (right, wrong) in [
+    (`"ring",24`, `"ring",25`),
+    (`"ring",24`, `"ring",-1`),
+    (`"count":1`, `"count":7`),
+  ] {
+    expect json.try_decode<Game>(saved.replace(right, wrong)) is none
+  }
 }
 
 test "each shape is cast up to its level, while its mold is dry" {

@@ -1,10 +1,7 @@
 // Selling a mold back: what it pays, what goes with it, and when it's refused.
-import json
-import ./game { Game }
-import ./molds { Grade }
-import ./samples { jar, jug, order, tea_set }
-import ./setup { game_after, game_with }
-import ./shapes { Shape }
+import ../molds { Grade }
+import ../samples { jar, jug, order, tea_set }
+import ../setup { game_after, game_with }
 
 test "a crisp mold fetches a fifth of the full price and a worn one a tenth, however wet" {
   feet = game_with(
