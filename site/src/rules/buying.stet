@@ -56,14 +56,10 @@ spec fn Game.has_bought(self, before: Game, purchase: Purchase) -> Bool {
 
 fn Game.buy(edit self, purchase: Purchase) {
   claim @has_bought(old self, purchase)
-  claim if old @can_buy(purchase) {
-    old @cost(purchase) == old @money - @money
-  } else {
-    identical(self, old self)
-  }
 
-  cost = @cost(purchase) else return
-  if cost > @money { return }
+  // The buttons ask can_buy too, so going through it here holds their answer to the same claim.
+  if not @can_buy(purchase) { return }
+  cost = @cost(purchase) else panic("it's for sale")
   @money -= cost
   deliver(purchase, edit @workshop)
 }

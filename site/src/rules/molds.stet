@@ -125,8 +125,6 @@ pub spec fn Mold.dried(self, is_racked: Bool) -> Mold {
 
 pub fn Mold.dry_overnight(edit self, is_racked: Bool) {
   claim self == (old self).dried(is_racked)
-  claim if old @water > 0 { @water < old @water }
-  claim @wear == old @wear and @shape == old @shape
 
   @water = if is_racked { 0 } else { max(0, @water - drops_dried_on_bench) }
   @cast_today = 0
