@@ -59,6 +59,9 @@ fn Game.buy(edit self, purchase: Purchase) {
 
   // The buttons ask can_buy too, so going through it here holds their answer to the same claim.
   if not @can_buy(purchase) { return }
+
+  // A claim says nothing of a call that panics, so this rules out the panic below.
+  prove @cost(purchase) is not none
   cost = @cost(purchase) else panic("it's for sale")
   @money -= cost
   deliver(purchase, edit @workshop)

@@ -200,6 +200,7 @@ fn Game.next_day(edit self) {
 }
 
 fn Game.settle(edit self, shipment: Shipment) {
+  // Proof aid for has_given_up and has_passed_a_day.
   claim @money == old @money + shipment.earnings()
     and @shipped_today == old @shipped_today + [shipment]
 

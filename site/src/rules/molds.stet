@@ -142,6 +142,7 @@ pub fn Mold.remake(edit self) {
 
 // The mold to pour this shape into next. Taking the driest spreads the wear over the copies.
 pub fn next_to_pour(molds: [Mold], shape: Shape) -> Int? {
+  // Proof aid for casting.pour.
   claim if result is some(at) {
     0 <= at < molds.size and molds[at].shape == shape and not molds[at].is_wet()
   }
@@ -155,15 +156,16 @@ pub fn next_to_pour(molds: [Mold], shape: Shape) -> Int? {
 
 // The mold to pour a spare of this shape into next.
 pub fn next_to_cast_ahead(molds: [Mold], shape: Shape) -> Int? {
-  claim if result is some(at) {
-    0 <= at < molds.size and molds[at].shape == shape and molds[at].is_fit()
-  }
-
   // It's the driest of the fit ones, then the least worn, then the first bought.
   claim every other, mold in molds {
     if mold.shape == shape and mold.is_fit() {
       result is some(at) and (molds[at].water, molds[at].wear, at) <= (mold.water, mold.wear, other)
     }
+  }
+
+  // Proof aid for casting.pour_ahead.
+  claim if result is some(at) {
+    0 <= at < molds.size and molds[at].shape == shape and molds[at].is_fit()
   }
 
   readiest(molds, mold => mold.shape == shape and mold.is_fit())
@@ -196,6 +198,7 @@ pub fn worst_grade(molds: [Mold], shape: Shape) -> Grade {
 }
 
 pub fn shapes_of(molds: [Mold]) -> List<Shape> {
+  // Proof aid for Workshop's claims about its shapes.
   claim every shape: Shape { result.has(shape) == molds.any(mold => mold.shape == shape) }
   claim result.all_distinct(shape => shape)
 

@@ -68,6 +68,7 @@ pub fn Order.needs(self, shape: Shape) -> Int { (@quantity - @made) * @product.u
 
 // How many castings of this shape the orders' unmade pieces have in all.
 pub spec fn parts_owed(orders: [Order], shape: Shape) -> Int {
+  // Proof aid for the rules of a day's work.
   claim result >= 0
   claim every order in orders { order.owes(shape) <= result }
 
@@ -75,12 +76,14 @@ pub spec fn parts_owed(orders: [Order], shape: Shape) -> Int {
 }
 
 pub spec fn Order.owes(self, shape: Shape) -> Int {
+  // Proof aid for parts_owed.
   claim result >= 0
 
   (@quantity - @made) * @product.uses(shape)
 }
 
 pub fn demand(orders: [Order], shape: Shape) -> Int {
+  // Proof aid for the rules of a day's work, which go by parts_owed.
   claim result == parts_owed(orders, shape)
   claim every order in orders { order.needs(shape) <= result }
 

@@ -163,6 +163,8 @@ pub spec fn has_no_repeats<T: Exact>(items: [T]) -> Bool { items.all_distinct(it
 
 fn variations(form: Form, body: Shape, foot: Shape, owned: [Shape]) -> List<Product> {
   proved require owned.has(body) and owned.has(foot) and fills(foot, :foot, body)
+
+  // Proof aid for catalog.
   claim every it: Product {
     result.has(it)
       == (it.can_be_made(owned) and it.form == form and it.body == body and it.foot == foot)
@@ -184,6 +186,7 @@ fn variations(form: Form, body: Shape, foot: Shape, owned: [Shape]) -> List<Prod
 
 // Each of the first with each of the second.
 fn pairs<A: Copy + Equal, B: Copy + Equal>(firsts: [A], seconds: [B]) -> List<(A, B)> {
+  // Proof aid for variations.
   claim every pair: (A, B) {
     result.has(pair) == (firsts.has(pair.0) and seconds.has(pair.1))
   }
@@ -198,6 +201,7 @@ fn pairs<A: Copy + Equal, B: Copy + Equal>(firsts: [A], seconds: [B]) -> List<(A
 
 // The ways to fill one place on a body. A place that the form doesn't have is filled by nothing.
 fn choices(place: Role?, body: Shape, owned: [Shape]) -> List<Shape?> {
+  // Proof aid for variations.
   claim every part: Shape? {
     result.has(part) == (fills(part, place, body) and is_owned(part, owned))
   }

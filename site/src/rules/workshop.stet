@@ -57,6 +57,7 @@ pub fn Workshop.new(shapes: [Shape]) -> Workshop {
 pub fn Workshop.copies(self, shape: Shape) -> Int { @molds.count(mold => mold.shape == shape) }
 
 pub fn Workshop.add_mold(edit self, shape: Shape) {
+  // Proof aid for Game, whose offers and catalog have to outlast a purchase.
   claim every owned in old @shapes { @shapes.has(owned) }
   claim @shapes.has(shape)
 

@@ -1,5 +1,7 @@
 // A day's work at the benches: pouring the parts that orders need, joining them into pieces, and
 // casting spares.
+//
+// Proof aid for the rules in workday.stet: every claim in this file.
 import ../molds {
   Mold, are_cast_ahead_from, are_poured_from, next_to_cast_ahead, next_to_pour, pours_today,
 }

@@ -1,4 +1,6 @@
 // Which molds spend the night in the drying racks.
+//
+// Proof aid for workday.racks_by_deadline: every claim in this file.
 import ../molds { Mold, drops_dried_on_bench, drops_per_casting }
 import ../orders { Order, demand, parts_owed }
 import ../shapes { Shape }

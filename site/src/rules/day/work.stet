@@ -4,11 +4,12 @@ part of workshop
 
 // Passes a night and the day after it, and returns what was shipped that evening.
 pub fn Workshop.work(edit self, day: Int) -> List<Shipment> {
+  claim is_days_work(old self, self, result, day)
+
+  // Proof aid for Game's claims about its orders' ids and deadlines.
   claim every order in @orders {
     order.due > day and any before in old @orders { before.id == order.id }
   }
-
-  claim is_days_work(old self, self, result, day)
 
   shipped = @work_on_orders(day)
   spec served = self
@@ -18,6 +19,7 @@ pub fn Workshop.work(edit self, day: Int) -> List<Shipment> {
 }
 
 fn Workshop.work_on_orders(edit self, day: Int) -> List<Shipment> {
+  // Proof aid for Workshop.work.
   claim every order in @orders {
     order.due > day and any before in old @orders { before.id == order.id }
   }
@@ -44,6 +46,7 @@ pub fn Workshop.racked(self) -> List<Int> {
 }
 
 fn Workshop.dry_molds(edit self, racked: [Int]) {
+  // Proof aid for work_on_orders.
   claim identical(self, Workshop { ..old self, molds: @molds }) and @molds.size == old @molds.size
   claim every at, mold in @molds { mold == (old @molds)[at].dried(racked.has(at)) }
 
@@ -51,6 +54,7 @@ fn Workshop.dry_molds(edit self, racked: [Int]) {
 }
 
 fn Workshop.pour_parts(edit self) {
+  // Proof aid for work_on_orders.
   claim @orders == old @orders and @racks == old @racks and @stock.has_kept_all(old @stock)
   claim @molds.size == old @molds.size
   claim every at, before in old @molds {
@@ -79,6 +83,7 @@ fn Workshop.pour_parts(edit self) {
 // Goes down the line once. An order that's finished or due leaves as soon as it has had its turn,
 // so that it keeps no parts from those behind it.
 fn Workshop.serve_orders(edit self, day: Int) -> List<Shipment> {
+  // Proof aid for work_on_orders.
   claim @molds == old @molds and @racks == old @racks
   claim workday.accounts_for_castings(old @stock, @stock, result)
   claim workday.joins_all_it_can(@orders, @stock) and workday.sends_all_it_can(result, @stock)
@@ -139,7 +144,10 @@ fn Workshop.serve_orders(edit self, day: Int) -> List<Shipment> {
   shipped
 }
 
+// Gives the order at this place its turn.
 fn Workshop.fill(edit self, at: Int) {
+  // Proof aid for serve_orders. These repeat casting.fill's claims in terms of the whole line, so
+  // that the prover needn't look inside this function there. Without them, that proof isn't found.
   claim @molds == old @molds and @racks == old @racks and @stock.has_kept_all(old @stock)
   claim @orders == (old @orders).with_item_at(at, @orders[at])
   claim @orders[at] == Order { ..(old @orders)[at], made: @orders[at].made }
@@ -165,6 +173,7 @@ fn Workshop.fill(edit self, at: Int) {
 // A shape that an order is still short of has only wet molds by now, so this never wets or wears a
 // mold that an open order will need.
 fn Workshop.cast_ahead(edit self) {
+  // Proof aid for Workshop.work.
   claim @racks == old @racks and identical(@cupboards, old @cupboards)
   claim workday.casts_ahead(old self, self)
 

@@ -13,6 +13,7 @@ pub spec fn Workshop.is_needed_for(self, at: Int, product: Product) -> Bool {
 
 // The shapes that there would still be a mold for, without this one.
 pub fn Workshop.shapes_without(self, at: Int) -> List<Shape> {
+  // Proof aid for the rules of a sale, which go by is_only_mold and is_needed_for.
   claim every shape: Shape {
     result.has(shape)
       == (@shapes.has(shape) and not (shape == @molds[at].shape and @is_only_mold(at)))

@@ -38,6 +38,8 @@ spec fn Game.may_sell(self, at: Int) -> Bool {
 
 pub fn Game.can_sell(self, at: Int) -> Bool {
   claim result == @may_sell(at)
+
+  // Proof aid for calling Workshop.remove_mold.
   claim if result {
     @workshop.orders.all(order => not @workshop.is_needed_for(at, order.product))
   }
