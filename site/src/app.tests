@@ -19,6 +19,28 @@ test "an order is paid on the day that it's finished, and a reload loses nothing
   expect day_and_cash(tab) == "3 $202"
 }
 
+// game.tests plays the same moves in many more games.
+test "README.md's first game goes as it says" {
+  tab = open(Game(each(1, 2, 3)))
+  expect day_and_cash(tab) == "1 $130" and tab.texts(css(".goal"))[1] == "Products 4 of 12"
+  tab.click("Mold maker")
+  tab.click("Buy Trumpet neck $60")
+  expect day_and_cash(tab) == "1 $70" and tab.texts(css(".goal"))[1] == "Products 7 of 12"
+
+  tab.click("Workshop")
+  tab.click(css(".offer:nth-child({each(1, 2)}) footer > button"))
+  told = forecasts(tab)[0]
+  expect told.starts_with("Ready ")
+  pay = try (try told.cut('$').1).to_int()
+
+  tab.click("Next day")
+  expect tab.count(css(".piece")) == 3
+  expect tab.texts(helpers.tile(:melon, inside: ".gauges > span"))[0] == "wet"
+
+  while tab.count(css(".open")) > 0 { tab.click("Next day") }
+  expect tab.texts(css(".stamp, #cash")) == ["${70 + pay}", "Shipped"]
+}
+
 test "Undo takes back one move at a time" {
   tab = open()
   tab.click(take_teapots)

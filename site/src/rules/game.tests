@@ -35,6 +35,21 @@ test "either of the first evening's offers can be filled without buying anything
   expect forecast.shipments(game.workshop, game.day)[0].is_full()
 }
 
+test "the moves of README.md's first game end as it says, whatever the offers" (seed: u16) {
+  var game = Game(seed)
+  game.play(:buy(:mold(:trumpet)))
+  expect game.money == 70 and game.catalog().size == 7
+  game.play(:accept(game.offers[each(0, 1)].id))
+  told = forecast.shipments(game.workshop, game.day)[0]
+
+  game.play(:next_day)
+  expect game.workshop.stock.pieces.size + game.shipped_today.sum(it => it.pieces.size) == 3
+  expect game.workshop.molds[0].is_wet()
+
+  while not game.workshop.orders.is_empty() { game.play(:next_day) }
+  expect told.is_full() and game.shipped_today == [told] and game.money == 70 + told.pay()
+}
+
 type Whim =
   | take_offer(Pick)
   | give_up(Pick)
