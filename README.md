@@ -62,8 +62,8 @@ This is only tested:
 
 ### Molds
 
-A mold is *dry*, *damp* or *wet* by its water. Its wear sets its *grade*, which is *crisp*, *soft* or
-*blurred*, and one that isn't crisp is called *worn*.
+A mold is *dry*, *damp* or *wet* by its water. Its wear sets its *grade*, which is *crisp*, *soft*
+or *blurred*, and one that isn't crisp is called *worn*.
 
 These are proved:
 
